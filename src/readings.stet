@@ -1,0 +1,58 @@
+// A run's readings of cumulative volume against time, and the checks that they have to pass.
+
+// Seconds since the run began, and liters filtered so far.
+pub data Reading { seconds: F64, liters: F64 }
+
+// Readings that have passed the checks. Only `accept` makes them.
+pub type Readings { pub readonly items: List<Reading> }
+  claim strictly_increase(@items)
+  claim every reading in @items { is_in_range(reading.seconds) and is_in_range(reading.liters) }
+
+pub spec fn strictly_increase(items: [Reading]) -> Bool {
+  every i in 1..items.size {
+    items[i - 1].seconds < items[i].seconds and items[i - 1].liters < items[i].liters
+  }
+}
+
+pub table Fault         | description: Str {
+  out_of_range          | "has a time or a volume that is negative or out of range"
+  time_not_increasing   | "has a time that doesn't increase"
+  volume_not_increasing | "has a volume that doesn't increase"
+}
+
+// `number` counts from 1.
+pub data BadReading { number: Int, fault: Fault }
+
+// No instrument comes near these bounds. They keep the sums of squares in a line's fit from
+// overflowing or vanishing, and they catch the huge values that stand for a failed sensor.
+pub fn is_in_range(value: F64) -> Bool { value == 0.0 or 1e-30 <= value <= 1e30 }
+
+// Fails with the first reading that's at fault.
+pub fn accept(take items: List<Reading>) -> Readings {
+  claim succeeds
+    == (strictly_increase(old items) and every reading in old items {
+      is_in_range(reading.seconds) and is_in_range(reading.liters)
+    })
+
+  claim if succeeds { identical(result.items, old items) }
+
+  for i, reading in items {
+    invariant strictly_increase(items[..i])
+
+    number = i + 1
+    if not is_in_range(reading.seconds) or not is_in_range(reading.liters) {
+      fail BadReading { number, fault: :out_of_range }
+    }
+
+    if i == 0 { continue }
+    if reading.seconds <= items[i - 1].seconds {
+      fail BadReading { number, fault: :time_not_increasing }
+    }
+
+    if reading.liters <= items[i - 1].liters {
+      fail BadReading { number, fault: :volume_not_increasing }
+    }
+  }
+
+  Readings { items }
+}
