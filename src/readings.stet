@@ -5,8 +5,12 @@ pub data Reading { seconds: F64, liters: F64 }
 
 // Readings that have passed the checks. Only `accept` makes them.
 pub type Readings { pub readonly items: List<Reading> }
-  claim strictly_increase(@items)
-  claim every reading in @items { is_in_range(reading.seconds) and is_in_range(reading.liters) }
+  claim are_acceptable(@items)
+
+pub spec fn are_acceptable(items: [Reading]) -> Bool {
+  strictly_increase(items)
+    and every reading in items { is_in_range(reading.seconds) and is_in_range(reading.liters) }
+}
 
 pub spec fn strictly_increase(items: [Reading]) -> Bool {
   every i in 1..items.size {
@@ -29,11 +33,7 @@ pub fn is_in_range(value: F64) -> Bool { value == 0.0 or 1e-30 <= value <= 1e30 
 
 // Fails with the first reading that's at fault.
 pub fn accept(take items: List<Reading>) -> Readings {
-  claim succeeds
-    == (strictly_increase(old items) and every reading in old items {
-      is_in_range(reading.seconds) and is_in_range(reading.liters)
-    })
-
+  claim succeeds == are_acceptable(old items)
   claim if succeeds { identical(result.items, old items) }
 
   for i, reading in items {

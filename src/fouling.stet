@@ -1,0 +1,111 @@
+// Works out a run's modified fouling index: the slope of t/V against V, in s/L², as it would be at
+// 20 °C and 200 kPa.
+import ./line_fit { Point }
+import ./readings { BadReading, Reading }
+import ./region { Quality, Region }
+
+// One filtration test, as the historian recorded it. Nothing here has been checked.
+pub data Run { celsius: F64, kilopascals: F64, readings: List<Reading> }
+
+// `transient` is how long a run takes to settle, from time zero.
+pub data Criteria { transient: Duration, quality: Quality }
+
+// `first` and `last` are the readings at the two ends of the region.
+pub type Index {
+  pub readonly value: F64,
+  pub readonly region: Region,
+  pub readonly first: Reading,
+  pub readonly last: Reading,
+}
+  claim @value >= 0.0
+
+pub type Refusal =
+  | bad_reading(BadReading)
+  | bad_temperature
+  | bad_pressure
+  | too_few_points(Size)
+  | no_linear_region
+  | falling_line
+
+const reference_celsius = 20.0
+const reference_kilopascals = 200.0
+
+fn is_liquid_water(celsius: F64) -> Bool { 0.0 <= celsius <= 100.0 }
+fn is_pressure(kilopascals: F64) -> Bool { kilopascals > 0.0 and readings.is_in_range(kilopascals) }
+
+// The slope is proportional to the water's viscosity and inversely proportional to the pressure.
+// Viscosity is 0.497 / (T + 42.5)^1.5 Pa·s, the formula that's usual for this index.
+fn correction(celsius: F64, kilopascals: F64) -> F64 {
+  require is_liquid_water(celsius), is_pressure(kilopascals)
+  claim 1e-40 <= result <= 1e30
+
+  warmth = (celsius + 42.5) / (reference_celsius + 42.5)
+  warmth * warmth.sqrt() * (kilopascals / reference_kilopascals)
+}
+
+// A reading with no volume has no t/V, so it's left out too.
+fn after_transient(items: [Reading], transient: Duration) -> List<Reading> {
+  claim every reading in result { reading.seconds > transient.float_seconds() }
+
+  items.filter(reading => reading.seconds > transient.float_seconds() and reading.liters > 0.0)
+}
+
+fn plot(items: [Reading]) -> List<Point> {
+  items.map(reading => Point { x: reading.liters, y: reading.seconds / reading.liters })
+}
+
+pub fn assess(run: Run, criteria: Criteria) -> Index fails Refusal {
+  spec curve = plot(after_transient(run.readings, criteria.transient))
+  claim if succeeds { readings.strictly_increase(run.readings) }
+  claim if succeeds {
+    region.is_longest_linear(curve, result.region, criteria.quality)
+  }
+
+  claim if succeeds {
+    result.value == result.region.fit.slope() * correction(run.celsius, run.kilopascals)
+  }
+
+  claim if not region.has_linear(curve, criteria.quality) { fails }
+  claim if fails Refusal(reason) {
+    match reason {
+      :bad_reading(_) => not readings.are_acceptable(run.readings)
+      :bad_temperature => not (0.0 <= run.celsius <= 100.0)
+      :bad_pressure => not (1e-30 <= run.kilopascals <= 1e30)
+      :too_few_points(_) | :no_linear_region => not region.has_linear(curve, criteria.quality)
+      :falling_line => any linear: Region {
+        region.is_longest_linear(curve, linear, criteria.quality)
+          and not (linear.fit.slope() >= 0.0)
+      }
+    }
+  }
+
+  accepted = readings.accept(run.readings) catch bad { fail Refusal.bad_reading(bad) }
+  if not is_liquid_water(run.celsius) { fail Refusal.bad_temperature }
+  if not is_pressure(run.kilopascals) { fail Refusal.bad_pressure }
+
+  settled = after_transient(accepted.items, criteria.transient)
+  if settled.size < criteria.quality.min_points { fail Refusal.too_few_points(settled.size) }
+  linear = region.longest_linear(plot(settled), criteria.quality) else fail Refusal.no_linear_region
+  slope = linear.fit.slope()
+  if not (slope >= 0.0) { fail Refusal.falling_line }
+
+  Index {
+    value: slope * correction(run.celsius, run.kilopascals),
+    region: linear,
+    first: settled[linear.start],
+    last: settled[linear.end - 1],
+  }
+}
+
+// Says why a run was refused, for the engineer who reads the results.
+pub fn Refusal.explain(self, criteria: Criteria) -> Text {
+  quality = criteria.quality
+  match self {
+    :bad_reading(bad) => "reading {bad.number} {bad.fault.description}"
+    :bad_temperature => "the temperature isn't from 0 to 100 C"
+    :bad_pressure => "the pressure is zero, negative or out of range"
+    :too_few_points(count) => "{quality.min_points} readings are needed after the first {criteria.transient}, and it has {count}"
+    :no_linear_region => "no region of {quality.min_points} or more points fits a line with R2 of at least {quality.min_r_squared}"
+    :falling_line => "t/V falls across the longest linear region, so the index would be negative"
+  }
+}

@@ -1,0 +1,95 @@
+const usual = Criteria { transient: 60s, quality: Quality { min_points: 10, min_r_squared: 0.99 } }
+
+// A run at the reference conditions, with a reading for each liter. `height` gives t/V.
+fn run_of(liters: Size, height: fn(F64) -> F64) -> Run {
+  items =
+    List.filled_by(liters + 1, i => Reading { seconds: F64(i) * height(F64(i)), liters: F64(i) })
+  Run { celsius: 20.0, kilopascals: 200.0, readings: items }
+}
+
+// This is the law of cake filtration, with an index of 2.5.
+fn cake_run(liters: Size = 20) -> Run { run_of(liters, v => 40.0 + 2.5 * v) }
+
+test "the index is the slope of t/V against V" {
+  index = assess(cake_run(), usual)
+  expect index.value.to_fixed(9) == "2.500000000"
+  expect index.first == Reading { seconds: 90.0, liters: 2.0 } and index.last.liters == 20.0
+}
+
+test "the index is proportional to the pressure" {
+  expect assess(Run { ..cake_run(), kilopascals: 100.0 }, usual).value.to_fixed(6) == "1.250000"
+}
+
+test "the temperature correction is within 2% of water's published viscosities" {
+  (celsius, millipascal_seconds) =
+    each((5.0, 1.5182), (10.0, 1.3059), (30.0, 0.7972), (40.0, 0.6527))
+  expected = 2.5 * 1.0016 / millipascal_seconds
+  expect assess(Run { ..cake_run(), celsius }, usual).value.is_near(expected, expected * 0.02)
+}
+
+test "the transient is left out even if it's the longer line" {
+  run = run_of(32, v => if v <= 20.0 { 1.0 + 0.1 * v } else { 5.0 * v - 97.0 })
+  expect run.readings[20].seconds == 60.0
+  index = assess(run, usual)
+  expect index.value.to_fixed(6) == "5.000000" and index.first.liters == 21.0
+}
+
+test "the cake's compression at the end of a run is left out" {
+  index = assess(run_of(25, v => if v <= 20.0 { 40.0 + 2.5 * v } else { v * v }), usual)
+  expect index.value.to_fixed(6) == "2.500000" and index.last.liters == 20.0
+}
+
+test "a late first reading with no volume isn't plotted" {
+  var run = run_of(12, v => 100.0 + 2.5 * v)
+  run.readings[0].seconds = 70.0
+  expect assess(run, usual).first.liters == 1.0
+}
+
+test "water that doesn't foul the filter has an index of zero" {
+  items = List.filled_by(30, i => Reading { seconds: F64(i) * 30.0, liters: F64(i) * 0.7 })
+  expect assess(Run { ..cake_run(), readings: items }, usual).value.to_fixed(3) == "0.000"
+}
+
+test "a run is refused if its readings don't increase, even in the transient" {
+  var run = cake_run()
+  run.readings[1].liters = 0.0
+  expect assess(run, usual) fails :bad_reading(BadReading { number: 2, .. })
+}
+
+test "a run is refused if its conditions are impossible" {
+  expect assess(
+    Run { ..cake_run(), celsius: each(-0.1, 293.0, F64.nan()) },
+    usual,
+  ) fails :bad_temperature
+  expect assess(
+    Run { ..cake_run(), kilopascals: each(0.0, -200.0, 3.4e38) },
+    usual,
+  ) fails :bad_pressure
+}
+
+test "a run is refused if it has too few points after the transient" {
+  expect assess(cake_run(10), usual) fails :too_few_points(9)
+  expect assess(cake_run(11), usual).last.liters == 11.0
+}
+
+test "a run is refused if it has no linear region" {
+  expect assess(run_of(20, v => 100.0 + 2.0 * v.floor_mod(2.0)), usual) fails :no_linear_region
+}
+
+test "a run is refused if its longest line falls, though a shorter one rises" {
+  run = run_of(32, v => if v <= 20.0 { 100.0 - v } else { 200.0 + v })
+  expect assess(run, usual) fails :falling_line
+}
+
+type Exponent = Int where -29 <= it <= 25
+
+test "the index is right at any scale that's accepted" (time: Exponent, volume: Exponent) {
+  var run = cake_run()
+  for edit reading in run.readings {
+    reading.seconds *= F64.from_decimal(1, time)
+    reading.liters *= F64.from_decimal(1, volume)
+  }
+
+  expected = F64.from_decimal(25, time - 2 * volume - 1)
+  expect assess(run, Criteria { ..usual, transient: 0s }).value.is_near(expected, expected * 1e-9)
+}
