@@ -1,0 +1,119 @@
+// Sends queries to the historian, one at a time and within its request limit.
+//
+// Queries are spaced evenly, and not sent in bursts. A burst would be safe only if the historian
+// had been left alone for a whole window, and a rerun can't know that. With even spacing, it only
+// has to wait out one gap.
+import backoff
+import json
+import rate_limit { Limiter }
+import web
+
+pub type QueryCount = Int where it >= 1, "must be at least 1"
+
+// The upper bound keeps the gap within what a Limiter can time.
+pub type Window = Duration where 0s < it <= 8760h, "must be above 0s and at most a year"
+
+pub data RequestLimit { queries: QueryCount, window: Window }
+
+// The historian can't be used for now. This says nothing about the run that was asked for.
+pub data Unavailable { reason: Text }
+
+pub locked port Turns = Limiter
+
+pub type Connection { api: web.Client, limit: RequestLimit }
+
+const max_attempts = 8
+const max_reply_bytes = 1 << 28
+
+// How long the last query of a backfill that was killed may still be on its way.
+const in_flight_allowance = 1s
+
+// Returns the time to leave between two queries.
+fn RequestLimit.gap(self) -> Duration {
+  // One query more than the limit has `queries` gaps, which don't fit in a window.
+  claim result.micros() * @queries > @window.micros()
+
+  @window / @queries + 1ms
+}
+
+// Returns the provider of `Turns`, which supposes that an earlier backfill has only just stopped.
+pub fn RequestLimit.limiter(self) -> Limiter {
+  var limiter = Limiter.new(rate_limit.WindowLimit { n: 1, per: @gap() }, margin: 0s)
+  limiter.pause(@gap() + in_flight_allowance)
+  limiter
+}
+
+pub fn Connection.new(site: web.Site, auth: web.Auth?, limit: RequestLimit) -> Connection {
+  // If a reused connection closes, the client sends the query again without waiting for a turn.
+  network = web.Network { reuse: :never }
+  Connection { api: web.Client { site, auth, timeout: 60s, network }, limit }
+}
+
+pub fn Connection.send_in_turn(self, path: Url) -> web.SendResult fails Unavailable {
+  claim before web.Client.send(_, _, _) { rate_limit.wait_for_turn returned _ }
+  claim web.Client.send.calls.size <= 1
+
+  rate_limit.wait_for_turn(Turns) catch _ { fail Unavailable { reason: "the wait was canceled" } }
+  sent = @api.send(path, web.Request { max_body: max_reply_bytes })
+
+  // The historian counts a query when it arrives, which may be at any time until its reply comes.
+  // So the gap starts now, and a slow network can't bunch queries together.
+  Turns.pause(@limit.gap())
+  sent
+}
+
+// Returns the body of the historian's answer, or none if it says that there's no such thing. After
+// throttling or a fault that may pass, it waits and tries again.
+pub fn Connection.get(self, path: Url) -> List<u8>? fails Unavailable {
+  var attempts = 0
+  loop {
+    attempts += 1
+    match @judge(@send_in_turn(path)) {
+      :found(body) => return body
+      :missing => return none
+      :lasting_fault(reason) => fail Unavailable { reason }
+      :passing_fault(reason, asked_wait) => {
+        if attempts == max_attempts {
+          fail Unavailable { reason: "{reason}, after {attempts} tries" }
+        }
+
+        Turns.pause(max(asked_wait, backoff.delay_after(attempts, 1s, 1m)))
+      }
+    }
+  }
+}
+
+type Verdict =
+  | found(List<u8>)
+  | missing
+  | passing_fault(Text, asked_wait: Duration)
+  | lasting_fault(Text)
+
+fn Connection.judge(self, take sent: web.SendResult) -> Verdict {
+  match sent {
+    :response(response) => @judge_response(response)
+    :not_sent(cause) if cause.is_lasting() => :lasting_fault(sent.describe())
+    :not_sent(_) | :truncated(_, _) | :lost(_) | :timed_out => :passing_fault(sent.describe(), 0s)
+    :too_large(_, _) | :invalid(_) | :canceled(_) => :lasting_fault(sent.describe())
+  }
+}
+
+fn Connection.judge_response(self, response: web.Response) -> Verdict {
+  reason = "it replied with status {response.status}"
+  asked_wait = response.retry_after(Clock.now())
+  match response.status {
+    200 if may_be_cut_short(response) => :passing_fault("its reply isn't whole JSON", 0s)
+    200 => :found(response.body)
+    404 | 410 => :missing
+    429 => :passing_fault(reason, asked_wait else @limit.window)
+    408 | 500..=599 => :passing_fault(reason, asked_wait else 0s)
+    else => :lasting_fault(reason)
+  }
+}
+
+// If a reply has no stated length, only its JSON shows whether all of it came.
+fn may_be_cut_short(response: web.Response) -> Bool {
+  if not response.maybe_truncated { return false }
+  _ = json.parse(response.body) catch e { return e.cause is :not_json }
+  false
+}

@@ -1,0 +1,123 @@
+import client
+import fake_net
+import test_peers { Step, response_steps, with_peers }
+
+with fake_net, Http = client.new_pool(quiet: true)
+
+const five_a_minute = RequestLimit { queries: 5, window: 1m }
+const generous = RequestLimit { queries: 1000, window: 30s }
+
+// `answers` has what each call of `get` gave, and `arrivals` has when each query came, in ms.
+data Exchange { answers: List<Text>, arrivals: List<Int> }
+
+fn ask(limit: RequestLimit, count: Size) -> List<Text> {
+  site = web.site("http://historian:80") catch _ { panic("that's an address") }
+  connection = Connection.new(site, none, limit)
+  with Turns = limit.limiter() {
+    List.filled_by(count, _ => {
+      body = connection.get("/runs") catch e { return "unavailable: {e.reason}" }
+      if body is some(bytes) { bytes.utf8_lossy() } else { "missing" }
+    })
+  }
+}
+
+// Runs `program` against a historian that gives these replies in turn, and repeats the last one.
+fn exchange(
+  replies: [List<Step>],
+  dials: List<fake_net.ConnectOutcome> = [],
+  program: concurrent fn() -> List<Text>,
+) -> Exchange {
+  var arrivals = List<Int>()
+  outcome = with_peers(24h, [test_peers.Server { port: 80, dials }], [], (event, received) => {
+    if test_peers.read_http_message(edit received) is none { return [] }
+    arrivals.push(event.at_ms)
+    replies[min(arrivals.size, replies.size) - 1]
+  }, program)
+
+  Exchange { answers: outcome.result else panic("it never finished"), arrivals }
+}
+
+fn reply(status: Int, body: Str = "") -> List<Step> { response_steps(0, status, body) }
+fn raw_reply(text: Str) -> List<Step> { [test_peers.send(0, text), Step { action: :close }] }
+
+fn Exchange.most_in_window(self, window: Duration) -> Int {
+  counts = @arrivals.map(start => @arrivals.count(at => start <= at <= start + window.ms()))
+  counts.max() else 0
+}
+
+test "a long backfill uses the whole limit and no more" {
+  seen = exchange([reply(200, "ok")], () => ask(five_a_minute, 30))
+  expect seen.answers == List.filled(30, "ok") and seen.most_in_window(1m) == 5
+  expect seen.arrivals[29] < 365_000
+}
+
+test "a rerun that starts at once stays within the limit" {
+  seen = exchange([reply(200)], () => ask(five_a_minute, 5) + ask(five_a_minute, 5))
+  expect seen.arrivals.size == 10 and seen.most_in_window(1m) == 5
+}
+
+test "a query that's slow to arrive doesn't crowd the next ones" {
+  seen = exchange([reply(200)], dials: [:delay(9000), :delay(0)], () => ask(five_a_minute, 8))
+  expect seen.arrivals.size == 8 and seen.most_in_window(1m) == 5
+}
+
+test "a query on a connection that closes isn't sent again out of turn" {
+  kept_open: List<Step> = [test_peers.send(0, "HTTP/1.1 200 OK\r\ncontent-length: 2\r\n\r\nok")]
+  seen = exchange([kept_open, [Step { action: :close }], kept_open], () => ask(five_a_minute, 6))
+  expect seen.answers == List.filled(6, "ok") and seen.most_in_window(1m) == 5
+}
+
+test "throttling is waited out for as long as the historian asks" {
+  throttled = raw_reply("HTTP/1.1 {each(429, 503)} Busy\r\nretry-after: 90\r\n\r\n")
+  seen = exchange([throttled, reply(200, "ok")], () => ask(generous, 1))
+  expect seen.answers == ["ok"] and 90_000 <= seen.arrivals[1] - seen.arrivals[0] < 91_000
+}
+
+test "throttling that names no time is waited out for a whole window" {
+  seen = exchange([reply(429), reply(200, "ok")], () => ask(generous, 1))
+  expect seen.answers == ["ok"] and 30_000 <= seen.arrivals[1] - seen.arrivals[0] < 31_000
+}
+
+test "a reply that's cut short anywhere is asked for again" {
+  body = `{"a":[{"b":-1.5e3},true,null,"é\n"]}`
+  length = each("", "content-length: {body.size}\r\n")
+  head = "HTTP/1.1 200 OK\r\n{length}\r\n"
+  part = concat([head, body.bytes[..each(0..body.size)]])
+  cut: List<Step> = [Step { action: :send(part) }, Step { action: :close }]
+  expect exchange([cut, raw_reply(head + body)], () => ask(generous, 1)).answers == [body]
+}
+
+test "an outage is given up on after eight tries" {
+  seen = exchange([reply(500)], () => ask(generous, 1))
+  expect seen.answers == ["unavailable: it replied with status 500, after 8 tries"]
+  expect seen.arrivals.size == 8
+}
+
+test "a definite answer isn't asked for again" {
+  seen = exchange([reply(404), reply(401), reply(302)], () => ask(generous, 3))
+  expect seen.answers == [
+    "missing",
+    "unavailable: it replied with status 401",
+    "unavailable: it replied with status 302",
+  ]
+}
+
+type Mishap = none_at_all | slow | throttled | failing | reset | silent
+type FewQueries = Int where 1 <= it <= 4
+
+fn Mishap.steps(self) -> List<Step> {
+  match self {
+    :none_at_all => reply(200)
+    :slow => response_steps(7000, 200, "")
+    :throttled => raw_reply("HTTP/1.1 429 Busy\r\nretry-after: 0\r\n\r\n")
+    :failing => reply(502)
+    :reset => [Step { action: :reset }]
+    :silent => []
+  }
+}
+
+test "the limit holds whatever the historian does" (mishaps: [Mishap; 8], queries: FewQueries) {
+  limit = RequestLimit { queries, window: 1m }
+  seen = exchange(mishaps.map(mishap => mishap.steps()) + [reply(200)], () => ask(limit, 8))
+  expect seen.arrivals.size >= 8 and seen.most_in_window(1m) <= queries
+}
