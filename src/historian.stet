@@ -1,0 +1,81 @@
+// The historian's API, which README.md describes.
+import json { Json }
+import time { Date }
+import ./fouling { Run }
+import ./queries { Connection, Unavailable }
+import ./readings { Reading }
+
+// An id is printed, and has to stay on one line of the results.
+pub type RunId = Text
+  where not it.is_empty() and not it.chars.any(char => char.is_unsafe_to_print()),
+    "must be printable text"
+
+pub data ListedRun is Json { id: RunId, started_at: Moment }
+
+// Both days are included, and are in UTC.
+pub data Days { first: Date, last: Date }
+
+// An `unusable` run holds the reason. The fault is in the run's record, and not in the historian.
+pub type Fetched = usable(Run) | unusable(Text)
+
+data Page is Json { runs: List<ListedRun>, next: Text? }
+data RunReply is Json { temperature_c: F64, pressure_kpa: F64, readings: List<ReadingReply> }
+data ReadingReply is Json { time_s: F64, volume_l: F64 }
+
+// Returns the runs that started on these days, in the historian's order.
+pub fn list_runs(connection: Connection, days: Days) -> List<ListedRun> fails Unavailable {
+  var runs = List<ListedRun>(), cursors = Set<Text>(), cursor = ""
+  loop {
+    page = get_page(connection, days, cursor)
+    runs.append(page.runs.filter(run => days.first <= time.date(run.started_at) <= days.last))
+    cursor = page.next else ""
+    if cursor.is_empty() { return runs }
+    if cursors.has(cursor) {
+      fail Unavailable { reason: "its list of runs goes round in a circle" }
+    }
+
+    cursors.add(cursor)
+  }
+}
+
+// The first page's cursor is empty.
+fn get_page(connection: Connection, days: Days, cursor: Str) -> Page fails Unavailable {
+  reply = if cursor.is_empty() {
+    connection.get("/runs?from={days.first}&to={days.last}")
+  } else {
+    connection.get("/runs?from={days.first}&to={days.last}&cursor={cursor}")
+  }
+
+  body = reply else fail Unavailable { reason: "it has no list of runs at this address" }
+  json.decode<Page>(body) catch e {
+    fail Unavailable { reason: "its list of runs is malformed: {describe(e)}" }
+  }
+}
+
+// A refusal is final, but a gateway in front of a historian that's down may answer every query with
+// a 404 or a maintenance page. So a run is unusable only if the historian can still list runs, and
+// then gives a second bad answer.
+pub fn fetch_run(connection: Connection, run: ListedRun) -> Fetched fails Unavailable {
+  if get_run(connection, run.id) is :usable(found) { return :usable(found) }
+  day = time.date(run.started_at)
+  _ = get_page(connection, Days { first: day, last: day }, "")
+  get_run(connection, run.id)
+}
+
+fn get_run(connection: Connection, id: Str) -> Fetched fails Unavailable {
+  body = connection.get("/readings?run={id}")
+    else return :unusable("the historian has no readings for it")
+  reply = json.decode<RunReply>(body) catch e {
+    return :unusable("its record is malformed: {describe(e)}")
+  }
+
+  :usable(Run {
+    celsius: reply.temperature_c,
+    kilopascals: reply.pressure_kpa,
+    readings: reply.readings.map(item => Reading { seconds: item.time_s, liters: item.volume_l }),
+  })
+}
+
+fn describe(error: json.Error) -> Text {
+  if error.path.is_empty() { "{error.reason}" } else { "{error.path} {error.reason}" }
+}
