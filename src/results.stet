@@ -1,0 +1,100 @@
+// The results file, which is CSV with a row for each finished run. It's also the only record of
+// progress, so a run can't be marked as finished without its result.
+import csv
+import io
+import printf
+import ./fouling { Index }
+import ./historian { ListedRun }
+
+// A refusal holds its reason.
+pub type Outcome = indexed(Index) | refused(Text)
+
+// The file holds something that this tool didn't write, so it's left alone.
+pub data NotResults { line: Int }
+
+// While this is open, other backfills are kept out of the file.
+pub unique type Results { file: io.Appender, pub readonly finished: Set<Text> }
+
+const header = "run,started_at,status,mfi_s_per_l2,r_squared,points,first_time_s,last_time_s,reason"
+const column_count = header.count(",") + 1
+
+// Creates the file if it's missing, and removes any row that a crash left half written.
+pub fn Results.open(path: Path) -> Results fails io.Error | NotResults {
+  var file = io.open_appender(path, wait: 0s)
+  contents = file.file.read_all()
+  whole = whole_lines(contents)
+  if whole.is_empty() and not is_torn_header(contents) { fail NotResults { line: 1 } }
+  finished = finished_runs(whole)
+
+  file.cut_to(whole.size)
+  if whole.is_empty() { file.add("{header}\n") }
+  file.sync()
+  Results { file, finished }
+}
+
+// The row is on the disk when this returns.
+pub fn Results.record(edit self, run: ListedRun, outcome: Outcome) fails io.Error {
+  @file.add(row(run, outcome))
+  @file.sync()
+  @finished.add(run.id)
+}
+
+// Each line is synced before the next is written, so only the last can be torn. A kill leaves it
+// without its end, and a power cut may also leave zeros in it.
+fn whole_lines(contents: [u8]) -> [u8] {
+  ended = through_last_newline(contents)
+  if ended.is_empty() or ended.size < contents.size { return ended }
+  before_last = through_last_newline(ended[..ended.size - 1])
+  if ended[before_last.size..].has(0) { before_last } else { ended }
+}
+
+fn through_last_newline(bytes: [u8]) -> [u8] {
+  if bytes.find_last('\n') is some(at) { bytes[..at + 1] } else { bytes[..0] }
+}
+
+fn is_torn_header(contents: [u8]) -> Bool {
+  line = "{header}\n"
+  contents.size <= line.size and every i, byte in contents { byte == 0 or byte == line[i] }
+}
+
+fn finished_runs(lines: [u8]) -> Set<Text> fails NotResults {
+  var finished = Set<Text>()
+  for i, line in lines.utf8_lossy().trim_prefix("\u{feff}").lines() {
+    if i == 0 {
+      if line != header { fail NotResults { line: 1 } }
+    } else if not line.is_empty() {
+      finished.add(run_in(line) else fail NotResults { line: i + 1 })
+    }
+  }
+
+  finished
+}
+
+fn run_in(line: Str) -> Text? {
+  rows = csv.rows(line, ',') catch _ { return none }
+  [cells] = rows else return none
+  if cells.size != column_count or line.has(0) { return none }
+  csv.unescape_formula(cells[0])
+}
+
+fn row(run: ListedRun, outcome: Outcome) -> Text {
+  cells: List<Text> = match outcome {
+    :indexed(index) => [
+      "ok",
+      index.value.to_fixed(6),
+      index.region.fit.r_squared().to_fixed(6),
+      "{index.region.end - index.region.start}",
+      "{index.first.seconds}",
+      "{index.last.seconds}",
+      "",
+    ]
+    :refused(reason) => ["refused", "", "", "", "", "", printf.replace_control_chars(reason)]
+  }
+
+  // Engineers open the file in a spreadsheet, which mustn't run an id as a formula.
+  var writer = csv.Writer.for_people(',', line_ending: :lf)
+  writer.write_cell(run.id)
+  writer.write_cell("{run.started_at}")
+  for cell in cells { writer.write_cell(cell) }
+  writer.take_text()
+}

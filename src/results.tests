@@ -1,0 +1,81 @@
+import system { FakeDisk }
+import ./fouling { Criteria, Run }
+import ./historian { RunId }
+import ./readings { Reading }
+import ./region { Quality }
+
+with Fs, Disk, FileInfo, FileControl = FakeDisk.new()
+
+const row_a = "a,1970-01-01T00:00:00.000Z,refused,,,,,,no good\n"
+const row_b = "b,1970-01-01T00:00:00.000Z,refused,,,,,,no good\n"
+
+fn listed(id: RunId) -> ListedRun { ListedRun { id, started_at: Moment.epoch() } }
+
+fn refuse(id: RunId, reason: Str = "no good") {
+  var results = Results.open("out.csv")
+  results.record(listed(id), :refused(reason))
+}
+
+fn finished_ids() -> List<Text> { Results.open("out.csv").finished.keys() }
+
+test "an index is written with the region that it came from" {
+  items = [1.0, 2.0, 3.0].map(v => Reading { seconds: v * (40.0 + 2.5 * v), liters: v })
+  criteria = Criteria { transient: 0s, quality: Quality { min_points: 3, min_r_squared: 0.99 } }
+  index = fouling.assess(Run { celsius: 20.0, kilopascals: 100.0, readings: items }, criteria)
+  expect row(listed("a"), :indexed(index))
+    == "a,1970-01-01T00:00:00.000Z,ok,1.250000,1.000000,3,42.5,142.5,\n"
+}
+
+test "rows are added below one header, and are known when the file is opened again" {
+  refuse("a")
+  refuse("b")
+  expect io.read_text("out.csv") == "{header}\n{row_a}{row_b}"
+  expect finished_ids() == ["a", "b"]
+}
+
+test "any id reads back, whatever the reason beside it" (id: RunId, reason: Text) {
+  refuse(id, reason)
+  expect finished_ids() == [id]
+}
+
+test "an id that a spreadsheet would misread reads back" {
+  id: Text = each("=1+1", "'=1+1", "'", "-x", "a,\"b\"", "a;@b", " a ", "run", "\u{feff}a")
+  refuse(RunId(id), "two\nlines")
+  expect finished_ids() == [id]
+  expect not io.read_text("out.csv").contains("\n=")
+}
+
+test "a file that's cut off anywhere keeps its whole rows and loses the rest" {
+  full = "{header}\n{row_a}"
+  io.save("out.csv", full[..each(0..full.size)])
+  refuse("b")
+  expect io.read_text("out.csv") == "{header}\n{row_b}"
+}
+
+test "a last row with zeros in it is dropped" {
+  io.save("out.csv", "{header}\n{row_a}\0\0\0{row_b[3..]}")
+  expect finished_ids() == ["a"]
+  expect io.read_text("out.csv") == "{header}\n{row_a}"
+}
+
+test "a file that an editor has saved is still read" {
+  io.save("out.csv", "\u{feff}{header}\n{row_a}\n".replace("\n", "\r\n"))
+  expect finished_ids() == ["a"]
+}
+
+test "any other file is left as it is" {
+  (contents, expected_line) = each(
+    ("my notes", 1),
+    ("name,phone\nann,5", 1),
+    ("{header}\n{row_a}b,ok\n"[..], 3),
+    ("{header}\n\0{row_a}{row_b}"[..], 2),
+  )
+  io.save("out.csv", contents)
+  expect finished_ids() fails NotResults { line: expected_line }
+  expect io.read_text("out.csv") == contents
+}
+
+test "a second backfill is kept out" {
+  _first = Results.open("out.csv")
+  expect finished_ids() fails io.Error { reason: :busy, .. }
+}
