@@ -34,6 +34,9 @@ pub fn Results.open(path: Path) -> Results fails io.Error | NotResults {
 
 // The row is on the disk when this returns.
 pub fn Results.record(edit self, run: ListedRun, outcome: Outcome) fails io.Error {
+  // No run gets a second row.
+  proved require not @finished.has(run.id)
+
   @file.add(row(run, outcome))
   @file.sync()
   @finished.add(run.id)
