@@ -1,4 +1,5 @@
 // These tests run the real main against a fake historian, on a simulated disk, network and clock.
+import tasks
 import server/scenarios {
   Behavior, CommandResult, FakeResponse, PeerRequest, Peers, peer_address, read_file, run_command,
   set_peer, set_peer_behavior, write_file,
@@ -29,14 +30,14 @@ fn record(slope: Int, kilopascals: Int, liters: [Int]) -> FakeResponse {
 }
 
 shared type FakeHistorian {
-  arrivals: List<Moment> = [],
+  arrivals: List<MonotonicTime> = [],
   fetched: List<Text> = [],
   token: Text? = none,
 }
 
 FakeHistorian is Peers {
   fn respond(edit self, request: PeerRequest) -> FakeResponse {
-    @arrivals.push(request.at)
+    @arrivals.push(Clock.monotonic())  // `request.at` is by the date, which may jump.
     @token = request.header("authorization")
     if request.route == ["GET", "runs"] {
       return FakeResponse {
@@ -181,5 +182,34 @@ test "some other file isn't written to" {
     }
 
     expect read_file("out.csv") == "my notes\n" and Peers.arrivals.is_empty()
+  })
+}
+
+// ## Faults
+
+test "whatever fails, a rerun ends with one right result for each run, within the limit" {
+  set_time_limit(120s)
+  with_tool(() => {
+    _ = simulate(() => run_command(command()))
+    expect run_command(command()).exit_code == 0
+    expect read_file("out.csv") == all_rows and is_within_limit()
+  })
+}
+
+test "a historian that fails often changes no result" {
+  with_tool(() => {
+    set_peer("historian", :flaky(40))
+    _ = simulate(only: [], () => run_command(command()))
+    set_peer("historian", :ok)
+    expect run_command(command()).exit_code == 0 and read_file("out.csv") == all_rows
+  })
+}
+
+test "of two backfills into one file, one gives way" {
+  with_tool(() => {
+    outcomes = simulate(only: [], () => tasks.map_index(2, _ => run_command(command())))
+    expect outcomes.map(outcome => outcome.exit_code).sorted() == [0, 4]
+    expect outcomes.any(outcome => outcome.stderr.contains("another backfill is using"))
+    expect read_file("out.csv") == all_rows and is_within_limit()
   })
 }
