@@ -20,15 +20,18 @@ const column_count = header.count(",") + 1
 
 // Creates the file if it's missing, and removes any row that a crash left half written.
 pub fn Results.open(path: Path) -> Results fails io.Error | NotResults {
-  var file = io.open_appender(path, wait: 0s)
-  contents = file.file.read_all()
-  whole = whole_lines(contents)
-  if whole.is_empty() and not is_torn_header(contents) { fail NotResults { line: 1 } }
-  finished = finished_runs(whole)
+  old_file = io.open_appender(path, wait: 0s)
+  contents = old_file.file.read_all()
+  kept = if contents.is_empty() { concat([header, "\n"]) } else { copy whole_lines(contents) }
+  finished = finished_runs(kept)
 
-  file.cut_to(whole.size)
-  if whole.is_empty() { file.add("{header}\n") }
-  file.sync()
+  // If an earlier backfill's sync failed, its last row may read back and yet not be on the disk. A
+  // later sync doesn't mend that, and rows added after it could be lost too. A new copy does.
+  io.save(path, kept)
+  file = io.open_appender(path, wait: 0s)
+
+  // The copy had no lock for a moment.
+  if file.file.read_all() != kept { fail io.error(path, :busy) }
   Results { file, finished }
 }
 
@@ -55,19 +58,15 @@ fn through_last_newline(bytes: [u8]) -> [u8] {
   if bytes.find_last('\n') is some(at) { bytes[..at + 1] } else { bytes[..0] }
 }
 
-fn is_torn_header(contents: [u8]) -> Bool {
-  line = "{header}\n"
-  contents.size <= line.size and every i, byte in contents { byte == 0 or byte == line[i] }
-}
+fn finished_runs(contents: [u8]) -> Set<Text> fails NotResults {
+  text = contents.utf8_lossy()
+  lines = text.trim_prefix("\u{feff}").lines()
+  if lines.first() != header { fail NotResults { line: 1 } }
 
-fn finished_runs(lines: [u8]) -> Set<Text> fails NotResults {
   var finished = Set<Text>()
-  for i, line in lines.utf8_lossy().trim_prefix("\u{feff}").lines() {
-    if i == 0 {
-      if line != header { fail NotResults { line: 1 } }
-    } else if not line.is_empty() {
-      finished.add(run_in(line) else fail NotResults { line: i + 1 })
-    }
+  for i, line in lines {
+    if i == 0 or line.is_empty() { continue }
+    finished.add(run_in(line) else fail NotResults { line: i + 1 })
   }
 
   finished

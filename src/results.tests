@@ -45,9 +45,8 @@ test "an id that a spreadsheet would misread reads back" {
   expect not io.read_text("out.csv").contains("\n=")
 }
 
-test "a file that's cut off anywhere keeps its whole rows and loses the rest" {
-  full = "{header}\n{row_a}"
-  io.save("out.csv", full[..each(0..full.size)])
+test "a last row that's cut off anywhere is dropped" {
+  io.save("out.csv", "{header}\n{row_a[..each(0..row_a.size)]}")
   refuse("b")
   expect io.read_text("out.csv") == "{header}\n{row_b}"
 }
@@ -58,6 +57,21 @@ test "a last row with zeros in it is dropped" {
   expect io.read_text("out.csv") == "{header}\n{row_a}"
 }
 
+test "a row that was left after a failed sync doesn't take later rows with it" {
+  refuse("a")
+
+  // A failed sync loses whole blocks, so this row is long enough to start a new one.
+  file = io.open_to_write("out.csv")
+  file.add(row(listed("b"), :refused("x".repeat(5000))))
+  Disk.failing_syncs = 1
+  expect file.sync() fails io.Error { .. }
+  _ = take file
+
+  refuse("c")
+  Disk.restart(0)
+  expect finished_ids() == ["a", "b", "c"]
+}
+
 test "a file that an editor has saved is still read" {
   io.save("out.csv", "\u{feff}{header}\n{row_a}\n".replace("\n", "\r\n"))
   expect finished_ids() == ["a"]
@@ -66,6 +80,7 @@ test "a file that an editor has saved is still read" {
 test "any other file is left as it is" {
   (contents, expected_line) = each(
     ("my notes", 1),
+    ("run,started_at", 1),
     ("name,phone\nann,5", 1),
     ("{header}\n{row_a}b,ok\n"[..], 3),
     ("{header}\n\0{row_a}{row_b}"[..], 2),
