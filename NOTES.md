@@ -23,3 +23,26 @@
 5. Runs are processed oldest first, and each gets exactly one result, however often the backfill is
    stopped and rerun.
 6. A good run is never recorded as refused just because the historian was busy or down.
+
+## Other rules
+- The longest region is the one with the most readings, and the earliest wins a tie. Runs that
+  started together go in order of id.
+- A level line counts as a perfect fit, and has an index of 0.
+- A reading with no volume isn't plotted.
+- A run is refused if its temperature is outside 0 to 100 °C, its pressure isn't positive, or a time
+  or a volume is negative. It's also refused if a time, volume or pressure is above 1e30, or is below
+  1e-30 and not zero.
+- Queries are spaced evenly, at least the window divided by the limit after the previous reply. The
+  first waits that long and a second more.
+- Throttling is waited out for as long as Retry-After says, up to a day. A 429 without it waits a
+  whole window. After eight failed tries at one query, the backfill stops.
+- A run that's missing or malformed is refused only if the historian can still list runs, and then
+  gives a second bad answer.
+- These stop the backfill, and refuse nothing: a malformed list, an id that isn't printable text, a
+  redirect, a refused token, a reply over 256 MiB, and broken JSON that has no stated length, since
+  it may have been cut short.
+- A rerun with an earlier `--from` adds the older runs at the end of the file.
+- A last row that has no line ending is taken to be torn, and is dropped. A file with any other
+  damage, or with another header, is left alone, and the backfill doesn't start.
+- An id that a spreadsheet would run as a formula is written with a `'` before it.
+- A second backfill into the same file exits with 4 at once.

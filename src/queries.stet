@@ -49,7 +49,7 @@ pub fn Connection.new(site: web.Site, auth: web.Auth?, limit: RequestLimit) -> C
   Connection { api: web.Client { site, auth, timeout: 60s, network }, limit }
 }
 
-pub fn Connection.send_in_turn(self, path: Url) -> web.SendResult fails Unavailable {
+fn Connection.send_in_turn(self, path: Url) -> web.SendResult fails Unavailable {
   claim before web.Client.send(_, _, _) { rate_limit.wait_for_turn returned _ }
   claim web.Client.send.calls.size <= 1
 
