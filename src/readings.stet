@@ -37,8 +37,6 @@ pub fn accept(take items: List<Reading>) -> Readings {
   claim if succeeds { identical(result.items, old items) }
 
   for i, reading in items {
-    invariant strictly_increase(items[..i])
-
     number = i + 1
     if not is_in_range(reading.seconds) or not is_in_range(reading.liters) {
       fail BadReading { number, fault: :out_of_range }

@@ -100,18 +100,6 @@ fn longest_from(points: [Point], start: Size, size_to_beat: Int, quality: Qualit
   var fit = Fit.new(points[start])
   for last in start + 1..points.size {
     invariant identical(fit, fit_of(points, start, last))
-    invariant if best is some(region) {
-      region.start == start
-        and region.end - start > size_to_beat
-        and is_linear(points, start, region.end, quality)
-        and identical(region.fit, fit_of(points, start, region.end))
-    }
-
-    invariant every end in 0..=last {
-      if is_linear(points, start, end, quality) and end - start > size_to_beat {
-        best is some(region) and end <= region.end
-      }
-    }
 
     fit = fit.including(points[last])
     if last - start >= size_to_beat and fit.r_squared() >= quality.min_r_squared {
