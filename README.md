@@ -54,15 +54,15 @@ Proved:
   that has enough points and a high enough R².
 - A run with no such region is refused. When a run is refused for its readings, its conditions or its
   curve, there really is a fault of that kind.
-- A backfill records runs oldest first, records none that it knows to be finished, and ends well
-  only when every run that was listed is finished.
-- Every query, including a retry, waits for a turn of its own. The gap between turns is worked out
-  so that one query more than the limit can't fit in a window.
+- A backfill records runs oldest first, records none that it knows to be finished, and reports
+  success only when every run that was listed is finished.
+- Every query, including a retry, waits for a turn of its own, and is followed by a pause. With
+  pauses of that length, one query more than the limit can't fit in a window.
 
 Only tested:
 - The formulas for t/V, slope, R² and the correction, against published values and a reference in
   Python.
-- That the turns really are that gap apart, so that the historian sees no more than its limit
+- That the rate limiter keeps to those pauses, so that the historian sees no more than its limit
   through throttling, slow networks, kills and reruns. This supposes that a query arrives before its
   60 s timeout or never, and within a second if the tool is killed as it sends it.
 - Reading the historian's replies, and telling an outage from a bad run.

@@ -46,6 +46,9 @@ fn correction(celsius: F64, kilopascals: F64) -> F64 {
 // A reading with no volume has no t/V, so it's left out too.
 fn after_transient(items: [Reading], transient: Duration) -> List<Reading> {
   claim every reading in result { reading.seconds > transient.float_seconds() }
+  claim every reading in items {
+    if reading.seconds > transient.float_seconds() and reading.liters > 0.0 { result.has(reading) }
+  }
 
   items.filter(reading => reading.seconds > transient.float_seconds() and reading.liters > 0.0)
 }

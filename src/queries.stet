@@ -52,6 +52,7 @@ pub fn Connection.new(site: web.Site, auth: web.Auth?, limit: RequestLimit) -> C
 fn Connection.send_in_turn(self, path: Url) -> web.SendResult fails Unavailable {
   claim before web.Client.send(_, _, _) { rate_limit.wait_for_turn returned _ }
   claim web.Client.send.calls.size <= 1
+  claim after web.Client.send(_, _, _) returned _ { Turns.pause(@limit.gap()) called }
 
   rate_limit.wait_for_turn(Turns) catch _ { fail Unavailable { reason: "the wait was canceled" } }
   sent = @api.send(path, web.Request { max_body: max_reply_bytes })
