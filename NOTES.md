@@ -39,8 +39,8 @@
 - A run that's missing or malformed is refused only if the historian can still list runs, and then
   gives a second bad answer.
 - These stop the backfill, and refuse nothing: a malformed list, an id that isn't printable text, a
-  redirect, a refused token, a reply over 256 MiB, and broken JSON that has no stated length, since
-  it may have been cut short.
+  redirect, a refused token, a reply over 256 MiB, and a second answer for a run that isn't a record
+  at all, such as a web page, an error in JSON, or JSON that's cut short.
 - A rerun with an earlier `--from` adds the older runs at the end of the file.
 - A last row that has no line ending is taken to be torn, and is dropped. A file with any other
   damage, or with another header, is left alone, and the backfill doesn't start.

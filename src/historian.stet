@@ -54,26 +54,44 @@ fn get_page(connection: Connection, days: Days, cursor: Str) -> Page fails Unava
 
 // A refusal is final, but a gateway in front of a historian that's down may answer every query with
 // a 404 or a maintenance page. So a run is unusable only if the historian can still list runs, and
-// then gives a second bad answer.
+// then gives a second bad answer. An answer that isn't a record never counts against the run.
 pub fn fetch_run(connection: Connection, run: ListedRun) -> Fetched fails Unavailable {
-  if get_run(connection, run.id) is :usable(found) { return :usable(found) }
+  if get_run(connection, run.id) is :whole(found) { return :usable(found) }
   day = time.date(run.started_at)
   _ = get_page(connection, Days { first: day, last: day }, "")
-  get_run(connection, run.id)
+  match get_run(connection, run.id) {
+    :whole(found) => :usable(found)
+    :damaged(fault) => :unusable("its record is malformed: {fault}")
+    :missing => :unusable("the historian has no readings for it")
+    :not_a_record => fail Unavailable { reason: "its reply isn't a run's record" }
+  }
 }
 
-fn get_run(connection: Connection, id: Str) -> Fetched fails Unavailable {
-  body = connection.get("/readings?run={id}")
-    else return :unusable("the historian has no readings for it")
+// What the historian said when it was asked for one run.
+type Answer = whole(Run) | damaged(Text) | missing | not_a_record
+
+fn get_run(connection: Connection, id: Str) -> Answer fails Unavailable {
+  body = connection.get("/readings?run={id}") else return :missing
+  read_answer(body)
+}
+
+fn read_answer(body: [u8]) -> Answer {
   reply = json.decode<RunReply>(body) catch e {
-    return :unusable("its record is malformed: {describe(e)}")
+    return if is_record(body) { :damaged(describe(e)) } else { :not_a_record }
   }
 
-  :usable(Run {
+  :whole(Run {
     celsius: reply.temperature_c,
     kilopascals: reply.pressure_kpa,
     readings: reply.readings.map(item => Reading { seconds: item.time_s, liters: item.volume_l }),
   })
+}
+
+// This is lenient, since a record with a bare NaN or a stray byte in it is still a record.
+fn is_record(body: [u8]) -> Bool {
+  strict = json.make_strict(body.utf8_lossy(), :null)
+  reply = json.parse_with(strict, json.Options { allow_duplicates: true }) catch _ { return false }
+  ["temperature_c", "pressure_kpa", "readings"].any(name => reply.root().get(name) is not none)
 }
 
 fn describe(error: json.Error) -> Text {

@@ -124,3 +124,18 @@ test "a gateway's error page isn't blamed on the run" {
   expect fetch([(ask_run, status, "<html>"), (list_day, 200, no_runs), (ask_run, 200, good_run)])
     == "18.5 207 [(30, 0.5)]"
 }
+
+test "a reply that isn't a record never counts against the run" {
+  page = each("<html>down</html>", "", "null", "[]", `{}`, `{"error":"down"}`, good_run[..40])
+  expect fetch([(ask_run, 200, page), (list_day, 200, no_runs), (ask_run, 200, page)])
+    == "unavailable: its reply isn't a run's record"
+}
+
+test "a record is known for one even if it isn't strict JSON" {
+  body = each(
+    concat([`{"unit":"`, [0xb0], `C",`, good_run[1..]]),
+    concat([`{"temperature_c":19,`, good_run[1..]]),
+    concat([good_run.replace("0.5", "-Infinity")]),
+  )
+  expect read_answer(body) is :damaged(_)
+}

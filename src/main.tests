@@ -136,6 +136,27 @@ test "an outage stops the backfill, and refuses nothing" {
   })
 }
 
+test "an error page in place of the readings refuses nothing, though runs can be listed" {
+  page: Text = each("<html>down</html>", `{"error":"down"}`, "")
+  with_tool(() => {
+    set_peer_behavior("historian", Behavior {
+      path: "/readings",
+      response: :status(200),
+      body: page,
+    })
+
+    expect run_command(command()) == CommandResult {
+      exit_code: 3,
+      stderr: "fouling: can't use the historian: at run z: its reply isn't a run's record\n",
+    }
+
+    expect read_file("out.csv") == header
+
+    set_peer("historian", :ok)
+    expect run_command(command()).exit_code == 0 and read_file("out.csv") == all_rows
+  })
+}
+
 test "the engineer chooses what counts as a linear region" {
   (options, result) = each(
     ("--transient 0s", "ok,2.000000,1.000000,11,42,682,"),
