@@ -3,6 +3,10 @@
 ## Open questions about the spec
 - **Which historian?** The spec names no product or API, so the tool speaks a small JSON API of its
   own, which README.md gives. A real historian needs an adapter, or a change to src/historian.stet.
+- **Is a run missing, or is the historian down?** Both can give a 404. A run is taken to be missing
+  only while another run is being served, so a date range with nothing but missing runs stops the
+  backfill. An outage that gives 404s for just some runs, or well-formed records with false contents,
+  can't be told from the truth, and those runs are refused.
 - **How long is the initial transient?** The spec doesn't say how to find its end. It's a length of
   time that the engineer gives, 60 s by default.
 - **What is the required quality, and the minimum number of points?** R² of at least 0.99, and 10
@@ -36,8 +40,10 @@
   first waits that long and a second more.
 - Throttling is waited out for as long as Retry-After says, up to a day. A 429 without it waits a
   whole window. After eight failed tries at one query, the backfill stops.
-- A run that's missing or malformed is refused only if the historian can still list runs, and then
-  gives a second bad answer.
+- A run whose record is malformed, but has some measurement in it, is refused at the second answer.
+- A run is missing if it gets a 404, a 410, or a malformed record with no measurement. It's refused
+  only if another run's record is served between two such answers. Up to eight others in the date
+  range are tried, even finished ones. If none is served, the backfill stops.
 - These stop the backfill, and refuse nothing: a malformed list, an id that isn't printable text, a
   redirect, a refused token, a reply over 256 MiB, and a second answer for a run that isn't a record
   at all, such as a web page, an error in JSON, or JSON that's cut short.

@@ -1,6 +1,6 @@
 // Takes runs from the historian to the results file, oldest first.
 import ./fouling { Criteria }
-import ./historian { ListedRun }
+import ./historian { Fetched, ListedRun }
 import ./queries { Connection, Unavailable }
 import ./results { Outcome, Results }
 
@@ -24,12 +24,14 @@ pub fn process(
   }
 
   var tally = Tally {}
-  for run in oldest_first(listed) {
+  runs = oldest_first(listed)
+  for run in runs {
     if output.finished.has(run.id) { continue }
-    outcome = outcome_of(connection, run, criteria) catch e {
+    fetched = historian.fetch_run(connection, run, runs) catch e {
       fail Unavailable { reason: "at run {run.id}: {e.reason}" }
     }
 
+    outcome = outcome_of(fetched, criteria)
     output.record(run, outcome)
     match outcome {
       :indexed(index) => {
@@ -51,8 +53,8 @@ fn oldest_first(listed: [ListedRun]) -> List<ListedRun> {
   listed.sorted_by(run => (run.started_at, run.id[..]))
 }
 
-fn outcome_of(connection: Connection, run: ListedRun, criteria: Criteria) -> Outcome {
-  match historian.fetch_run(connection, run) {
+fn outcome_of(fetched: Fetched, criteria: Criteria) -> Outcome {
+  match fetched {
     :unusable(reason) => :refused(reason)
     :usable(found) => {
       index = fouling.assess(found, criteria) catch refusal {

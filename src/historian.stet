@@ -22,6 +22,9 @@ data Page is Json { runs: List<ListedRun>, next: Text? }
 data RunReply is Json { temperature_c: F64, pressure_kpa: F64, readings: List<ReadingReply> }
 data ReadingReply is Json { time_s: F64, volume_l: F64 }
 
+// How many other runs are asked for, to tell a missing run from an outage.
+const max_witnesses = 8
+
 // Returns the runs that started on these days, in the historian's order.
 pub fn list_runs(connection: Connection, days: Days) -> List<ListedRun> fails Unavailable {
   var runs = List<ListedRun>(), cursors = Set<Text>(), cursor = ""
@@ -52,22 +55,44 @@ fn get_page(connection: Connection, days: Days, cursor: Str) -> Page fails Unava
   }
 }
 
-// A refusal is final, but a gateway in front of a historian that's down may answer every query with
-// a 404 or a maintenance page. So a run is unusable only if the historian can still list runs, and
-// then gives a second bad answer. An answer that isn't a record never counts against the run.
-pub fn fetch_run(connection: Connection, run: ListedRun) -> Fetched fails Unavailable {
-  if get_run(connection, run.id) is :whole(found) { return :usable(found) }
-  day = time.date(run.started_at)
-  _ = get_page(connection, Days { first: day, last: day }, "")
+// A refusal is final, and the historian's readings may be down while its list of runs works. So a
+// run is unusable only after a second bad answer, and only with evidence that readings are being
+// served: measurements in the run's own damaged record, or else in another run's.
+pub fn fetch_run(connection: Connection, run: ListedRun, listed: [ListedRun]) -> Fetched
+    fails Unavailable {
+  first = get_run(connection, run.id)
+  if first is :whole(found) { return :usable(found) }
+  is_serving = first is :missing and serves_another(connection, run, listed)
   match get_run(connection, run.id) {
     :whole(found) => :usable(found)
     :damaged(fault) => :unusable("its record is malformed: {fault}")
-    :missing => :unusable("the historian has no readings for it")
+    :missing if is_serving => :unusable("the historian has no readings for it")
+    :missing => fail Unavailable {
+      reason: "it has no readings for this run, and gave none for any other, so it may be down",
+    }
     :not_a_record => fail Unavailable { reason: "its reply isn't a run's record" }
   }
 }
 
-// What the historian said when it was asked for one run.
+fn serves_another(connection: Connection, run: ListedRun, listed: [ListedRun]) -> Bool
+    fails Unavailable {
+  for other in witnesses(run, listed) {
+    if get_run(connection, other.id) is :whole(_) | :damaged(_) { return true }
+  }
+
+  false
+}
+
+// Picks a few other runs from across the list, so that an outage doesn't cost a query for every
+// run. The last comes first, since a historian drops its oldest readings first.
+fn witnesses(run: ListedRun, listed: [ListedRun]) -> List<ListedRun> {
+  others = listed.filter(other => other.id != run.id).reversed()
+  count = min(others.size, max_witnesses)
+  List.filled_by(count, i => others[i * others.size / count])
+}
+
+// What the historian said when it was asked for one run. A `damaged` record holds its fault, and
+// has at least one measurement. A record with none is `missing`.
 type Answer = whole(Run) | damaged(Text) | missing | not_a_record
 
 fn get_run(connection: Connection, id: Str) -> Answer fails Unavailable {
@@ -76,10 +101,7 @@ fn get_run(connection: Connection, id: Str) -> Answer fails Unavailable {
 }
 
 fn read_answer(body: [u8]) -> Answer {
-  reply = json.decode<RunReply>(body) catch e {
-    return if is_record(body) { :damaged(describe(e)) } else { :not_a_record }
-  }
-
+  reply = json.decode<RunReply>(body) catch e { return classify_malformed(body, e) }
   :whole(Run {
     celsius: reply.temperature_c,
     kilopascals: reply.pressure_kpa,
@@ -88,10 +110,15 @@ fn read_answer(body: [u8]) -> Answer {
 }
 
 // This is lenient, since a record with a bare NaN or a stray byte in it is still a record.
-fn is_record(body: [u8]) -> Bool {
+fn classify_malformed(body: [u8], error: json.Error) -> Answer {
   strict = json.make_strict(body.utf8_lossy(), :null)
-  reply = json.parse_with(strict, json.Options { allow_duplicates: true }) catch _ { return false }
-  ["temperature_c", "pressure_kpa", "readings"].any(name => reply.root().get(name) is not none)
+  options = json.Options { allow_duplicates: true }
+  reply = json.parse_with(strict, options) catch _ { return :not_a_record }
+  has_measurement = reply.at("temperature_c").has_value()
+    or reply.at("pressure_kpa").has_value()
+    or reply.at("readings").item(0).has_value()
+  if has_measurement { return :damaged(describe(error)) }
+  if reply.root().get("readings") is none { :not_a_record } else { :missing }
 }
 
 fn describe(error: json.Error) -> Text {

@@ -16,8 +16,6 @@ const march = Days {
 const good_run =
   `{"temperature_c":18.5,"pressure_kpa":207,"readings":[{"time_s":30,"volume_l":0.5}]}`
 
-const no_runs = `{"runs":[]}`
-
 // Runs `program` against a historian that expects exactly these queries, and gives each one this
 // status and body.
 fn scripted(
@@ -91,11 +89,20 @@ test "a malformed list isn't taken for a short one" {
 // ## Fetching a run
 
 const ask_run = "/readings?run=RO%201%2F7"
-const list_day = "/runs?from=2024-03-01&to=2024-03-01"
+const ask_newest = "/readings?run=newest"
+const ask_older = "/readings?run=older"
 
-fn fetch(script: [(Str, Int, Str)]) -> Text {
-  listed = ListedRun { id: "RO 1/7", started_at: march.first.start_of_day() }
-  scripted(script, connection => match fetch_run(connection, listed) {
+const may_be_down =
+  "unavailable: it has no readings for this run, and gave none for any other, so it may be down"
+
+fn listed_run(id: Text) -> ListedRun {
+  ListedRun { id: RunId(id), started_at: march.first.start_of_day() }
+}
+
+// Fetches one run, from a list in which `others` come after it.
+fn fetch(script: [(Str, Int, Str)], others: [Text] = ["older", "newest"]) -> Text {
+  listed = [listed_run("RO 1/7")] + others.map(id => listed_run(id))
+  scripted(script, connection => match fetch_run(connection, listed[0], listed) {
     :usable(run) => "{run.celsius} {run.kilopascals} {run.readings.map(r => (r.seconds, r.liters))}"
     :unusable(reason) => reason
   })
@@ -105,29 +112,60 @@ test "a run's conditions and readings are fetched with one query" {
   expect fetch([(ask_run, 200, good_run)]) == "18.5 207 [(30, 0.5)]"
 }
 
-test "a run is unusable if a working historian twice gives no good record of it" {
-  (status, body, reason) = each(
-    (404, "", "the historian has no readings for it"),
-    (200, `{"temperature_c":20,"readings":[]}`, "its record is malformed: pressure_kpa is needed"),
-    (200, good_run.replace("0.5", "null")[..], "its record is malformed: readings[0].volume_l"),
-    (200, good_run.replace("0.5", "NaN")[..], "its record is malformed: "),
-    (200, good_run.replace("0.5", "1e999")[..], "its record is malformed: "),
+test "a run is unusable if its record is damaged twice, even if it's the only run" {
+  (body, reason) = each(
+    (`{"temperature_c":20,"readings":[]}`, "its record is malformed: pressure_kpa is needed"),
+    (`{"pressure_kpa":200}`, "its record is malformed: temperature_c is needed"),
+    (`{"readings":[{"time_s":30,"volume_l":0.5}]}`, "its record is malformed: temperature_c"),
+    (good_run.replace("0.5", "null")[..], "its record is malformed: readings[0].volume_l"),
+    (good_run.replace("0.5", "NaN")[..], "its record is malformed: "),
+    (good_run.replace("0.5", "1e999")[..], "its record is malformed: "),
   )
-  expect fetch([(ask_run, status, body), (list_day, 200, no_runs), (ask_run, status, body)])
-    .starts_with(reason)
+  expect fetch([(ask_run, 200, body), (ask_run, 200, body)], others: []).starts_with(reason)
 }
 
-test "a gateway's error page isn't blamed on the run" {
-  status = each(200, 404)
-  expect fetch([(ask_run, status, "<html>"), (list_day, status, "<html>")])
-    .starts_with("unavailable")
-  expect fetch([(ask_run, status, "<html>"), (list_day, 200, no_runs), (ask_run, 200, good_run)])
+// These are the ways in which a historian may say that it has nothing for a run.
+const no_readings: [(Int, Str)] = [
+  (404, ""),
+  (410, ""),
+  (200, `{"readings":[]}`),
+  (200, `{"temperature_c":null,"pressure_kpa":null,"readings":null}`),
+]
+
+test "a run is unusable if it's missing both before and after another run is served" {
+  (status, body) = each(no_readings)
+  expect fetch([
+    (ask_run, status, body),
+    (ask_newest, status, body),
+    (ask_older, 200, each(good_run, `{"temperature_c":20}`)),
+    (ask_run, status, body),
+  ]) == "the historian has no readings for it"
+}
+
+test "a missing run isn't blamed if no other run is served" {
+  (status, body) = each(no_readings)
+  expect fetch([
+    (ask_run, status, body),
+    (ask_newest, status, body),
+    (ask_older, 200, "<html>"),
+    (ask_run, status, body),
+  ]) == may_be_down
+  expect fetch([(ask_run, status, body), (ask_run, status, body)], others: []) == may_be_down
+  expect fetch([(ask_run, 200, "<html>"), (ask_run, status, body)]) == may_be_down
+}
+
+test "a run that's served at the second try is usable" {
+  first = each("<html>", `{"temperature_c":20}`)
+  expect fetch([(ask_run, 200, first), (ask_run, 200, good_run)]) == "18.5 207 [(30, 0.5)]"
+  expect fetch([(ask_run, 404, "<html>"), (ask_newest, 200, good_run), (ask_run, 200, good_run)])
     == "18.5 207 [(30, 0.5)]"
 }
 
-test "a reply that isn't a record never counts against the run" {
+test "a reply that isn't a record never counts against the run, even while others are served" {
   page = each("<html>down</html>", "", "null", "[]", `{}`, `{"error":"down"}`, good_run[..40])
-  expect fetch([(ask_run, 200, page), (list_day, 200, no_runs), (ask_run, 200, page)])
+  expect fetch([(ask_run, 200, page), (ask_run, 200, page)])
+    == "unavailable: its reply isn't a run's record"
+  expect fetch([(ask_run, 404, ""), (ask_newest, 200, good_run), (ask_run, 200, page)])
     == "unavailable: its reply isn't a run's record"
 }
 
@@ -138,4 +176,10 @@ test "a record is known for one even if it isn't strict JSON" {
     concat([good_run.replace("0.5", "-Infinity")]),
   )
   expect read_answer(body) is :damaged(_)
+}
+
+test "only eight other runs are tried, from across the list" {
+  listed = List.filled_by(801, i => listed_run("{i}"))
+  expect witnesses(listed[0], listed).map(run => "{run.id}").join(" ")
+    == "800 700 600 500 400 300 200 100"
 }

@@ -137,17 +137,21 @@ test "an outage stops the backfill, and refuses nothing" {
 }
 
 test "an error page in place of the readings refuses nothing, though runs can be listed" {
-  page: Text = each("<html>down</html>", `{"error":"down"}`, "")
+  not_a_record = "its reply isn't a run's record"
+  may_be_down = "it has no readings for this run, and gave none for any other, so it may be down"
+  (status, page, reason) = each(
+    (200, "<html>down</html>", not_a_record),
+    (200, `{"error":"down"}`, not_a_record),
+    (200, "", not_a_record),
+    (200, `{"error":"down","readings":[]}`, may_be_down),
+    (404, "<html>down</html>", may_be_down),
+  )
+  outage = Behavior { path: "/readings", response: :status(status), body: "{page}" }
   with_tool(() => {
-    set_peer_behavior("historian", Behavior {
-      path: "/readings",
-      response: :status(200),
-      body: page,
-    })
-
+    set_peer_behavior("historian", outage)
     expect run_command(command()) == CommandResult {
       exit_code: 3,
-      stderr: "fouling: can't use the historian: at run z: its reply isn't a run's record\n",
+      stderr: "fouling: can't use the historian: at run z: {reason}\n",
     }
 
     expect read_file("out.csv") == header
