@@ -24,8 +24,13 @@ const second_page = `
 
 // A run that follows the law of cake filtration, with a reading at each of these volumes.
 fn record(slope: Int, kilopascals: Int, liters: [Int]) -> FakeResponse {
-  readings = liters.map(v => "\{\"time_s\":{v * (40 + slope * v)},\"volume_l\":{v}\}").join(",")
-  body = "\{\"temperature_c\":20,\"pressure_kpa\":{kilopascals},\"readings\":[{readings}]\}"
+  curve(liters.map(v => (v, 40 + slope * v)), kilopascals: kilopascals)
+}
+
+// A run that has these points, each of which is V and t/V.
+fn curve(points: [(Int, Int)], celsius: Int = 20, kilopascals: Int = 200) -> FakeResponse {
+  readings = points.map(((v, height)) => "\{\"time_s\":{v * height},\"volume_l\":{v}\}").join(",")
+  body = "\{\"temperature_c\":{celsius},\"pressure_kpa\":{kilopascals},\"readings\":[{readings}]\}"
   FakeResponse { body }
 }
 
@@ -33,6 +38,7 @@ shared type FakeHistorian {
   arrivals: List<MonotonicTime> = [],
   fetched: List<Text> = [],
   token: Text? = none,
+  record_of_z: FakeResponse? = none,  // in place of its usual one
 }
 
 FakeHistorian is Peers {
@@ -49,7 +55,7 @@ FakeHistorian is Peers {
     @fetched.push(id)
     twelve = List.filled_by(12, i => i)
     match id {
-      "z" => record(2, 200, twelve)
+      "z" => @record_of_z else record(2, 200, twelve)
       "b" => record(2, 200, [1, 2, 2])
       "c" => record(3, 100, twelve)
       else => FakeResponse { status: 404 }
@@ -174,6 +180,46 @@ test "the engineer chooses what counts as a linear region" {
     expect run_command(command("{march} {options}")).exit_code == 0
     expect read_file("out.csv")?.lines().get(1) == "z,2024-03-01T08:00:00.000Z,{result}"
   })
+}
+
+// Returns what the tool writes for this record, from the status on.
+fn result_for(reply: FakeResponse, options: Str = "") -> Text {
+  Peers.record_of_z = reply
+  write_file("out.csv", header)
+  expect run_command(command("{march.replace("03-31", "03-01")} {options}")).exit_code == 0
+  rows = read_file("out.csv") else panic("there are no results")
+  rows.trim_prefix("{header}z,2024-03-01T08:00:00.000Z,").trim_suffix("\n")
+}
+
+// The slopes and the values of R² are from Python's statistics module.
+test "--min-r2 decides the region, and the row has that region's own R²" {
+  heights = [100, 111, 119, 131, 140, 149, 161, 170, 179, 191, 215, 260]
+  bent = curve(List.filled_by(heights.size, i => (i + 1, heights[i])))
+  (options, result) = each(
+    ("--min-r2 0.9", "ok,12.384615,0.933763,12,100,3120,"),
+    ("--min-r2 0.98", "ok,10.672727,0.987473,11,100,2365,"),
+    ("", "ok,9.993939,0.999164,10,100,1910,"),
+    (
+      "--min-r2 0.9999",
+      "refused,,,,,,no region of 10 or more points fits a line with R2 of at least 0.9999",
+    ),
+  )
+  with_tool(() => { expect result_for(bent, options) == result })
+}
+
+test "a refusal's row says what's wrong with the run" {
+  line = List.filled_by(12, i => (i + 1, 100 + i))
+  (reply, reason) = each(
+    (curve([(-1, 100)]), "reading 1 has a time or a volume that is negative or out of range"),
+    (curve([(1, 100), (1, 101)]), "reading 2 has a volume that doesn't increase"),
+    (curve(line, celsius: 101), "the temperature isn't from 0 to 100 C"),
+    (curve(line, kilopascals: 0), `"the pressure is zero, negative or out of range"`),
+    (
+      curve(line.map(((v, height)) => (v, 300 - height))),
+      `"t/V falls across the longest linear region, so the index would be negative"`,
+    ),
+  )
+  with_tool(() => { expect result_for(reply) == "refused,,,,,,{reason}" })
 }
 
 test "the token is sent if there is one" {
