@@ -27,6 +27,46 @@ pub type Refusal =
   | no_linear_region
   | falling_line
 
+// These spec functions say what the answer has to be. They repeat the formulas on purpose, and call
+// none of this module's code, so that a slip there can't change both.
+pub spec fn settled_readings(run: Run, criteria: Criteria) -> [Reading] {
+  run.readings.filter(
+    reading => reading.seconds > criteria.transient.float_seconds() and reading.liters > 0.0
+  )
+}
+
+pub spec fn curve_of(run: Run, criteria: Criteria) -> [Point] {
+  settled_readings(run, criteria)
+    .map(reading => Point { x: reading.liters, y: reading.seconds / reading.liters })
+}
+
+pub spec fn is_index_of(index: Index, run: Run, criteria: Criteria) -> Bool {
+  settled = settled_readings(run, criteria)
+  linear = index.region
+  warmth = (run.celsius + 42.5) / 62.5
+  readings.strictly_increase(run.readings)
+    and 0.0 <= run.celsius <= 100.0
+    and 1e-30 <= run.kilopascals <= 1e30
+    and region.is_longest_linear(curve_of(run, criteria), linear, criteria.quality)
+    and identical(index.first, settled[linear.start])
+    and identical(index.last, settled[linear.end - 1])
+    and index.value == linear.fit.slope() * (warmth * warmth.sqrt() * (run.kilopascals / 200.0))
+}
+
+pub spec fn is_fault_of(refusal: Refusal, run: Run, criteria: Criteria) -> Bool {
+  curve = curve_of(run, criteria)
+  match refusal {
+    :bad_reading(bad) => readings.is_fault_in(bad, run.readings)
+    :bad_temperature => not (0.0 <= run.celsius <= 100.0)
+    :bad_pressure => not (1e-30 <= run.kilopascals <= 1e30)
+    :too_few_points(count) => count == curve.size and count < criteria.quality.min_points
+    :no_linear_region => not region.has_linear(curve, criteria.quality)
+    :falling_line => any linear: Region {
+      region.is_longest_linear(curve, linear, criteria.quality) and not (linear.fit.slope() >= 0.0)
+    }
+  }
+}
+
 const reference_celsius = 20.0
 const reference_kilopascals = 200.0
 
@@ -58,28 +98,18 @@ fn plot(items: [Reading]) -> List<Point> {
 }
 
 pub fn assess(run: Run, criteria: Criteria) -> Index fails Refusal {
-  spec curve = plot(after_transient(run.readings, criteria.transient))
-  claim if succeeds { readings.strictly_increase(run.readings) }
-  claim if succeeds {
-    region.is_longest_linear(curve, result.region, criteria.quality)
-  }
+  claim if succeeds { is_index_of(result, run, criteria) }
+  claim if fails Refusal(reason) { is_fault_of(reason, run, criteria) }
+  claim if not region.has_linear(curve_of(run, criteria), criteria.quality) { fails }
 
+  // An engineer who checks the evidence for an index finds it in the run, and good enough.
   claim if succeeds {
-    result.value == result.region.fit.slope() * correction(run.celsius, run.kilopascals)
-  }
-
-  claim if not region.has_linear(curve, criteria.quality) { fails }
-  claim if fails Refusal(reason) {
-    match reason {
-      :bad_reading(_) => not readings.are_acceptable(run.readings)
-      :bad_temperature => not (0.0 <= run.celsius <= 100.0)
-      :bad_pressure => not (1e-30 <= run.kilopascals <= 1e30)
-      :too_few_points(_) | :no_linear_region => not region.has_linear(curve, criteria.quality)
-      :falling_line => any linear: Region {
-        region.is_longest_linear(curve, linear, criteria.quality)
-          and not (linear.fit.slope() >= 0.0)
-      }
-    }
+    run.readings.any(reading => identical(reading, result.first))
+      and run.readings.any(reading => identical(reading, result.last))
+      and result.first.seconds > criteria.transient.float_seconds()
+      and result.last.seconds > criteria.transient.float_seconds()
+      and result.region.end - result.region.start >= criteria.quality.min_points
+      and result.region.fit.r_squared() >= criteria.quality.min_r_squared
   }
 
   accepted = readings.accept(run.readings) catch bad { fail Refusal.bad_reading(bad) }

@@ -27,6 +27,16 @@ pub table Fault         | description: Str {
 // `number` counts from 1.
 pub data BadReading { number: Int, fault: Fault }
 
+// The reading that's named has the fault that's named.
+pub spec fn is_fault_in(bad: BadReading, items: [Reading]) -> Bool {
+  at = bad.number - 1
+  0 <= at < items.size and match bad.fault {
+    :out_of_range => not (is_in_range(items[at].seconds) and is_in_range(items[at].liters))
+    :time_not_increasing => at > 0 and items[at].seconds <= items[at - 1].seconds
+    :volume_not_increasing => at > 0 and items[at].liters <= items[at - 1].liters
+  }
+}
+
 // No instrument comes near these bounds. They keep the sums of squares in a line's fit from
 // overflowing or vanishing, and they catch the huge values that stand for a failed sensor.
 pub fn is_in_range(value: F64) -> Bool { value == 0.0 or 1e-30 <= value <= 1e30 }
@@ -35,6 +45,7 @@ pub fn is_in_range(value: F64) -> Bool { value == 0.0 or 1e-30 <= value <= 1e30 
 pub fn accept(take items: List<Reading>) -> Readings {
   claim succeeds == are_acceptable(old items)
   claim if succeeds { identical(result.items, old items) }
+  claim if fails BadReading(bad) { is_fault_in(bad, old items) }
 
   for i, reading in items {
     number = i + 1

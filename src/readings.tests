@@ -27,3 +27,13 @@ test "a value that no instrument gives is refused" {
   expect accept_pairs([(value, 1.0)]) fails BadReading { number: 1, fault: :out_of_range }
   expect accept_pairs([(1.0, value)]) fails BadReading { number: 1, fault: :out_of_range }
 }
+
+// The claims call `is_in_range` too, so only a test can hold its bounds.
+test is_in_range {
+  0.0      => true
+  1e-30    => true
+  1e30     => true
+  0.99e-30 => false
+  1.01e30  => false
+  -1e-30   => false
+}
