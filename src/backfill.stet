@@ -1,11 +1,25 @@
 // Takes runs from the historian to the results file, oldest first.
-import ./fouling { Criteria }
+import ./fouling { Criteria, Refusal }
 import ./historian { Fetched, ListedRun }
 import ./queries { Connection, Unavailable }
 import ./results { Outcome, Results }
 
 // How many runs this backfill has finished, in each way.
 pub data Tally { indexed: Int = 0, refused: Int = 0 }
+
+pub spec fn is_outcome_of(outcome: Outcome, fetched: Fetched, criteria: Criteria) -> Bool {
+  opaque
+
+  match fetched {
+    :unusable(reason) => outcome is :refused(written) and written == reason
+    :usable(run) => match outcome {
+      :indexed(index) => fouling.is_index_of(index, run, criteria)
+      :refused(written) => any refusal: Refusal {
+        fouling.is_fault_of(refusal, run, criteria) and written == refusal.explain(criteria)
+      }
+    }
+  }
+}
 
 // Skips the runs that have a result. If the historian or the file fails, it stops at that run, so
 // that a rerun starts there.
@@ -17,6 +31,14 @@ pub fn process(
 ) -> Tally {
   claim before Results.record(_, run, _) {
     every Results.record(_, earlier, _) returned _ { earlier.started_at <= run.started_at }
+  }
+
+  // Each run is recorded with the assessment of what was just fetched for that same run.
+  claim before Results.record(_, run, outcome) {
+    listed.has(run)
+      and last historian.fetch_run(_, asked, _) returned fetched
+      and asked == run
+      and is_outcome_of(outcome, fetched, criteria)
   }
 
   claim if succeeds {
@@ -54,6 +76,8 @@ fn oldest_first(listed: [ListedRun]) -> List<ListedRun> {
 }
 
 fn outcome_of(fetched: Fetched, criteria: Criteria) -> Outcome {
+  claim is_outcome_of(result, fetched, criteria)
+
   match fetched {
     :unusable(reason) => :refused(reason)
     :usable(found) => {
