@@ -40,6 +40,13 @@ pub fn Results.record(edit self, run: ListedRun, outcome: Outcome) fails io.Erro
   // No run gets a second row.
   proved require not @finished.has(run.id)
 
+  // A run counts as finished only once its row has been added and synced.
+  claim if succeeds { @file.added == old @file.added + row(run, outcome).bytes }
+  claim if succeeds { @file.synced_size == @file.size }
+  claim every id: Text {
+    @finished.has(id) == ((old @finished).has(id) or (succeeds and id == run.id))
+  }
+
   @file.add(row(run, outcome))
   @file.sync()
   @finished.add(run.id)
@@ -79,7 +86,32 @@ fn run_in(line: Str) -> Text? {
   csv.unescape_formula(cells[0])
 }
 
+// What belongs in each of the header's columns, counting from 0.
+spec fn cell_under(column: Int, run: ListedRun, outcome: Outcome) -> Str {
+  match (column, outcome) {
+    (0, _) => run.id
+    (1, _) => "{run.started_at}"
+    (2, :indexed(_)) => "ok"
+    (2, :refused(_)) => "refused"
+    (3, :indexed(index)) => index.value.to_fixed(6)
+    (4, :indexed(index)) => index.region.fit.r_squared().to_fixed(6)
+    (5, :indexed(index)) => "{index.region.end - index.region.start}"
+    (6, :indexed(index)) => "{index.first.seconds}"
+    (7, :indexed(index)) => "{index.last.seconds}"
+    (8, :refused(reason)) => printf.replace_control_chars(reason)
+    else => ""
+  }
+}
+
 fn row(run: ListedRun, outcome: Outcome) -> Text {
+  claim before csv.Writer.write_cell(_, cell) {
+    column = csv.Writer.write_cell.calls.size
+    column < column_count and cell == cell_under(column, run, outcome)
+  }
+
+  claim csv.Writer.write_cell.calls.size == column_count
+  claim last csv.Writer.take_text returned text and result == text
+
   cells: List<Text> = match outcome {
     :indexed(index) => [
       "ok",
