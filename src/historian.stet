@@ -60,6 +60,22 @@ fn get_page(connection: Connection, days: Days, cursor: Str) -> Page fails Unava
 // served: measurements in the run's own damaged record, or else in another run's.
 pub fn fetch_run(connection: Connection, run: ListedRun, listed: [ListedRun]) -> Fetched
     fails Unavailable {
+  claim if succeeds and result is :usable(found) {
+    last get_run(_, id) returned answer
+      and id == run.id
+      and answer is :whole(served)
+      and identical(served, found)
+  }
+
+  // A run is blamed only for its own last answer, and only after some run's record was served.
+  claim if succeeds and result is :unusable(_) {
+    last get_run(_, id) returned answer and id == run.id and answer is :damaged(_) | :missing
+  }
+
+  claim if succeeds and result is :unusable(_) {
+    any get_run(_, _) returned answer { answer is :whole(_) | :damaged(_) }
+  }
+
   first = get_run(connection, run.id)
   if first is :whole(found) { return :usable(found) }
   is_serving = first is :missing and serves_another(connection, run, listed)
@@ -76,6 +92,10 @@ pub fn fetch_run(connection: Connection, run: ListedRun, listed: [ListedRun]) ->
 
 fn serves_another(connection: Connection, run: ListedRun, listed: [ListedRun]) -> Bool
     fails Unavailable {
+  claim if succeeds and result {
+    any get_run(_, _) returned answer { answer is :whole(_) | :damaged(_) }
+  }
+
   for other in witnesses(run, listed) {
     if get_run(connection, other.id) is :whole(_) | :damaged(_) { return true }
   }
@@ -95,7 +115,24 @@ fn witnesses(run: ListedRun, listed: [ListedRun]) -> List<ListedRun> {
 // has at least one measurement. A record with none is `missing`.
 type Answer = whole(Run) | damaged(Text) | missing | not_a_record
 
+// No reading is dropped, added, moved or changed.
+spec fn is_run_in(record: RunReply, run: Run) -> Bool {
+  identical(run.celsius, record.temperature_c)
+    and identical(run.kilopascals, record.pressure_kpa)
+    and run.readings.size == record.readings.size
+    and every i, item in record.readings {
+      identical(run.readings[i], Reading { seconds: item.time_s, liters: item.volume_l })
+    }
+}
+
 fn get_run(connection: Connection, id: Str) -> Answer fails Unavailable {
+  claim if succeeds and result is :whole(run) {
+    last Connection.get(_, _) returned reply
+      and reply is some(body)
+      and json.decode<RunReply>(body) returns record
+      and is_run_in(record, run)
+  }
+
   body = connection.get("/readings?run={id}") else return :missing
   read_answer(body)
 }

@@ -66,6 +66,17 @@ fn Connection.send_in_turn(self, path: Url) -> web.SendResult fails Unavailable 
 // Returns the body of the historian's answer, or none if it says that there's no such thing. After
 // throttling or a fault that may pass, it waits and tries again.
 pub fn Connection.get(self, path: Url) -> List<u8>? fails Unavailable {
+  // Throttling and faults never pass for an answer.
+  claim if succeeds {
+    last Connection.send_in_turn(_, _) returned sent
+      and sent is :response(response)
+      and if result is some(body) {
+        response.status == 200 and body == response.body
+      } else {
+        response.status is 404 | 410
+      }
+  }
+
   var attempts = 0
   loop {
     attempts += 1
