@@ -25,10 +25,32 @@ data ReadingReply is Json { time_s: F64, volume_l: F64 }
 // How many other runs are asked for, to tell a missing run from an outage.
 const max_witnesses = 8
 
+spec fn Days.has(self, run: ListedRun) -> Bool { @first <= time.date(run.started_at) <= @last }
+
+spec fn keeps_every_run(runs: [ListedRun], days: Days) -> Bool {
+  every get_page(_, _, _) returned page {
+    every run in page.runs {
+      if days.has(run) { runs.has(run) }
+    }
+  }
+}
+
 // Returns the runs that started on these days, in the historian's order.
 pub fn list_runs(connection: Connection, days: Days) -> List<ListedRun> fails Unavailable {
+  claim if succeeds {
+    every run in result { days.has(run) }
+  }
+
+  // No run in the range is dropped, and the last page that's read has no page after it.
+  claim if succeeds { keeps_every_run(result, days) }
+  claim if succeeds {
+    last get_page returned page and (page.next is none or page.next == "")
+  }
+
   var runs = List<ListedRun>(), cursors = Set<Text>(), cursor = ""
   loop {
+    invariant keeps_every_run(runs, days)
+
     page = get_page(connection, days, cursor)
     runs.append(page.runs.filter(run => days.first <= time.date(run.started_at) <= days.last))
     cursor = page.next else ""

@@ -19,6 +19,38 @@ import ./results { NotResults, Results }
 // Every query waits for its turn under the request limit.
 claim never uses web.Http except [Connection.send_in_turn]
 
+// Nothing else writes a row, so the claims on `process` cover every one.
+claim never uses Results.record except [backfill.process]
+
+// The backfill judges by the engineer's criteria, and is given every run listed for their days.
+claim before backfill.process(_, _, criteria, _) {
+  any cli.read<Options>(_, _, _, _, _) returned options {
+    criteria.transient == options.transient
+      and criteria.quality.min_points == options.min_points
+      and criteria.quality.min_r_squared == options.min_r_squared
+  }
+}
+
+claim before backfill.process(_, listed, _, _) {
+  last historian.list_runs returned runs and runs == listed
+}
+
+claim before historian.list_runs(_, days) {
+  any cli.read<Options>(_, _, _, _, _) returned options {
+    days.first == options.from and days.last == options.to
+  }
+}
+
+// Both the limiter and the pause after each query go by the limit that the engineer gave.
+claim before RequestLimit.limiter(limit) { is_engineers_limit(limit) }
+claim before Connection.new(_, _, limit) { is_engineers_limit(limit) }
+
+spec fn is_engineers_limit(limit: RequestLimit) -> Bool {
+  any cli.read<Options>(_, _, _, _, _) returned options {
+    limit.queries == options.limit and limit.window == options.window
+  }
+}
+
 // Computes the modified fouling index of each run in a date range, oldest first.
 data Options {
   historian: cli.Setting,          // the historian's address
@@ -75,6 +107,9 @@ fn report(exit_code: u8, message: Str) -> u8 {
 }
 
 fn main() -> u8 {
+  // The exception is for --help.
+  claim if result == 0 { backfill.process returned _ or cli.read failed _ }
+
   options = cli.read<Options>("fouling") catch e { return cli.report(e) }
   connection = connect(options) catch e { return report(2, e.operator_message()) }
   run(options, connection) catch failure {

@@ -44,6 +44,8 @@ pub fn RequestLimit.limiter(self) -> Limiter {
 }
 
 pub fn Connection.new(site: web.Site, auth: web.Auth?, limit: RequestLimit) -> Connection {
+  claim result.limit == limit
+
   // If a reused connection closes, the client sends the query again without waiting for a turn.
   network = web.Network { reuse: :never }
   Connection { api: web.Client { site, auth, timeout: 60s, network }, limit }
