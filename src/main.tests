@@ -39,7 +39,11 @@ shared type FakeHistorian {
   fetched: List<Text> = [],
   token: Text? = none,
   record_of_z: FakeResponse? = none,  // in place of its usual one
+  outage: Outage? = none,
 }
+
+// These queries for readings, counting from 0, get this reply.
+data Outage { first: Int, count: Int, reply: FakeResponse }
 
 FakeHistorian is Peers {
   fn respond(edit self, request: PeerRequest) -> FakeResponse {
@@ -52,7 +56,12 @@ FakeHistorian is Peers {
     }
 
     id = request.query.get("run") else return FakeResponse { status: 400 }
+    number = @fetched.size
     @fetched.push(id)
+    if @outage is some(outage) and outage.first <= number < outage.first + outage.count {
+      return outage.reply
+    }
+
     twelve = List.filled_by(12, i => i)
     match id {
       "z" => @record_of_z else record(2, 200, twelve)
@@ -116,6 +125,24 @@ test "a rerun fetches only the runs that have no result" {
     expect run_command(command()).exit_code == 0
     expect run_command(command()) == CommandResult { stdout: "done: 0 indexed, 0 refused\n" }
     expect Peers.fetched == ["b", "c"] and read_file("out.csv") == all_rows and is_within_limit()
+  })
+}
+
+test "a run that the engineer has marked as skipped isn't asked for" {
+  with_tool(() => {
+    kept = "{header}z,,skipped,,,,,,\n"
+    write_file("out.csv", kept)
+    expect run_command(command()).exit_code == 0 and not Peers.fetched.has("z")
+    expect read_file("out.csv") == "{kept}{row_a}{row_b}{row_c}"
+  })
+}
+
+test "a finished run can show that a new one is missing" {
+  with_tool(() => {
+    kept = "{header}{row_z}{row_b}{row_c}"
+    write_file("out.csv", kept)
+    expect run_command(command()).exit_code == 0 and read_file("out.csv") == "{kept}{row_a}"
+    expect Peers.fetched == ["a", "c", "a"]
   })
 }
 
@@ -235,6 +262,8 @@ test "a wrong option is reported before anything is done" {
     ("03-01", "04-01", "--from is after --to"),
     ("10s", "10s --min-points 2", "must be at least 3"),
     ("10s", "10s --min-r2 1", "must be above 0 and below 1"),
+    ("10s", "10s --min-r2 NaN", "--min-r2"),
+    ("10s", "10s --transient=-1s", "--transient"),
     ("http:", "ftp:", "--historian must be an http or https URL"),
   )
   with_tool(() => {
@@ -262,6 +291,22 @@ test "whatever fails, a rerun ends with one right result for each run, within th
   set_time_limit(120s)
   with_tool(() => {
     _ = simulate(() => run_command(command()))
+    expect run_command(command()).exit_code == 0
+    expect read_file("out.csv") == all_rows and is_within_limit()
+  })
+}
+
+test "no outage of the readings changes a result, wherever it starts and ends" {
+  set_time_limit(120s)
+  reply = each(
+    FakeResponse { status: 404 },
+    FakeResponse { body: "<html>down</html>" },
+    FakeResponse { body: `{"readings":null}` },
+  )
+  with_tool(() => {
+    Peers.outage = Outage { first: each(0..6), count: each(1, 2, 3, 4, 5, 100), reply }
+    _ = run_command(command())
+    Peers.outage = none
     expect run_command(command()).exit_code == 0
     expect read_file("out.csv") == all_rows and is_within_limit()
   })

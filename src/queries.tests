@@ -28,7 +28,7 @@ fn exchange(
   program: concurrent fn() -> List<Text>,
 ) -> Exchange {
   var arrivals = List<Int>()
-  outcome = with_peers(24h, [test_peers.Server { port: 80, dials }], [], (event, received) => {
+  outcome = with_peers(48h, [test_peers.Server { port: 80, dials }], [], (event, received) => {
     if test_peers.read_http_message(edit received) is none { return [] }
     arrivals.push(event.at_ms)
     replies[min(arrivals.size, replies.size) - 1]
@@ -73,6 +73,12 @@ test "throttling is waited out for as long as the historian asks" {
   expect seen.answers == ["ok"] and 90_000 <= seen.arrivals[1] - seen.arrivals[0] < 91_000
 }
 
+test "throttling is waited out for at most a day" {
+  throttled = raw_reply("HTTP/1.1 429 Busy\r\nretry-after: 999999\r\n\r\n")
+  seen = exchange([throttled, reply(200, "ok")], () => ask(generous, 1))
+  expect seen.answers == ["ok"] and 86_400_000 <= seen.arrivals[1] - seen.arrivals[0] < 86_401_000
+}
+
 test "throttling that names no time is waited out for a whole window" {
   seen = exchange([reply(429), reply(200, "ok")], () => ask(generous, 1))
   expect seen.answers == ["ok"] and 30_000 <= seen.arrivals[1] - seen.arrivals[0] < 31_000
@@ -91,6 +97,17 @@ test "an outage is given up on after eight tries" {
   seen = exchange([reply(500)], () => ask(generous, 1))
   expect seen.answers == ["unavailable: it replied with status 500, after 8 tries"]
   expect seen.arrivals.size == 8
+}
+
+test "a fault that may pass is tried again" {
+  seen = exchange([reply(each(408, 500, 504, 599)), reply(200, "ok")], () => ask(generous, 1))
+  expect seen.answers == ["ok"]
+}
+
+test "a reply over 256 MiB stops the backfill, and isn't asked for again" {
+  huge = raw_reply("HTTP/1.1 200 OK\r\ncontent-length: {(1 << 28) + 1}\r\n\r\n")
+  seen = exchange([huge], () => ask(generous, 1))
+  expect seen.answers[0].starts_with("unavailable") and seen.arrivals.size == 1
 }
 
 test "a definite answer isn't asked for again" {

@@ -83,6 +83,7 @@ test "any other file is left as it is" {
     ("run,started_at", 1),
     ("name,phone\nann,5", 1),
     ("{header}\n{row_a}b,ok\n"[..], 3),
+    ("{header}\n\"{row_a}"[..], 2),
     ("{header}\n\0{row_a}{row_b}"[..], 2),
   )
   io.save("out.csv", contents)
