@@ -39,6 +39,11 @@ test "the cake's compression at the end of a run is left out" {
   expect index.value.to_fixed(6) == "2.500000" and index.last.liters == 20.0
 }
 
+test "a slow start that outlasts the transient is left out" {
+  index = assess(run_of(20, v => if v <= 4.0 { 100.0 } else { 200.0 + 2.5 * v }), usual)
+  expect index.value.to_fixed(6) == "2.500000" and index.first.liters == 5.0
+}
+
 test "a late first reading with no volume isn't plotted" {
   var run = run_of(12, v => 100.0 + 2.5 * v)
   run.readings[0].seconds = 70.0

@@ -249,6 +249,16 @@ test "a refusal's row says what's wrong with the run" {
   with_tool(() => { expect result_for(reply) == "refused,,,,,,{reason}" })
 }
 
+test "the window is a minute unless the engineer gives one" {
+  (option, gap) = each(("", 20s), (" --window 3m", 60s))
+  with_tool(() => {
+    expect run_command(command(march.replace(" --window 10s", option))).exit_code == 0
+    for i in 1..Peers.arrivals.size {
+      expect gap < Peers.arrivals[i] - Peers.arrivals[i - 1] < gap + 1s
+    }
+  })
+}
+
 test "the token is sent if there is one" {
   with_tool(["HISTORIAN_TOKEN=placeholder-token"], () => {
     expect run_command(command()).exit_code == 0 and Peers.token == "Bearer placeholder-token"
@@ -282,6 +292,14 @@ test "some other file isn't written to" {
     }
 
     expect read_file("out.csv") == "my notes\n" and Peers.arrivals.is_empty()
+  })
+}
+
+test "a results file that can't be made is reported before any query" {
+  with_tool(() => {
+    result = run_command(command().replace("out.csv", "nowhere/out.csv"))
+    expect result.exit_code == 4 and result.stderr.starts_with("fouling: can't save results: ")
+    expect Peers.arrivals.is_empty()
   })
 }
 

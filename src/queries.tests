@@ -56,6 +56,17 @@ test "a rerun that starts at once stays within the limit" {
   expect seen.arrivals.size == 10 and seen.most_in_window(1m) == 5
 }
 
+test "the first query leaves a second for a killed backfill's last one to arrive" {
+  seen = exchange([reply(200)], () => ask(five_a_minute, 1))
+  expect 13_000 < seen.arrivals[0] < 13_100
+}
+
+test "a reply is waited for until 60 s have passed, and no longer" {
+  (delay_ms, answer) = each((59_000, "slow"), (61_000, "again"))
+  replies = [response_steps(delay_ms, 200, "slow"), reply(200, "again")]
+  expect exchange(replies, () => ask(generous, 1)).answers == [answer]
+}
+
 test "a query that's slow to arrive doesn't crowd the next ones" {
   seen = exchange([reply(200)], dials: [:delay(9000), :delay(0)], () => ask(five_a_minute, 8))
   expect seen.arrivals.size == 8 and seen.most_in_window(1m) == 5
@@ -97,6 +108,9 @@ test "an outage is given up on after eight tries" {
   seen = exchange([reply(500)], () => ask(generous, 1))
   expect seen.answers == ["unavailable: it replied with status 500, after 8 tries"]
   expect seen.arrivals.size == 8
+
+  // The tries are spread out, or a restart of the historian would use them all up.
+  expect seen.arrivals[7] - seen.arrivals[0] > 60_000
 }
 
 test "a fault that may pass is tried again" {
