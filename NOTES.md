@@ -5,8 +5,8 @@
   own, which README.md gives. A real historian needs an adapter, or a change to src/historian.stet.
 - **Is a run missing, or is the historian down?** Both can give a 404. A run is taken to be missing
   only while another run is being served, so a date range with nothing but missing runs stops the
-  backfill. An outage that gives 404s for just some runs, or well-formed records with false contents,
-  can't be told from the truth, and those runs are refused.
+  backfill. An outage that gives 404s for just some runs or queries, or records with false
+  measurements, can't be told from the truth, and those runs are refused.
 - **How long is the initial transient?** The spec doesn't say how to find its end. It's a length of
   time that the engineer gives, 60 s by default.
 - **What is the required quality, and the minimum number of points?** R² of at least 0.99, and 10
@@ -39,7 +39,7 @@
 - Queries are spaced evenly, at least the window divided by the limit after the previous reply. The
   first waits that long and a second more.
 - Throttling is waited out for as long as Retry-After says, up to a day. A 429 without it waits a
-  whole window. After eight failed tries at one query, the backfill stops.
+  whole window. After eight failed tries at one query, which take over a minute, the backfill stops.
 - A run whose record is malformed, but has some measurement in it, is refused at the second answer.
 - A run is missing if it gets a 404, a 410, or a malformed record with no measurement. It's refused
   only if another run's record is served between two such answers. Up to eight others in the date

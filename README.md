@@ -43,28 +43,51 @@ days, in any order. If `next` isn't null, the tool asks again with `&cursor=` an
     GET /readings?run=z
     {"temperature_c": 20, "pressure_kpa": 200, "readings": [{"time_s": 42, "volume_l": 1}]}
 
+A run that it doesn't have gets a 404 or a 410. That run is refused only if another in the date range
+is being served. Otherwise the historian may be down, so the backfill stops with 3. If it isn't down,
+widen the dates to take in a good run, or add a line to skip this one.
+
 Pressure is the drop across the filter, time counts from the run's start, and volume is cumulative.
 `--limit` covers one backfill and its reruns. If other backfills or programs share the historian's
 limit at the same time, give each its share.
 
 ## What's proved, and what's tested
-Proved:
+Proved, about an index:
 - A run gets an index only if its times and volumes strictly increase.
-- An index is never negative. It's the corrected slope of the longest region after the transient
-  that has enough points and a high enough R².
+- An index is never negative. It's the slope of the longest region of t/V against V after the
+  transient that has enough points and a high enough R², corrected by the formula above. The first
+  and last times are those of the readings at that region's two ends.
 - A run with no such region is refused. When a run is refused for its readings, its conditions or its
-  curve, there really is a fault of that kind.
-- A backfill records runs oldest first, records none that it knows to be finished, and reports
-  success only when every run that was listed is finished.
+  curve, there really is a fault of that kind, and a reading that's named has the fault that's named.
+- These proofs stop at the least-squares fit. Its slope and R² are only tested.
+
+Proved, about a backfill:
+- It goes by the dates, the criteria and the request limit that were read from the command line.
+- Each run is recorded with the assessment of what was just fetched for it. Those are the readings
+  and conditions in the historian's reply, with none dropped, moved or changed.
+- The cells of a row are that run's id and start, and its status, index, R², number of points, first
+  and last times and reason, in that order. The proof stops where they're handed to the CSV writer.
+- It records runs oldest first, and records none that it knows to be finished. A run that it records
+  counts as finished only once the row has been added and synced.
+- It exits with 0 only when every run in the date range, on every page that it read, is finished.
+  It stops reading at a page that has no next.
+- Throttling and server errors are never taken for an answer. A run is refused as missing or
+  malformed only if its own last answer was that, and if a record of it or of another run was served
+  during the same fetch. Telling a record from an error page is only tested.
 - Every query, including a retry, waits for a turn of its own, and is followed by a pause. With
   pauses of that length, one query more than the limit can't fit in a window.
 
+Checked at run time: the ranges of the options, and that each id is printable.
+
 Only tested:
-- The formulas for t/V, slope, R² and the correction, against published values and a reference in
-  Python.
+- The slope and R², against published values and a reference in Python, which checks every number in
+  a row under three sets of criteria. The temperature correction is compared with published
+  viscosities.
 - That the rate limiter keeps to those pauses, so that the historian sees no more than its limit
   through throttling, slow networks, kills and reruns. This supposes that a query arrives before its
   60 s timeout or never, and within a second if the tool is killed as it sends it.
-- Reading the historian's replies, and telling an outage from a bad run.
-- Writing the file and finding the finished runs in it, through kills, power cuts, disk faults and a
-  second backfill.
+- Reading the command line, the address of each query, and the words of each reason.
+- That an outage changes no result, wherever it starts and ends, whether it gives a 404, a web page
+  or an empty record. NOTES.md has the outages that can't be told from a bad run.
+- The header and the CSV quoting, and finding the finished runs in the file, through kills, power
+  cuts, disk faults and a second backfill.
