@@ -65,6 +65,13 @@ pub fn list_runs(connection: Connection, days: Days) -> List<ListedRun> fails Un
 
 // The first page's cursor is empty.
 fn get_page(connection: Connection, days: Days, cursor: Str) -> Page fails Unavailable {
+  claim if succeeds {
+    last Connection.get(_, _) returned answer
+      and answer is some(served)
+      and json.decode<Page>(served) returns page
+      and page == result
+  }
+
   reply = if cursor.is_empty() {
     connection.get("/runs?from={days.first}&to={days.last}")
   } else {
@@ -148,6 +155,7 @@ spec fn is_run_in(record: RunReply, run: Run) -> Bool {
 }
 
 fn get_run(connection: Connection, id: Str) -> Answer fails Unavailable {
+  claim if succeeds { last Connection.get returned _ }
   claim if succeeds and result is :whole(run) {
     last Connection.get(_, _) returned reply
       and reply is some(body)
