@@ -137,6 +137,15 @@ test "a run that the engineer has marked as skipped isn't asked for" {
   })
 }
 
+test "a last row that an editor saved with no line ending is kept" {
+  last = each("z,,skipped,,,,,,", row_z.trim_suffix("\n"))
+  with_tool(() => {
+    write_file("out.csv", "{header}{last}")
+    expect run_command(command(march.replace("03-01", "03-20"))).exit_code == 0
+    expect read_file("out.csv") == "{header}{last}\n{row_c}"
+  })
+}
+
 test "a finished run can show that a new one is missing" {
   with_tool(() => {
     kept = "{header}{row_z}{row_b}{row_c}"
