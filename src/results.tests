@@ -77,6 +77,35 @@ test "a file that an editor has saved is still read" {
   expect finished_ids() == ["a"]
 }
 
+// The kinds of row that a file may have, after the run's id.
+table Row   | cells: Str {
+  indexed   | "1970-01-01T00:00:00.000Z,ok,1.250000,1.000000,3,42.5,142.5,"
+  quoted    | `"1970-01-01T00:00:00.000Z","ok","1.250000","1.000000","3","42.5","142.5",""`
+  refused   | "1970-01-01T00:00:00.000Z,refused,,,,,,no good"
+  skipped   | ",skipped,,,,,,"
+  with_note | `,skipped,,,,,,"bad meter, see the log"`
+}
+
+test "no row is lost, however an editor ends the lines" (rows: List<Row>, is_ended: Bool) {
+  ending = each("\n", "\r\n")
+  lines = [copy header] + List.filled_by(rows.size, i => "run{i},{rows[i].cells}")
+  io.save("out.csv", lines.join(ending) + if is_ended { ending } else { "" })
+  refuse("b")
+
+  // Nothing but its line ending shows that a refusal has all of its reason.
+  may_be_torn = not is_ended and rows.last() is some(:refused)
+  kept = if may_be_torn { lines[..lines.size - 1] } else { lines[..] }
+  expect io.read_text("out.csv").replace("\r\n", "\n") == "{kept.join("\n")}\n{row_b}"
+}
+
+test "no row that the tool writes is kept with a part cut off" {
+  line = "a,{each(Row.indexed, Row.quoted, Row.refused).cells}"
+  io.save("out.csv", "{header}\n{line[..each(0..line.size)]}")
+  refuse("b")
+  rows = csv.rows(io.read_text("out.csv"), ',')
+  expect rows.size == 2 or rows[1] == csv.rows(line, ',')[0]
+}
+
 test "any other file is left as it is" {
   (contents, expected_line) = each(
     ("my notes", 1),
@@ -84,6 +113,8 @@ test "any other file is left as it is" {
     ("name,phone\nann,5", 1),
     ("{header}\n{row_a}b,ok\n"[..], 3),
     ("{header}\n\"{row_a}"[..], 2),
+    ("{header}\na,,skipped,,,,,,bad meter, see the log"[..], 2),
+    ("{header}\na,,skipped,,,,,,\rb,,skipped,,,,,,\r"[..], 2),
     ("{header}\n\0{row_a}{row_b}"[..], 2),
   )
   io.save("out.csv", contents)
