@@ -48,7 +48,8 @@
   redirect, a refused token, a reply over 256 MiB, and a second answer for a run that isn't a record
   at all, such as a web page, an error in JSON, or JSON that's cut short.
 - A rerun with an earlier `--from` adds the older runs at the end of the file.
-- A last row that has no line ending is taken to be torn, and is dropped. A file with any other
-  damage, or with another header, is left alone, and the backfill doesn't start.
+- A last row that a crash may have torn is dropped, and is printed on standard error. That's one
+  with zero bytes in it, or one with no line ending that lacks some cells or is a refusal. A file
+  with any other damage, or with another header, is left alone, and the backfill doesn't start.
 - An id that a spreadsheet would run as a formula is written with a `'` before it.
 - A second backfill into the same file exits with 4 at once.

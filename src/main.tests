@@ -146,6 +146,15 @@ test "a last row that an editor saved with no line ending is kept" {
   })
 }
 
+test "a row that may be torn is reported as it's dropped, and its run is done again" {
+  with_tool(() => {
+    write_file("out.csv", "{header}{row_z}{row_a[..50]}")
+    result = run_command(command())
+    expect result.stderr == "fouling: dropping an unfinished last row: \"{row_a[..50]}\"\n"
+    expect result.exit_code == 0 and read_file("out.csv") == all_rows
+  })
+}
+
 test "a finished run can show that a new one is missing" {
   with_tool(() => {
     kept = "{header}{row_z}{row_b}{row_c}"

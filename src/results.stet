@@ -22,8 +22,11 @@ const column_count = header.count(",") + 1
 pub fn Results.open(path: Path) -> Results fails io.Error | NotResults {
   old_file = io.open_appender(path, wait: 0s)
   contents = old_file.file.read_all()
-  kept = if contents.is_empty() { concat([header, "\n"]) } else { copy whole_lines(contents) }
+  (kept, torn) = split_off_torn_row(contents)
   finished = finished_runs(kept)
+  if torn is some(line) {
+    Log.line("fouling: dropping an unfinished last row: {line.utf8_lossy()}")
+  }
 
   // If an earlier backfill's sync failed, its last row may read back and yet not be on the disk. A
   // later sync doesn't mend that, and rows added after it could be lost too. A new copy does.
@@ -52,17 +55,27 @@ pub fn Results.record(edit self, run: ListedRun, outcome: Outcome) fails io.Erro
   @finished.add(run.id)
 }
 
-// Each line is synced before the next is written, so only the last can be torn. A kill leaves it
-// without its end, and a power cut may also leave zeros in it.
-fn whole_lines(contents: [u8]) -> [u8] {
-  ended = through_last_newline(contents)
-  if ended.is_empty() or ended.size < contents.size { return ended }
-  before_last = through_last_newline(ended[..ended.size - 1])
-  if ended[before_last.size..].has(0) { before_last } else { ended }
+// Returns the whole lines, and then the last line if a crash may have torn it. The header is saved
+// whole, and each row is synced before the next is written, so no other line can be torn.
+fn split_off_torn_row(contents: [u8]) -> (List<u8>, [u8]?) {
+  if contents.is_empty() { return (concat([header, "\n"]), none) }
+  (above, last) = (contents.strip_suffix("\n") else contents).cut_last('\n')
+  if last is not none and may_be_torn(contents[above.size + 1..]) {
+    return (concat([above, "\n"]), last)
+  }
+
+  (concat([contents, if contents.ends_with("\n") { "" } else { "\n" }]), none)
 }
 
-fn through_last_newline(bytes: [u8]) -> [u8] {
-  if bytes.find_last('\n') is some(at) { bytes[..at + 1] } else { bytes[..0] }
+// A kill leaves a row without its end, and a power cut may also leave zeros in it. But some editors
+// don't end the last line either, so a row that has all of its cells is whole. The exception is a
+// refusal, whose last cell may have been cut short.
+fn may_be_torn(line: [u8]) -> Bool {
+  if line.has(0) { return true }
+  if line.has('\n') or line.has('\r') { return false }
+  rows = csv.rows(line.utf8_lossy(), ',') catch _ { return true }
+  [cells] = rows else return true
+  cells.size < column_count or (cells.size == column_count and cells[2] == "refused")
 }
 
 fn finished_runs(contents: [u8]) -> Set<Text> fails NotResults {
