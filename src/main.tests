@@ -38,7 +38,7 @@ shared type FakeHistorian {
   arrivals: List<MonotonicTime> = [],
   fetched: List<Text> = [],
   token: Text? = none,
-  record_of_z: FakeResponse? = none,  // in place of its usual one
+  replies: Map<Text, FakeResponse> = Map(),  // for these runs, in place of the usual ones
   outage: Outage? = none,
 }
 
@@ -62,9 +62,11 @@ FakeHistorian is Peers {
       return outage.reply
     }
 
+    if @replies.get(id) is some(reply) { return reply }
+
     twelve = List.filled_by(12, i => i)
     match id {
-      "z" => @record_of_z else record(2, 200, twelve)
+      "z" => record(2, 200, twelve)
       "b" => record(2, 200, [1, 2, 2])
       "c" => record(3, 100, twelve)
       else => FakeResponse { status: 404 }
@@ -164,6 +166,16 @@ test "a finished run can show that a new one is missing" {
   })
 }
 
+test "a skipped run that can't be served doesn't hold up a missing one" {
+  with_tool(() => {
+    Peers.replies["c"] = FakeResponse { status: each(403, 500) }
+    kept = "{header}c,,skipped,,,,,,\n"
+    write_file("out.csv", kept)
+    expect run_command(command()).exit_code == 0
+    expect read_file("out.csv") == "{kept}{row_z}{row_a}{row_b}" and is_within_limit()
+  })
+}
+
 test "a rerun with an earlier start adds the earlier runs" {
   with_tool(() => {
     expect run_command(command(march.replace("03-01", "03-20"))).exit_code == 0
@@ -229,7 +241,7 @@ test "the engineer chooses what counts as a linear region" {
 
 // Returns what the tool writes for this record, from the status on.
 fn result_for(reply: FakeResponse, options: Str = "") -> Text {
-  Peers.record_of_z = reply
+  Peers.replies["z"] = reply
   write_file("out.csv", header)
   expect run_command(command("{march.replace("03-31", "03-01")} {options}")).exit_code == 0
   rows = read_file("out.csv") else panic("there are no results")
