@@ -105,6 +105,11 @@ pub fn fetch_run(connection: Connection, run: ListedRun, listed: [ListedRun]) ->
     any get_run(_, _) returned answer { answer is :whole(_) | :damaged(_) }
   }
 
+  // Nothing that happens to another run stops the backfill at this one, which is always asked
+  // again.
+  claim after get_run(_, id) failed _ { id == run.id or get_run(id: run.id) called }
+  claim after get_run(_, id) returned _ { id == run.id or get_run(id: run.id) called }
+
   first = get_run(connection, run.id)
   if first is :whole(found) { return :usable(found) }
   is_serving = first is :missing and serves_another(connection, run, listed)

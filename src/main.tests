@@ -360,6 +360,20 @@ test "no outage of the readings changes a result, wherever it starts and ends" {
   })
 }
 
+type Status = Int where 200 <= it <= 599
+
+test "whatever a later run is answered with, the runs before it get their results" (
+  status: Status,
+) {
+  set_time_limit(120s)
+  with_tool(() => {
+    Peers.replies["c"] = FakeResponse { status: each(status, 0) }  // With 0, there's no reply.
+    _ = run_command(command())
+    rows = read_file("out.csv") else panic("there are no results")
+    expect rows.starts_with("{header}{row_z}{row_a}{row_b}") and is_within_limit()
+  })
+}
+
 test "a historian that fails often changes no result" {
   with_tool(() => {
     set_peer("historian", :flaky(40))
