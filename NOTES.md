@@ -39,11 +39,13 @@
 - Queries are spaced evenly, at least the window divided by the limit after the previous reply. The
   first waits that long and a second more.
 - Throttling is waited out for as long as Retry-After says, up to a day. A 429 without it waits a
-  whole window. After eight failed tries at one query, which take over a minute, the backfill stops.
+  whole window. After eight failed tries, which take over a minute, a query is given up on. That
+  stops the backfill, unless it was only asking for another run to check on a missing one.
 - A run whose record is malformed, but has some measurement in it, is refused at the second answer.
 - A run is missing if it gets a 404, a 410, or a malformed record with no measurement. It's refused
   only if another run's record is served between two such answers. Up to eight others in the date
-  range are tried, even finished ones. If none is served, the backfill stops.
+  range are tried, even finished ones. One whose query fails is passed over, after the usual tries.
+  If none is served, the backfill stops.
 - These stop the backfill, and refuse nothing: a malformed list, an id that isn't printable text, a
   redirect, a refused token, a reply over 256 MiB, and a second answer for a run that isn't a record
   at all, such as a web page, an error in JSON, or JSON that's cut short.

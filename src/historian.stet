@@ -124,14 +124,15 @@ pub fn fetch_run(connection: Connection, run: ListedRun, listed: [ListedRun]) ->
   }
 }
 
-fn serves_another(connection: Connection, run: ListedRun, listed: [ListedRun]) -> Bool
-    fails Unavailable {
-  claim if succeeds and result {
+fn serves_another(connection: Connection, run: ListedRun, listed: [ListedRun]) -> Bool {
+  claim if result {
     any get_run(_, _) returned answer { answer is :whole(_) | :damaged(_) }
   }
 
   for other in witnesses(run, listed) {
-    if get_run(connection, other.id) is :whole(_) | :damaged(_) { return true }
+    // The fault may be that run's alone. If it isn't, the next query for `run` will meet it too.
+    answer = get_run(connection, other.id) catch _ { continue }
+    if answer is :whole(_) | :damaged(_) { return true }
   }
 
   false

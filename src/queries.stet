@@ -87,11 +87,11 @@ pub fn Connection.get(self, path: Url) -> List<u8>? fails Unavailable {
       :missing => return none
       :lasting_fault(reason) => fail Unavailable { reason }
       :passing_fault(reason, asked_wait) => {
+        // Even after the last try, since the caller may go on to another query.
+        Turns.pause(max(asked_wait, backoff.delay_after(attempts, 1s, 1m)))
         if attempts == max_attempts {
           fail Unavailable { reason: "{reason}, after {attempts} tries" }
         }
-
-        Turns.pause(max(asked_wait, backoff.delay_after(attempts, 1s, 1m)))
       }
     }
   }

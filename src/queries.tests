@@ -84,6 +84,12 @@ test "throttling is waited out for as long as the historian asks" {
   expect seen.answers == ["ok"] and 90_000 <= seen.arrivals[1] - seen.arrivals[0] < 91_000
 }
 
+test "throttling is waited out even if it ends a query's last try" {
+  throttled = raw_reply("HTTP/1.1 429 Busy\r\nretry-after: 90\r\n\r\n")
+  seen = exchange(List.filled(8, throttled) + [reply(200, "ok")], () => ask(generous, 2))
+  expect seen.answers[1] == "ok" and 90_000 <= seen.arrivals[8] - seen.arrivals[7] < 91_000
+}
+
 test "throttling is waited out for at most a day" {
   throttled = raw_reply("HTTP/1.1 429 Busy\r\nretry-after: 999999\r\n\r\n")
   seen = exchange([throttled, reply(200, "ok")], () => ask(generous, 1))
