@@ -17,9 +17,10 @@ const good_run =
   `{"temperature_c":18.5,"pressure_kpa":207,"readings":[{"time_s":30,"volume_l":0.5}]}`
 
 // Runs `program` against a historian that expects exactly these queries, and gives each one this
-// status and body.
+// status and body. With no length, a reply's end is marked only by closing the connection.
 fn scripted(
   script: [(Str, Int, Str)],
+  has_length: Bool = true,
   program: concurrent fn(Connection) -> Text fails Unavailable,
 ) -> Text {
   connection = Connection.new(web.site("http://historian:80"), none, limit)
@@ -33,7 +34,8 @@ fn scripted(
       (path, status, body) = script[count]
       expect request.lines()[0] == "GET {path} HTTP/1.1"
       count += 1
-      test_peers.response_steps(5, status, body)
+      if has_length { return test_peers.response_steps(5, status, body) }
+      [test_peers.send(5, "HTTP/1.1 {status} OK\r\n\r\n{body}"), test_peers.Step { action: :close }]
     },
     () => program(connection) catch e { "unavailable: {e.reason}" },
   )
@@ -100,9 +102,13 @@ fn listed_run(id: Text) -> ListedRun {
 }
 
 // Fetches one run, from a list in which `others` come after it.
-fn fetch(script: [(Str, Int, Str)], others: [Text] = ["older", "newest"]) -> Text {
+fn fetch(
+  script: [(Str, Int, Str)],
+  others: [Text] = ["older", "newest"],
+  has_length: Bool = true,
+) -> Text {
   listed = [listed_run("RO 1/7")] + others.map(id => listed_run(id))
-  scripted(script, connection => match fetch_run(connection, listed[0], listed) {
+  scripted(script, has_length, connection => match fetch_run(connection, listed[0], listed) {
     :usable(run) => "{run.celsius} {run.kilopascals} {run.readings.map(r => (r.seconds, r.liters))}"
     :unusable(reason) => reason
   })
@@ -176,6 +182,11 @@ test "a record is known for one even if it isn't strict JSON" {
     concat([good_run.replace("0.5", "-Infinity")]),
   )
   expect read_answer(body) is :damaged(_)
+}
+
+test "a record with a NaN is refused, even if the reply doesn't give its length" {
+  reply = (ask_run, 200, good_run.replace("0.5", "NaN")[..])
+  expect fetch([reply, reply], has_length: false).starts_with("its record is malformed")
 }
 
 test "only eight other runs are tried, from across the list" {
