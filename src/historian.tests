@@ -1,5 +1,6 @@
 import client
 import fake_net
+import sim
 import test_peers { with_peers }
 import web
 import ./queries { RequestLimit, Turns }
@@ -187,6 +188,45 @@ test "a record is known for one even if it isn't strict JSON" {
 test "a record with a NaN is refused, even if the reply doesn't give its length" {
   reply = (ask_run, 200, good_run.replace("0.5", "NaN")[..])
   expect fetch([reply, reply], has_length: false).starts_with("its record is malformed")
+}
+
+// Fetches the only run of a historian that always sends these bytes. It's none if the backfill
+// stops.
+fn fetch_from(reply: [u8]) -> Fetched? {
+  connection = Connection.new(web.site("http://historian:80"), none, limit) catch _ {
+    panic("that's an address")
+  }
+
+  outcome = with_peers(
+    1h,
+    [test_peers.Server { port: 80 }],
+    [],
+    (_, received) => {
+      if test_peers.read_http_message(edit received) is none { return [] }
+      [test_peers.Step { action: :send(copy reply) }, test_peers.Step { action: :close }]
+    },
+    () => some(fetch_run(connection, listed_run("a"), [])) catch _ { none },
+  )
+  outcome.result else panic("it never finished")
+}
+
+type Blemish = nan | comma | comment | repeated_name | bytes(List<u8>)
+
+fn Blemish.content(self) -> List<u8> {
+  match self {
+    :nan => concat([`"x":NaN,`])
+    :comma => concat([","])
+    :comment => concat(["/**/"])
+    :repeated_name => concat([`"time_s":1,`])
+    :bytes(bytes) => bytes
+  }
+}
+
+test "a whole reply has the same outcome whether or not it gives its length" (blemish: Blemish) {
+  at = Sim.below(good_run.size + 1)
+  body = concat([good_run[..at], blemish.content(), good_run[at..]])
+  expect fetch_from(concat(["HTTP/1.1 200 OK\r\n\r\n", body]))
+    == fetch_from(concat(["HTTP/1.1 200 OK\r\ncontent-length: {body.size}\r\n\r\n", body]))
 }
 
 test "only eight other runs are tried, from across the list" {
