@@ -182,11 +182,8 @@ fn read_answer(body: [u8]) -> Answer {
   })
 }
 
-// This is lenient, since a record with a bare NaN or a stray byte in it is still a record.
 fn classify_malformed(body: [u8], error: json.Error) -> Answer {
-  strict = json.make_strict(body.utf8_lossy(), :null)
-  options = json.Options { allow_duplicates: true }
-  reply = json.parse_with(strict, options) catch _ { return :not_a_record }
+  reply = queries.parse_leniently(body) else return :not_a_record
   has_measurement = reply.at("temperature_c").has_value()
     or reply.at("pressure_kpa").has_value()
     or reply.at("readings").item(0).has_value()

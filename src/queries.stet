@@ -127,7 +127,13 @@ fn Connection.judge_response(self, response: web.Response) -> Verdict {
 
 // If a reply has no stated length, only its JSON shows whether all of it came.
 fn may_be_cut_short(response: web.Response) -> Bool {
-  if not response.maybe_truncated { return false }
-  _ = json.parse(response.body) catch e { return e.cause is :not_json }
-  false
+  response.maybe_truncated and parse_leniently(response.body) is none
+}
+
+// Returns none unless this is one whole JSON value. A record with a bare NaN or a stray byte in it
+// is damaged, but all of it came.
+pub fn parse_leniently(body: [u8]) -> json.Doc? {
+  strict = json.make_strict(body.utf8_lossy(), :null)
+  options = json.Options { allow_duplicates: true, keep_deeper_raw: true }
+  json.parse_with(strict, options) catch _ { none }
 }
