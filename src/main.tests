@@ -207,6 +207,9 @@ test "an error page in place of the readings refuses nothing, though runs can be
     (200, `{"error":"down"}`, not_a_record),
     (200, "", not_a_record),
     (200, `{"error":"down","readings":[]}`, may_be_down),
+    (200, `{"temperature_c":20,"pressure_kpa":200,"error":"archive offline"}`, may_be_down),
+    (200, `{"temperature_c":20,"pressure_kpa":200,"readings":null}`, may_be_down),
+    (200, `{"temperature_c":20,"pressure_kpa":200,"readings":[]}`, may_be_down),
     (404, "<html>down</html>", may_be_down),
   )
   outage = Behavior { path: "/readings", response: :status(status), body: "{page}" }
