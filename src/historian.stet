@@ -169,6 +169,9 @@ fn get_run(connection: Connection, id: Str) -> Answer fails Unavailable {
       and is_run_in(record, run)
   }
 
+  // A run is never assessed, and never vouches for the historian, with no readings at all.
+  claim if succeeds and result is :whole(run) { not run.readings.is_empty() }
+
   body = connection.get("/readings?run={id}") else return :missing
   read_answer(body)
 }

@@ -161,6 +161,14 @@ test "a missing run isn't blamed if no other run is served" {
   expect fetch([(ask_run, 200, "<html>"), (ask_run, status, body)]) == may_be_down
 }
 
+test "a reply with no readings in it settles nothing, whatever else it has" {
+  fields = each("", `"temperature_c":null,`, `"temperature_c":20,`)
+    + each("", `"pressure_kpa":null,`, `"pressure_kpa":0,`, `"pressure_kpa":200,`)
+    + each("", `"readings":null,`, `"readings":[],`, `"readings":[null],`, `"readings":"down",`)
+  reply = "HTTP/1.1 200 OK\r\n\r\n\{{fields}\"run\":\"a\"\}"
+  expect fetch_from(reply) is none
+}
+
 test "a run that's served at the second try is usable" {
   first = each("<html>", `{"temperature_c":20}`)
   expect fetch([(ask_run, 200, first), (ask_run, 200, good_run)]) == "18.5 207 [(30, 0.5)]"
@@ -190,7 +198,7 @@ test "a record with a NaN is refused, even if the reply doesn't give its length"
   expect fetch([reply, reply], has_length: false).starts_with("its record is malformed")
 }
 
-// Fetches the only run of a historian that always sends these bytes. It's none if the backfill
+// Fetches a run from a historian that sends these bytes for every run. It's none if the backfill
 // stops.
 fn fetch_from(reply: [u8]) -> Fetched? {
   connection = Connection.new(web.site("http://historian:80"), none, limit) catch _ {
@@ -205,7 +213,7 @@ fn fetch_from(reply: [u8]) -> Fetched? {
       if test_peers.read_http_message(edit received) is none { return [] }
       [test_peers.Step { action: :send(copy reply) }, test_peers.Step { action: :close }]
     },
-    () => some(fetch_run(connection, listed_run("a"), [])) catch _ { none },
+    () => some(fetch_run(connection, listed_run("a"), [listed_run("b")])) catch _ { none },
   )
   outcome.result else panic("it never finished")
 }
