@@ -3,10 +3,11 @@
 ## Open questions about the spec
 - **Which historian?** The spec names no product or API, so the tool speaks a small JSON API of its
   own, which README.md gives. A real historian needs an adapter, or a change to src/historian.stet.
-- **Is a run missing, or is the historian down?** Both can give a 404. A run is taken to be missing
-  only while another run is being served, so a date range with nothing but missing runs stops the
-  backfill. An outage that gives 404s for just some runs or queries, or records with false
-  measurements, can't be told from the truth, and those runs are refused.
+- **Is a run missing, or is the historian down?** Both can give a 404, or a record with no
+  readings. A run is taken to be missing only while another run is being served, so a date range with
+  nothing but missing or empty runs stops the backfill. Refusing those at once would refuse good runs
+  in an outage. An outage that hits just some runs or queries, or gives false readings or only some
+  of them, can't be told from the truth, and those runs are judged by what was served.
 - **How long is the initial transient?** The spec doesn't say how to find its end. It's a length of
   time that the engineer gives, 60 s by default.
 - **What is the required quality, and the minimum number of points?** R² of at least 0.99, and 10
@@ -41,8 +42,8 @@
 - Throttling is waited out for as long as Retry-After says, up to a day. A 429 without it waits a
   whole window. After eight failed tries, which take over a minute, a query is given up on. That
   stops the backfill, unless it was only asking for another run to check on a missing one.
-- A run whose record is malformed, but has some measurement in it, is refused at the second answer.
-- A run is missing if it gets a 404, a 410, or a malformed record with no measurement. It's refused
+- A run whose record is malformed, but has some reading in it, is refused at the second answer.
+- A run is missing if it gets a 404, a 410, or a record with no readings. It's refused
   only if another run's record is served between two such answers. Up to eight others in the date
   range are tried, even finished ones. One whose query fails is passed over, after the usual tries.
   If none is served, the backfill stops.

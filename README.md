@@ -43,9 +43,9 @@ days, in any order. If `next` isn't null, the tool asks again with `&cursor=` an
     GET /readings?run=z
     {"temperature_c": 20, "pressure_kpa": 200, "readings": [{"time_s": 42, "volume_l": 1}]}
 
-A run that it doesn't have gets a 404 or a 410. That run is refused only if another in the date range
-is being served. Otherwise the historian may be down, so the backfill stops with 3. If it isn't down,
-widen the dates to take in a good run, or add a line to skip this one.
+A run that it doesn't have gets a 404, a 410 or a record with no readings. That run is refused only
+if another in the date range is being served. Otherwise the historian may be down, so the backfill
+stops with 3. If it isn't down, widen the dates to take in a good run, or add a line to skip this one.
 
 Pressure is the drop across the filter, time counts from the run's start, and volume is cumulative.
 `--limit` covers one backfill and its reruns. If other backfills or programs share the historian's

@@ -86,7 +86,7 @@ fn get_page(connection: Connection, days: Days, cursor: Str) -> Page fails Unava
 
 // A refusal is final, and the historian's readings may be down while its list of runs works. So a
 // run is unusable only after a second bad answer, and only with evidence that readings are being
-// served: measurements in the run's own damaged record, or else in another run's.
+// served: readings in the run's own damaged record, or else in another run's.
 pub fn fetch_run(connection: Connection, run: ListedRun, listed: [ListedRun]) -> Fetched
     fails Unavailable {
   claim if succeeds and result is :usable(found) {
@@ -147,7 +147,7 @@ fn witnesses(run: ListedRun, listed: [ListedRun]) -> List<ListedRun> {
 }
 
 // What the historian said when it was asked for one run. A `damaged` record holds its fault, and
-// has at least one measurement. A record with none is `missing`.
+// has at least one reading. A record with none is `missing`, whatever conditions it gives.
 type Answer = whole(Run) | damaged(Text) | missing | not_a_record
 
 // No reading is dropped, added, moved or changed.
@@ -178,6 +178,7 @@ fn get_run(connection: Connection, id: Str) -> Answer fails Unavailable {
 
 fn read_answer(body: [u8]) -> Answer {
   reply = json.decode<RunReply>(body) catch e { return classify_malformed(body, e) }
+  if reply.readings.is_empty() { return :missing }
   :whole(Run {
     celsius: reply.temperature_c,
     kilopascals: reply.pressure_kpa,
@@ -187,11 +188,13 @@ fn read_answer(body: [u8]) -> Answer {
 
 fn classify_malformed(body: [u8], error: json.Error) -> Answer {
   reply = queries.parse_leniently(body) else return :not_a_record
-  has_measurement = reply.at("temperature_c").has_value()
-    or reply.at("pressure_kpa").has_value()
-    or reply.at("readings").item(0).has_value()
-  if has_measurement { return :damaged(describe(error)) }
-  if reply.root().get("readings") is none { :not_a_record } else { :missing }
+  if reply.at("readings").as_list() is some(items) and items.any(item => item.has_value()) {
+    return :damaged(describe(error))
+  }
+
+  is_record =
+    ["temperature_c", "pressure_kpa", "readings"].any(name => reply.root().get(name) is not none)
+  if is_record { :missing } else { :not_a_record }
 }
 
 fn describe(error: json.Error) -> Text {

@@ -17,6 +17,8 @@ const march = Days {
 const good_run =
   `{"temperature_c":18.5,"pressure_kpa":207,"readings":[{"time_s":30,"volume_l":0.5}]}`
 
+const no_pressure = `{"temperature_c":20,"readings":[{"time_s":30,"volume_l":0.5}]}`
+
 // Runs `program` against a historian that expects exactly these queries, and gives each one this
 // status and body. With no length, a reply's end is marked only by closing the connection.
 fn scripted(
@@ -121,8 +123,8 @@ test "a run's conditions and readings are fetched with one query" {
 
 test "a run is unusable if its record is damaged twice, even if it's the only run" {
   (body, reason) = each(
-    (`{"temperature_c":20,"readings":[]}`, "its record is malformed: pressure_kpa is needed"),
-    (`{"pressure_kpa":200}`, "its record is malformed: temperature_c is needed"),
+    (no_pressure, "its record is malformed: pressure_kpa is needed"),
+    (good_run.replace("[", "[null,")[..], "its record is malformed: readings[0]"),
     (`{"readings":[{"time_s":30,"volume_l":0.5}]}`, "its record is malformed: temperature_c"),
     (good_run.replace("0.5", "null")[..], "its record is malformed: readings[0].volume_l"),
     (good_run.replace("0.5", "NaN")[..], "its record is malformed: "),
@@ -136,6 +138,9 @@ const no_readings: [(Int, Str)] = [
   (404, ""),
   (410, ""),
   (200, `{"readings":[]}`),
+  (200, `{"pressure_kpa":200}`),
+  (200, `{"temperature_c":20,"readings":[]}`),
+  (200, `{"temperature_c":20,"pressure_kpa":200,"readings":[]}`),
   (200, `{"temperature_c":null,"pressure_kpa":null,"readings":null}`),
 ]
 
@@ -144,7 +149,7 @@ test "a run is unusable if it's missing both before and after another run is ser
   expect fetch([
     (ask_run, status, body),
     (ask_newest, status, body),
-    (ask_older, 200, each(good_run, `{"temperature_c":20}`)),
+    (ask_older, 200, each(good_run, no_pressure)),
     (ask_run, status, body),
   ]) == "the historian has no readings for it"
 }
@@ -170,7 +175,7 @@ test "a reply with no readings in it settles nothing, whatever else it has" {
 }
 
 test "a run that's served at the second try is usable" {
-  first = each("<html>", `{"temperature_c":20}`)
+  first = each("<html>", no_pressure)
   expect fetch([(ask_run, 200, first), (ask_run, 200, good_run)]) == "18.5 207 [(30, 0.5)]"
   expect fetch([(ask_run, 404, "<html>"), (ask_newest, 200, good_run), (ask_run, 200, good_run)])
     == "18.5 207 [(30, 0.5)]"

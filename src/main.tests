@@ -353,6 +353,7 @@ test "no outage of the readings changes a result, wherever it starts and ends" {
     FakeResponse { status: 404 },
     FakeResponse { body: "<html>down</html>" },
     FakeResponse { body: `{"readings":null}` },
+    curve([]),
   )
   with_tool(() => {
     Peers.outage = Outage { first: each(0..6), count: each(1, 2, 3, 4, 5, 100), reply }
