@@ -169,6 +169,14 @@ fn get_run(connection: Connection, id: Str) -> Answer fails Unavailable {
       and is_run_in(record, run)
   }
 
+  // A good record is never taken for a damaged or a missing one.
+  claim if succeeds and result is not :whole(_) {
+    last Connection.get(_, _) returned reply
+      and not (reply is some(body)
+        and json.decode<RunReply>(body) returns record
+        and not record.readings.is_empty())
+  }
+
   // A run is never assessed, and never vouches for the historian, with no readings at all.
   claim if succeeds and result is :whole(run) { not run.readings.is_empty() }
 

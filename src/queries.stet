@@ -21,6 +21,9 @@ pub data Unavailable { reason: Text }
 pub locked port Turns = Limiter
 
 pub type Connection { api: web.Client, limit: RequestLimit }
+  // The client would send a query again without waiting for a turn if it had retries of its own, or
+  // if a reused connection closed.
+  claim @api.retry is none and @api.network is some(network) and network.reuse is some(:never)
 
 const max_attempts = 8
 const max_reply_bytes = 1 << 28
@@ -46,14 +49,15 @@ pub fn RequestLimit.limiter(self) -> Limiter {
 pub fn Connection.new(site: web.Site, auth: web.Auth?, limit: RequestLimit) -> Connection {
   claim result.limit == limit
 
-  // If a reused connection closes, the client sends the query again without waiting for a turn.
   network = web.Network { reuse: :never }
   Connection { api: web.Client { site, auth, timeout: 60s, network }, limit }
 }
 
 fn Connection.send_in_turn(self, path: Url) -> web.SendResult fails Unavailable {
   claim before web.Client.send(_, _, _) { rate_limit.wait_for_turn returned _ }
+  claim before web.Client.send(_, _, request) { request.max_redirects == 0 }
   claim web.Client.send.calls.size <= 1
+  claim web.Http.send.calls.size <= 1
   claim after web.Client.send(_, _, _) returned _ { Turns.pause(@limit.gap()) called }
 
   rate_limit.wait_for_turn(Turns) catch _ { fail Unavailable { reason: "the wait was canceled" } }
