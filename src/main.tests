@@ -1,4 +1,5 @@
 // These tests run the real main against a fake historian, on a simulated disk, network and clock.
+import sim
 import tasks
 import server/scenarios {
   Behavior, CommandResult, FakeResponse, PeerRequest, Peers, peer_address, read_file, run_command,
@@ -393,5 +394,22 @@ test "of two backfills into one file, one gives way" {
     expect outcomes.map(outcome => outcome.exit_code).sorted() == [0, 4]
     expect outcomes.any(outcome => outcome.stderr.contains("another backfill is using"))
     expect read_file("out.csv") == all_rows and is_within_limit()
+  })
+}
+
+test "a row that another backfill adds while the file is being opened isn't repeated" {
+  set_time_limit(120s)
+  with_tool(() => {
+    operation = each(1..=60)
+    (outcome, paused) = sim.pause_at_file_operation(
+      operation,
+      1m,
+      () => run_command(command()),
+      _ => if Peers.arrivals.is_empty() { write_file("out.csv", "{header}{row_z}") },
+    )
+
+    if operation == 60 { expect paused is none }  // So no operation was left out.
+    expect outcome.exit_code is 0 | 4
+    expect run_command(command()).exit_code == 0 and read_file("out.csv") == all_rows
   })
 }

@@ -130,6 +130,12 @@ test "a reply over 256 MiB stops the backfill, and isn't asked for again" {
   expect seen.answers[0].starts_with("unavailable") and seen.arrivals.size == 1
 }
 
+test "a connection that fails is tried again, unless the fault is a lasting one" {
+  (cause, answer) = each((web.NotSent.peer_closed, "ok"), (web.NotSent.tls_mismatch, "unavailable"))
+  var http = web.FakeHttp { replies: [:not_sent(cause), web.reply(200, "ok")] }
+  with Http = edit http { expect ask(generous, 1)[0].starts_with(answer) }
+}
+
 test "a definite answer isn't asked for again" {
   seen = exchange([reply(404), reply(401), reply(302)], () => ask(generous, 3))
   expect seen.answers == [
