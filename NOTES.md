@@ -4,10 +4,16 @@
 - **Which historian?** The spec names no product or API, so the tool speaks a small JSON API of its
   own, which README.md gives. A real historian needs an adapter, or a change to src/historian.stet.
 - **Is a run missing, or is the historian down?** Both can give a 404, or a record with no
-  readings. A run is taken to be missing only while another run is being served, so a date range with
-  nothing but missing or empty runs stops the backfill. Refusing those at once would refuse good runs
-  in an outage. An outage that hits just some runs or queries, or gives false readings or only some
-  of them, can't be told from the truth, and those runs are judged by what was served.
+  readings. A run is taken to be missing only while another run is being served, so a date range
+  with nothing but missing or empty runs stops the backfill, and so does one whose good runs aren't
+  among the eight that are tried. Refusing such runs at once would refuse good ones in an outage.
+  An outage that hits just some runs or queries, or gives false readings or only some of them, can't
+  be told from the truth, and those runs are judged by what was served.
+- **Must the limit hold across backfills into different files?** Each keeps to `--limit` by itself,
+  so two at once send twice as much. The alternative is a lock that they all share.
+- **Must it hold if the tool is killed while a query is held up?** A rerun allows a second for that
+  query to arrive, and if it takes longer the historian can get one query too many. Allowing the
+  whole timeout would add a minute to every start. Nor does a rerun know of an earlier Retry-After.
 - **How long is the initial transient?** The spec doesn't say how to find its end. It's a length of
   time that the engineer gives, 60 s by default.
 - **What is the required quality, and the minimum number of points?** R² of at least 0.99, and 10
@@ -17,6 +23,8 @@
   tool doesn't fall back on a shorter region, since flow that speeds up suggests a leak.
 - **Which reference conditions?** 20 °C and 200 kPa. The spec corrects only for temperature and
   pressure, so indexes from filters of different areas can't be compared.
+- **Are six decimal places enough?** An index below 0.0000005 s/L², as a run of thousands of liters
+  may have, is written as 0.000000. The alternative is six significant digits.
 
 ## Rules that must always hold
 1. A run's readings are used only if both its times and its volumes strictly increase.
@@ -42,7 +50,8 @@
 - Throttling is waited out for as long as Retry-After says, up to a day. A 429 without it waits a
   whole window. After eight failed tries, which take over a minute, a query is given up on. That
   stops the backfill, unless it was only asking for another run to check on a missing one.
-- A run whose record is malformed, but has some reading in it, is refused at the second answer.
+- A run whose record is malformed, but has some reading in it, is refused at the second answer. That
+  includes a NaN or a stray byte in a field that the tool doesn't use.
 - A run is missing if it gets a 404, a 410, or a record with no readings. It's refused
   only if another run's record is served between two such answers. Up to eight others in the date
   range are tried, even finished ones. One whose query fails is passed over, after the usual tries.

@@ -35,7 +35,8 @@ get past one that the historian can never serve, add a line for it, such as `z,,
 
 ## The historian
 It has to answer these two queries with JSON. The list has the completed runs that started on those
-days, in any order. If `next` isn't null, the tool asks again with `&cursor=` and its value.
+days by UTC, in any order, and the tool ignores any others. If `next` isn't null or empty, the tool
+asks again with `&cursor=` and its value.
 
     GET /runs?from=2024-03-01&to=2024-03-31
     {"runs": [{"id": "z", "started_at": "2024-03-01T08:00:00Z"}], "next": null}
@@ -45,7 +46,7 @@ days, in any order. If `next` isn't null, the tool asks again with `&cursor=` an
 
 A run that it doesn't have gets a 404, a 410 or a record with no readings. That run is refused only
 if another in the date range is being served. Otherwise the historian may be down, so the backfill
-stops with 3. If it isn't down, widen the dates to take in a good run, or add a line to skip this one.
+stops with 3. If it isn't down, widen the dates to take in a good run, or add a line to skip it.
 
 Pressure is the drop across the filter, time counts from the run's start, and volume is cumulative.
 `--limit` covers one backfill and its reruns. If other backfills or programs share the historian's
@@ -73,9 +74,14 @@ Proved, about a backfill:
   It stops reading at a page that has no next.
 - Throttling and server errors are never taken for an answer. A run is refused as missing or
   malformed only if its own last answer was that, and if a record of it or of another run was served
-  during the same fetch. Telling a record from an error page is only tested.
-- Every query, including a retry, waits for a turn of its own, and is followed by a pause. With
-  pauses of that length, one query more than the limit can't fit in a window.
+  during the same fetch. A well-formed record with readings is never called either, and one with no
+  readings is never assessed. Telling a damaged record from an empty one or an error page is only
+  tested.
+- After the tool checks on another run, it always asks for the missing run again, even if that check
+  failed.
+- Every query, including a retry, waits for a turn of its own, and is followed by a pause. The HTTP
+  client is set never to send one again by itself. With pauses of that length, one query more than
+  the limit can't fit in a window.
 
 Checked at run time: the ranges of the options, and that each id is printable.
 
@@ -86,8 +92,10 @@ Only tested:
 - That the rate limiter keeps to those pauses, so that the historian sees no more than its limit
   through throttling, slow networks, kills and reruns. This supposes that a query arrives before its
   60 s timeout or never, and within a second if the tool is killed as it sends it.
+- That a backfill gets to its end when the historian works. The proofs would let it stop with 3.
 - Reading the command line, the address of each query, and the words of each reason.
-- That an outage changes no result, wherever it starts and ends, whether it gives a 404, a web page
-  or an empty record. NOTES.md has the outages that can't be told from a bad run.
+- That an outage of the readings changes no result, wherever it starts and ends, whether it gives a
+  404, a web page or a record with no readings. NOTES.md has the outages that can't be told from a
+  bad run.
 - The header and the CSV quoting, and finding the finished runs in the file, through kills, power
-  cuts, disk faults and a second backfill.
+  cuts, disk faults, an editor's line endings and a second backfill.

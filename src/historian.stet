@@ -177,7 +177,7 @@ fn get_run(connection: Connection, id: Str) -> Answer fails Unavailable {
         and not record.readings.is_empty())
   }
 
-  // A run is never assessed, and never vouches for the historian, with no readings at all.
+  // An outage may leave a run's conditions and none of its readings, so that's never assessed.
   claim if succeeds and result is :whole(run) { not run.readings.is_empty() }
 
   body = connection.get("/readings?run={id}") else return :missing
