@@ -3,7 +3,7 @@ import sim
 import tasks
 import server/scenarios {
   Behavior, CommandResult, FakeResponse, PeerRequest, Peers, peer_address, read_file, run_command,
-  set_peer, set_peer_behavior, write_file,
+  set_peer, set_peer_behavior, start_command, wait, write_file,
 }
 
 with scenarios
@@ -50,7 +50,7 @@ FakeHistorian is Peers {
   fn respond(edit self, request: PeerRequest) -> FakeResponse {
     @arrivals.push(Clock.monotonic())  // `request.at` is by the date, which may jump.
     @token = request.header("authorization")
-    if request.route == ["GET", "runs"] {
+    if request.route.last() == "runs" {
       return FakeResponse {
         body: if request.query.has("cursor") { second_page } else { first_page },
       }
@@ -92,12 +92,15 @@ const march = "--from 2024-03-01 --to 2024-03-31 --limit 3 --window 10s"
 
 fn with_tool(settings: [Str] = [], scene: fn()) {
   _ = peer_address("historian")  // This creates the peer.
-  scenarios.run(main, autostart: false, settings: settings, scene)
+  home: [Str] = ["HOME=/home/ann"]
+  scenarios.run(main, autostart: false, settings: home + settings, scene)
 }
 
 fn command(options: Str = march) -> Text {
   "--historian {peer_address("historian")} --out out.csv {options}"
 }
+
+fn command_into(file: Str) -> Text { command().replace("out.csv", file) }
 
 fn is_within_limit() -> Bool {
   Peers.arrivals.all(start => Peers.arrivals.count(at => start <= at <= start + 10s) <= 3)
@@ -411,5 +414,22 @@ test "a row that another backfill adds while the file is being opened isn't repe
     if operation == 60 { expect paused is none }  // So no operation was left out.
     expect outcome.exit_code is 0 | 4
     expect run_command(command()).exit_code == 0 and read_file("out.csv") == all_rows
+  })
+}
+
+// ## Several backfills
+
+test "a second backfill gives way to one that's using the historian, whatever its path" {
+  with_tool(() => {
+    first = start_command(command_into("a.csv"))
+    wait(6s)
+    address = peer_address("historian")
+    second = start_command(command_into("b.csv").replace(address, "{address}/v1"))
+    expect second.wait_for_exit(100ms) == 3 and Peers.arrivals.size == 1
+    expect second.stderr() == "fouling: another backfill is using this historian\n"
+
+    expect first.wait_for_exit(5m) == 0 and read_file("a.csv") == all_rows
+    expect run_command(command_into("b.csv")).exit_code == 0 and read_file("b.csv") == all_rows
+    expect is_within_limit()
   })
 }
