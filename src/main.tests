@@ -2,8 +2,8 @@
 import sim
 import tasks
 import server/scenarios {
-  Behavior, CommandResult, FakeResponse, PeerRequest, Peers, peer_address, read_file, run_command,
-  set_peer, set_peer_behavior, start_command, wait, write_file,
+  Behavior, CommandResult, FakeResponse, HostProcess, PeerRequest, Peers, peer_address, read_file,
+  run_command, set_peer, set_peer_behavior, start_command, wait, write_file,
 }
 
 with scenarios
@@ -430,6 +430,48 @@ test "a second backfill gives way to one that's using the historian, whatever it
 
     expect first.wait_for_exit(5m) == 0 and read_file("a.csv") == all_rows
     expect run_command(command_into("b.csv")).exit_code == 0 and read_file("b.csv") == all_rows
+    expect is_within_limit()
+  })
+}
+
+// What an engineer may do while backfills run. Each one that starts has a new file.
+type Event = start(Spelling) | kill | pass(Seconds)
+type Events = List<Event> where it.size <= 12
+type Seconds = Int where 1 <= it <= 30
+
+table Spelling | suffix: Str {
+  bare         | ""
+  slash        | "/"
+  path         | "/v1"
+  query        | "/?plant=2"
+}
+
+test "one backfill runs at a time and within the limit, however they overlap" (events: Events) {
+  set_time_limit(120s)
+  with_tool(() => {
+    address = peer_address("historian")
+    var running: HostProcess? = none
+    for i, event in [Event.start(:bare)] + events {
+      match event {
+        :start(spelling) => {
+          started =
+            start_command(command_into("{i}.csv").replace(address, address + spelling.suffix))
+          exit_code = started.wait_for_exit(1ms)
+          if exit_code is none {
+            expect running is none or running?.exit_code() == 0
+            running = started
+          } else {
+            expect exit_code == 3 and running is not none
+          }
+        }
+        :kill => if running.take() is some(process) { process.signal(:kill) }
+        :pass(seconds) => wait(seconds * 1s)
+      }
+
+      if running?.exit_code() == 0 { running = none }
+    }
+
+    if running is some(process) { expect process.wait_for_exit(1h) == 0 }
     expect is_within_limit()
   })
 }
