@@ -9,8 +9,6 @@
   among the eight that are tried. Refusing such runs at once would refuse good ones in an outage.
   An outage that hits just some runs or queries, or gives false readings or only some of them, can't
   be told from the truth, and those runs are judged by what was served.
-- **Must the limit hold across backfills into different files?** Each keeps to `--limit` by itself,
-  so two at once send twice as much. The alternative is a lock that they all share.
 - **Must it hold if the tool is killed while a query is held up?** A rerun allows a second for that
   query to arrive, and if it takes longer the historian can get one query too many. Allowing the
   whole timeout would add a minute to every start. Nor does a rerun know of an earlier Retry-After.
@@ -32,7 +30,7 @@
    line well enough. A run with no such region is refused, with its reason.
 3. No index is negative.
 4. The historian never gets more queries in any window than its limit allows, counting retries and
-   reruns.
+   all of one user's backfills on one computer, however they overlap, are killed or are rerun.
 5. Runs are processed oldest first, and each gets exactly one result, however often the backfill is
    stopped and rerun.
 6. A good run is never recorded as refused just because the historian was busy or down.
@@ -64,4 +62,7 @@
   with zero bytes in it, or one with no line ending that lacks some cells or is a refusal. A file
   with any other damage, or with another header, is left alone, and the backfill doesn't start.
 - An id that a spreadsheet would run as a formula is written with a `'` before it.
-- A second backfill into the same file exits with 4 at once.
+- A second backfill into the same file exits with 4 at once. Wrong options and faults of the results
+  file are reported before a historian that's in use, so one that gives way has made its file.
+- A host's case, the spelling of an IPv6 address and whether a default port is written don't make
+  another historian. An XDG_STATE_HOME that's a relative path is ignored.

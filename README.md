@@ -11,7 +11,8 @@ Build it with `stet release -o out/fouling`, and keep that folder's files togeth
 
 If it stops, run it again, and it carries on after the last finished run. If the historian needs a
 bearer token, put it in `HISTORIAN_TOKEN` and use https. The exit code is 0 when every run has a
-result, 2 for a wrong option, 3 if the historian can't be used, and 4 if the file can't be.
+result, 2 for a wrong option, 3 if the historian can't be used, and 4 if the file or the state
+folder can't be.
 
 ## The index
 1. Times and volumes have to strictly increase.
@@ -49,8 +50,18 @@ if another in the date range is being served. Otherwise the historian may be dow
 stops with 3. If it isn't down, widen the dates to take in a good run, or add a line to skip it.
 
 Pressure is the drop across the filter, time counts from the run's start, and volume is cumulative.
-`--limit` covers one backfill and its reruns. If other backfills or programs share the historian's
-limit at the same time, give each its share.
+
+## The request limit
+Only one backfill runs against a historian at a time, from whatever folder, and a second exits with 3
+at once. Addresses with the same host and port are the same historian. A killed backfill never locks
+the next one out.
+
+For this the tool keeps a folder, `~/.local/state/fouling/HOST/PORT`. If `XDG_STATE_HOME` or else
+`LOCALAPPDATA` is set, it takes the place of `~/.local/state`, so set it alike for all your
+backfills. The token is never kept. If the tool can't use that folder, it exits with 4.
+
+Other users, other computers, other programs and other host names for the same historian aren't
+covered. If they share its limit at the same time, give each its share.
 
 ## What's proved, and what's tested
 Proved, about an index:

@@ -1,11 +1,14 @@
 import client
 import fake_net
 import sim
+import system { FakeDisk }
 import test_peers { with_peers }
 import web
+import ./ledger { Ledger }
 import ./queries { RequestLimit, Turns }
 
 with fake_net, Http = client.new_pool(quiet: true), Turns = limit.limiter()
+with Fs, Disk, FileInfo, FileControl = FakeDisk.new()
 
 const limit = RequestLimit { queries: 10, window: 1s }
 
@@ -19,6 +22,12 @@ const good_run =
 
 const no_pressure = `{"temperature_c":20,"readings":[{"time_s":30,"volume_l":0.5}]}`
 
+fn connect() -> Connection {
+  Connection.new(web.site("http://historian:80"), none, limit, Ledger.open("state")) catch _ {
+    panic("that's an address, and nothing else is using it")
+  }
+}
+
 // Runs `program` against a historian that expects exactly these queries, and gives each one this
 // status and body. With no length, a reply's end is marked only by closing the connection.
 fn scripted(
@@ -26,7 +35,7 @@ fn scripted(
   has_length: Bool = true,
   program: concurrent fn(Connection) -> Text fails Unavailable,
 ) -> Text {
-  connection = Connection.new(web.site("http://historian:80"), none, limit)
+  connection = connect()
   var count = 0
   outcome = with_peers(
     1h,
@@ -206,10 +215,7 @@ test "a record with a NaN is refused, even if the reply doesn't give its length"
 // Fetches a run from a historian that sends these bytes for every run. It's none if the backfill
 // stops.
 fn fetch_from(reply: [u8]) -> Fetched? {
-  connection = Connection.new(web.site("http://historian:80"), none, limit) catch _ {
-    panic("that's an address")
-  }
-
+  connection = connect()
   outcome = with_peers(
     1h,
     [test_peers.Server { port: 80 }],

@@ -5,6 +5,7 @@
 import cli
 import error
 import io
+import net
 import settings
 import system
 import time { Date }
@@ -12,6 +13,7 @@ import web
 import ./backfill
 import ./fouling { Criteria }
 import ./historian { Days }
+import ./ledger { InUse, Ledger, NotKept }
 import ./queries { Connection, QueryCount, RequestLimit, Turns, Unavailable, Window }
 import ./region { PointCount, Quality, RSquared }
 import ./results { NotResults, Results }
@@ -43,7 +45,7 @@ claim before historian.list_runs(_, days) {
 
 // Both the limiter and the pause after each query go by the limit that the engineer gave.
 claim before RequestLimit.limiter(limit) { is_engineers_limit(limit) }
-claim before Connection.new(_, _, limit) { is_engineers_limit(limit) }
+claim before Connection.new(_, _, limit, _) { is_engineers_limit(limit) }
 
 spec fn is_engineers_limit(limit: RequestLimit) -> Bool {
   any cli.read<Options>(_, _, _, _, _) returned options {
@@ -81,20 +83,26 @@ fn Options.criteria(self) -> Criteria {
   Criteria { transient: @transient, quality }
 }
 
-fn connect(options: Options) -> Connection fails error.Error {
-  url = settings.parse_url(options.historian.setting())
-    else fail error.other("--historian must be an http or https URL")
+// Where the historian is, and the token for it.
+data Access { site: web.Site, destination: net.Destination, auth: web.Auth? }
+
+fn Options.access(self) -> Access fails error.Error {
+  not_a_url = error.other("--historian must be an http or https URL")
+  url = settings.parse_url(@historian.setting()) else fail not_a_url
   auth = if settings.has("HISTORIAN_TOKEN") {
     some(web.bearer_from_env("HISTORIAN_TOKEN", url))
   } else {
     none
   }
 
-  Connection.new(web.site(url), auth, options.request_limit())
+  site = web.site(url)
+  Access { site, destination: site.destination() else fail not_a_url, auth }
 }
 
-fn run(options: Options, connection: Connection) {
+fn run(options: Options, access: Access) {
   var output = Results.open(options.out.path())
+  kept = Ledger.open(ledger.folder_for(access.destination))
+  connection = Connection.new(access.site, access.auth, options.request_limit(), kept)
   with Turns = options.request_limit().limiter() {
     listed = historian.list_runs(connection, Days { first: options.from, last: options.to })
     tally = backfill.process(connection, listed, options.criteria(), edit output)
@@ -111,10 +119,12 @@ fn main() -> u8 {
   claim if result == 0 { backfill.process returned _ or cli.read failed _ }
 
   options = cli.read<Options>("fouling") catch e { return cli.report(e) }
-  connection = connect(options) catch e { return report(2, e.operator_message()) }
-  run(options, connection) catch failure {
+  access = options.access() catch e { return report(2, e.operator_message()) }
+  run(options, access) catch failure {
     return match failure {
       Unavailable(e) => report(3, "can't use the historian: {e.reason}")
+      InUse(_) => report(3, "another backfill is using this historian")
+      NotKept(e) => report(4, "can't keep track of the historian's limit: {e.reason}")
       io.Error(e) if e.reason is :busy => report(4, "another backfill is using the results file")
       io.Error(e) => report(4, "can't save results: {e}")
       NotResults(e) => report(4, "--out isn't a results file, or is damaged at line {e.line}")

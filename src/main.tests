@@ -403,15 +403,20 @@ test "of two backfills into one file, one gives way" {
 test "a row that another backfill adds while the file is being opened isn't repeated" {
   set_time_limit(120s)
   with_tool(() => {
-    operation = each(1..=60)
-    (outcome, paused) = sim.pause_at_file_operation(
+    operation = each(1..=100)
+    (outcome, has_added) = sim.pause_at_file_operation(
       operation,
       1m,
       () => run_command(command()),
-      _ => if Peers.arrivals.is_empty() { write_file("out.csv", "{header}{row_z}") },
+      _ => {
+        if not Peers.arrivals.is_empty() { return false }
+        write_file("out.csv", "{header}{row_z}")
+        true
+      },
     )
 
-    if operation == 60 { expect paused is none }  // So no operation was left out.
+    // So no operation before the first query was left out.
+    if operation == 100 { expect has_added != true }
     expect outcome.exit_code is 0 | 4
     expect run_command(command()).exit_code == 0 and read_file("out.csv") == all_rows
   })
@@ -456,7 +461,7 @@ test "one backfill runs at a time and within the limit, however they overlap" (e
         :start(spelling) => {
           started =
             start_command(command_into("{i}.csv").replace(address, address + spelling.suffix))
-          exit_code = started.wait_for_exit(1ms)
+          exit_code = started.wait_for_exit(500ms)
           if exit_code is none {
             expect running is none or running?.exit_code() == 0
             running = started
@@ -473,5 +478,42 @@ test "one backfill runs at a time and within the limit, however they overlap" (e
 
     if running is some(process) { expect process.wait_for_exit(1h) == 0 }
     expect is_within_limit()
+  })
+}
+
+test "backfills against different historians run together" {
+  other = peer_address("other")
+  with_tool(() => {
+    first = start_command(command_into("a.csv"))
+    second = start_command(command_into("b.csv").replace(peer_address("historian"), other))
+    expect first.wait_for_exit(1m) == 0 and second.wait_for_exit(1s) == 0
+    expect read_file("a.csv") == all_rows and read_file("b.csv") == all_rows
+  })
+}
+
+test "a wrong option or results file is reported before a historian that's in use" {
+  (right, wrong, exit_code, message) = each(
+    ("--limit 3", "--limit 0", 2, "--limit"),
+    ("b.csv", "a.csv", 4, "another backfill is using the results file"),
+    ("b.csv", "notes.txt", 4, "line 1"),
+    ("b.csv", "absent/b.csv", 4, "absent/b.csv"),
+  )
+  with_tool(() => {
+    write_file("notes.txt", "notes\n")
+    first = start_command(command_into("a.csv"))
+    wait(6s)
+    result = run_command(command_into("b.csv").replace(right, wrong))
+    expect result.exit_code == exit_code and result.stderr.contains(message)
+    expect first.wait_for_exit(5m) == 0
+  })
+}
+
+test "nothing is sent if the state folder can't be used" {
+  (variable, reason) = each(("XDG_STATE_HOME=/notes.txt", "/notes.txt"), ("HOME=", "HOME"))
+  with_tool(() => {
+    write_file("/notes.txt", "notes\n")
+    result = run_command("{variable} {command()}")
+    expect result.stderr.starts_with("fouling: can't keep track of the historian's limit: ")
+    expect result.exit_code == 4 and result.stderr.contains(reason) and Peers.arrivals.is_empty()
   })
 }

@@ -7,6 +7,7 @@ import backoff
 import json
 import rate_limit { Limiter }
 import web
+import ./ledger { Ledger }
 
 pub type QueryCount = Int where it >= 1, "must be at least 1"
 
@@ -20,7 +21,8 @@ pub data Unavailable { reason: Text }
 
 pub locked port Turns = Limiter
 
-pub type Connection { api: web.Client, limit: RequestLimit }
+// It holds the historian's ledger, so no query can be sent while another backfill is running.
+pub unique type Connection { api: web.Client, limit: RequestLimit, ledger: Ledger }
   // The client would send a query again without waiting for a turn if it had retries of its own, or
   // if a reused connection closed.
   claim @api.retry is none and @api.network is some(network) and network.reuse is some(:never)
@@ -46,11 +48,16 @@ pub fn RequestLimit.limiter(self) -> Limiter {
   limiter
 }
 
-pub fn Connection.new(site: web.Site, auth: web.Auth?, limit: RequestLimit) -> Connection {
+pub fn Connection.new(
+  site: web.Site,
+  auth: web.Auth?,
+  limit: RequestLimit,
+  take ledger: Ledger,
+) -> Connection {
   claim result.limit == limit
 
   network = web.Network { reuse: :never }
-  Connection { api: web.Client { site, auth, timeout: 60s, network }, limit }
+  Connection { api: web.Client { site, auth, timeout: 60s, network }, limit, ledger }
 }
 
 fn Connection.send_in_turn(self, path: Url) -> web.SendResult fails Unavailable {

@@ -1,8 +1,10 @@
 import client
 import fake_net
+import system { FakeDisk }
 import test_peers { Step, response_steps, with_peers }
 
 with fake_net, Http = client.new_pool(quiet: true)
+with Fs, Disk, FileInfo, FileControl = FakeDisk.new()
 
 const five_a_minute = RequestLimit { queries: 5, window: 1m }
 const generous = RequestLimit { queries: 1000, window: 30s }
@@ -12,7 +14,8 @@ data Exchange { answers: List<Text>, arrivals: List<Int> }
 
 fn ask(limit: RequestLimit, count: Size) -> List<Text> {
   site = web.site("http://historian:80") catch _ { panic("that's an address") }
-  connection = Connection.new(site, none, limit)
+  kept = Ledger.open("state") catch _ { panic("nothing else has it open") }
+  connection = Connection.new(site, none, limit, kept)
   with Turns = limit.limiter() {
     List.filled_by(count, _ => {
       body = connection.get("/runs") catch e { return "unavailable: {e.reason}" }

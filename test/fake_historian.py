@@ -27,11 +27,13 @@ class Historian(http.server.HTTPServer):
     def handle_error(self, request, address):
         pass  # A backfill that's killed breaks its connection.
 
-    def start_backfill(self, *options):
-        url = f"http://127.0.0.1:{self.server_port}"
+    def start_backfill(self, *options, path="", folder="."):
+        url = f"http://127.0.0.1:{self.server_port}{path}"
         days = ["--from", "2024-03-01", "--to", "2024-03-31"]
         command = [os.environ["PROGRAM"], "--historian", url, *days, "--out", "out.csv", *options]
-        return subprocess.Popen(command, stdout=subprocess.PIPE, stderr=subprocess.PIPE, text=True)
+        env = os.environ | {"XDG_STATE_HOME": os.path.abspath("state")}
+        pipes = {"stdout": subprocess.PIPE, "stderr": subprocess.PIPE}
+        return subprocess.Popen(command, cwd=folder, env=env, text=True, **pipes)
 
 
 class Handler(http.server.BaseHTTPRequestHandler):

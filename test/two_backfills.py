@@ -1,0 +1,32 @@
+#!/usr/bin/env python3
+# Starts a second backfill from another folder while one is under way, with the system's own locks.
+import csv
+import os
+
+from fake_historian import Historian, record
+
+good = record((v * (70 + 2 * v), v) for v in range(13))
+historian = Historian({f"run-{n}": good for n in range(12)})
+options = ["--limit", "3", "--window", "1s"]
+os.mkdir("elsewhere")
+
+
+def finish(backfill, results):
+    _, errors = backfill.communicate()
+    assert (backfill.returncode, errors) == (0, ""), errors
+    with open(results) as file:
+        assert [row["mfi_s_per_l2"] for row in csv.DictReader(file)] == ["2.000000"] * 12
+
+
+first = historian.start_backfill(*options)
+assert first.stdout.readline(), first.stderr.read()
+second = historian.start_backfill(*options, path="/v1", folder="elsewhere")
+_, errors = second.communicate()
+assert (second.returncode, errors) == (3, "fouling: another backfill is using this historian\n")
+
+finish(first, "out.csv")
+finish(historian.start_backfill(*options, folder="elsewhere"), "elsewhere/out.csv")
+
+times = historian.arrivals
+assert len(times) == 2 * 13, times
+assert all(later - earlier > 1 for earlier, later in zip(times, times[3:])), times
