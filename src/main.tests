@@ -2,8 +2,9 @@
 import sim
 import tasks
 import server/scenarios {
-  Behavior, CommandResult, FakeResponse, HostProcess, PeerRequest, Peers, peer_address, read_file,
-  run_command, set_peer, set_peer_behavior, start_command, wait, write_file,
+  Behavior, CommandResult, FakeResponse, HostProcess, PeerRequest, Peers, becomes_true,
+  peer_address, read_file, run_command, set_peer, set_peer_behavior, start_command, wait,
+  write_file,
 }
 
 with scenarios
@@ -41,6 +42,9 @@ shared type FakeHistorian {
   token: Text? = none,
   replies: Map<Text, FakeResponse> = Map(),  // for these runs, in place of the usual ones
   outage: Outage? = none,
+  is_silent: Bool = false,
+  retry_after: Duration? = none,  // If it's set, the next query is throttled for this long.
+  throttled_until: MonotonicTime = MonotonicTime.distant_past(),
 }
 
 // These queries for readings, counting from 0, get this reply.
@@ -50,6 +54,13 @@ FakeHistorian is Peers {
   fn respond(edit self, request: PeerRequest) -> FakeResponse {
     @arrivals.push(Clock.monotonic())  // `request.at` is by the date, which may jump.
     @token = request.header("authorization")
+    expect Clock.monotonic() >= @throttled_until
+    if @is_silent { return FakeResponse { delay_ms: 600_000 } }
+    if @retry_after.take() is some(length) {
+      @throttled_until = Clock.monotonic() + length
+      return FakeResponse { status: 429, headers: [("retry-after", "{length.seconds()}")] }
+    }
+
     if request.route.last() == "runs" {
       return FakeResponse {
         body: if request.query.has("cursor") { second_page } else { first_page },
@@ -89,6 +100,7 @@ const row_c = "c,2024-03-20T08:00:00.000Z,ok,1.500000,1.000000,10,92,803,\n"
 const all_rows = "{header}{row_z}{row_a}{row_b}{row_c}"
 
 const march = "--from 2024-03-01 --to 2024-03-31 --limit 3 --window 10s"
+const usual_gap = 10s / 3
 
 fn with_tool(settings: [Str] = [], scene: fn()) {
   _ = peer_address("historian")  // This creates the peer.
@@ -515,5 +527,43 @@ test "nothing is sent if the state folder can't be used" {
     result = run_command("{variable} {command()}")
     expect result.stderr.starts_with("fouling: can't keep track of the historian's limit: ")
     expect result.exit_code == 4 and result.stderr.contains(reason) and Peers.arrivals.is_empty()
+  })
+}
+
+// ## What the historian is owed
+
+// Starts a backfill, and returns it 2 s after its second query was throttled.
+fn throttled_backfill(length: Duration) -> HostProcess {
+  backfill = start_command(command_into("a.csv"))
+  wait(6s)
+  Peers.retry_after = length
+  expect becomes_true(5s, () => Peers.arrivals.size == 2)
+  wait(2s)
+  backfill
+}
+
+// Kills a backfill a second or so after its first query, which gets no answer.
+fn leave_unanswered() {
+  Peers.is_silent = true
+  backfill = start_command(command_into("a.csv"))
+  wait(6s)
+  backfill.signal(:kill)
+  Peers.is_silent = false
+  expect Peers.arrivals.size == 1
+}
+
+test "a later backfill, into any file, waits out the throttling of one that was killed" {
+  with_tool(() => {
+    throttled_backfill(20s).signal(:kill)
+    expect run_command(command()).exit_code == 0 and read_file("out.csv") == all_rows
+    expect 20s <= Peers.arrivals[2] - Peers.arrivals[1] < 21s
+  })
+}
+
+test "a rerun waits out the timeout of a query that was left unanswered, and then a gap" {
+  with_tool(() => {
+    leave_unanswered()
+    expect run_command(command()).exit_code == 0 and read_file("out.csv") == all_rows
+    expect 60s + usual_gap < Peers.arrivals[1] - Peers.arrivals[0] < 62s + usual_gap
   })
 }
