@@ -2,7 +2,7 @@
 import sim
 import tasks
 import server/scenarios {
-  Behavior, CommandResult, FakeResponse, HostProcess, PeerRequest, Peers, becomes_true,
+  Behavior, CommandResult, FakeResponse, HostProcess, PeerRequest, Peers, becomes_true, move_clock,
   peer_address, read_file, run_command, set_peer, set_peer_behavior, start_command, wait,
   write_file,
 }
@@ -451,8 +451,15 @@ test "a second backfill gives way to one that's using the historian, whatever it
   })
 }
 
-// What an engineer may do while backfills run. Each one that starts has a new file.
-type Event = start(Spelling) | kill | pass(Seconds)
+// What may happen while backfills run. Each one that starts has a new file.
+type Event =
+  | start(Spelling)
+  | kill
+  | pass(Seconds)
+  | throttle(Seconds)  // the next query
+  | hold_up(Seconds)   // the next query, on its way to the historian
+  | set_clock_back(Seconds)
+
 type Events = List<Event> where it.size <= 12
 type Seconds = Int where 1 <= it <= 30
 
@@ -463,7 +470,7 @@ table Spelling | suffix: Str {
   query        | "/?plant=2"
 }
 
-test "one backfill runs at a time and within the limit, however they overlap" (events: Events) {
+test "backfills keep to the limit and to throttling, however they overlap or end" (events: Events) {
   set_time_limit(120s)
   with_tool(() => {
     address = peer_address("historian")
@@ -483,12 +490,23 @@ test "one backfill runs at a time and within the limit, however they overlap" (e
         }
         :kill => if running.take() is some(process) { process.signal(:kill) }
         :pass(seconds) => wait(seconds * 1s)
+        :throttle(seconds) => {
+          Peers.retry_after = seconds * 1s
+          wait(5s)
+        }
+        :hold_up(seconds) => {
+          set_peer("historian", :slow(seconds * 1s), optional: true)
+          wait(5s)
+          set_peer("historian", :ok)
+        }
+        :set_clock_back(seconds) => move_clock(-seconds * 1s)
       }
 
       if running?.exit_code() == 0 { running = none }
     }
 
     if running is some(process) { expect process.wait_for_exit(1h) == 0 }
+    expect run_command(command()).exit_code == 0 and read_file("out.csv") == all_rows
     expect is_within_limit()
   })
 }
