@@ -9,9 +9,6 @@
   among the eight that are tried. Refusing such runs at once would refuse good ones in an outage.
   An outage that hits just some runs or queries, or gives false readings or only some of them, can't
   be told from the truth, and those runs are judged by what was served.
-- **Must it hold if the tool is killed while a query is held up?** A rerun allows a second for that
-  query to arrive, and if it takes longer the historian can get one query too many. Allowing the
-  whole timeout would add a minute to every start. Nor does a rerun know of an earlier Retry-After.
 - **How long is the initial transient?** The spec doesn't say how to find its end. It's a length of
   time that the engineer gives, 60 s by default.
 - **What is the required quality, and the minimum number of points?** R² of at least 0.99, and 10
@@ -44,10 +41,16 @@
   or a volume is negative. It's also refused if a time, volume or pressure is above 1e30, or is below
   1e-30 and not zero.
 - Queries are spaced evenly, at least the window divided by the limit after the previous reply. The
-  first waits that long and a second more.
+  first waits that long and a second more, or longer if the historian is owed a wait. The gap is the
+  one that this backfill's own options give.
 - Throttling is waited out for as long as Retry-After says, up to a day. A 429 without it waits a
   whole window. After eight failed tries, which take over a minute, a query is given up on. That
   stops the backfill, unless it was only asking for another run to check on a missing one.
+- A later backfill is held to a Retry-After on any reply that's tried again, and to the window after
+  a 429 without one. It isn't held to the tool's own pauses between failed tries.
+- A query is unanswered if it may have been sent and no status came, as when the connection closes.
+  One that couldn't connect leaves nothing owed. A later backfill allows a second more than the
+  timeout, or more on a slow disk, since the query was recorded just before it was sent.
 - A run whose record is malformed, but has some reading in it, is refused at the second answer. That
   includes a NaN or a stray byte in a field that the tool doesn't use.
 - A run is missing if it gets a 404, a 410, or a record with no readings. It's refused

@@ -56,9 +56,15 @@ Only one backfill runs against a historian at a time, from whatever folder, and 
 at once. Addresses with the same host and port are the same historian. A killed backfill never locks
 the next one out.
 
+A later backfill, into any file, sends nothing until any throttling wait has passed. If a query was
+left unanswered, it waits out that query's 60 s timeout and then the usual gap. Setting the clock
+back never makes a wait longer than it first was, but setting it forward between two backfills
+shortens it.
+
 For this the tool keeps a folder, `~/.local/state/fouling/HOST/PORT`. If `XDG_STATE_HOME` or else
 `LOCALAPPDATA` is set, it takes the place of `~/.local/state`, so set it alike for all your
-backfills. The token is never kept. If the tool can't use that folder, it exits with 4.
+backfills. The token is never kept. If what's kept there is damaged, the tool supposes that a query
+was just left unanswered. If it can't use that folder, it exits with 4 and sends nothing more.
 
 Other users, other computers, other programs and other host names for the same historian aren't
 covered. If they share its limit at the same time, give each its share.

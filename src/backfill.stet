@@ -24,7 +24,7 @@ pub spec fn is_outcome_of(outcome: Outcome, fetched: Fetched, criteria: Criteria
 // Skips the runs that have a result. If the historian or the file fails, it stops at that run, so
 // that a rerun starts there.
 pub fn process(
-  connection: Connection,
+  edit connection: Connection,
   listed: [ListedRun],
   criteria: Criteria,
   edit output: Results,
@@ -49,7 +49,7 @@ pub fn process(
   runs = oldest_first(listed)
   for run in runs {
     if output.finished.has(run.id) { continue }
-    fetched = historian.fetch_run(connection, run, runs) catch e {
+    fetched = historian.fetch_run(edit connection, run, runs) catch Unavailable(e) {
       fail Unavailable { reason: "at run {run.id}: {e.reason}" }
     }
 

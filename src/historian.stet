@@ -2,6 +2,7 @@
 import json { Json }
 import time { Date }
 import ./fouling { Run }
+import ./ledger { NotKept }
 import ./queries { Connection, Unavailable }
 import ./readings { Reading }
 
@@ -36,7 +37,8 @@ spec fn keeps_every_run(runs: [ListedRun], days: Days) -> Bool {
 }
 
 // Returns the runs that started on these days, in the historian's order.
-pub fn list_runs(connection: Connection, days: Days) -> List<ListedRun> fails Unavailable {
+pub fn list_runs(edit connection: Connection, days: Days) -> List<ListedRun>
+    fails Unavailable | NotKept {
   claim if succeeds {
     every run in result { days.has(run) }
   }
@@ -51,7 +53,7 @@ pub fn list_runs(connection: Connection, days: Days) -> List<ListedRun> fails Un
   loop {
     invariant keeps_every_run(runs, days)
 
-    page = get_page(connection, days, cursor)
+    page = get_page(edit connection, days, cursor)
     runs.append(page.runs.filter(run => days.first <= time.date(run.started_at) <= days.last))
     cursor = page.next else ""
     if cursor.is_empty() { return runs }
@@ -64,7 +66,8 @@ pub fn list_runs(connection: Connection, days: Days) -> List<ListedRun> fails Un
 }
 
 // The first page's cursor is empty.
-fn get_page(connection: Connection, days: Days, cursor: Str) -> Page fails Unavailable {
+fn get_page(edit connection: Connection, days: Days, cursor: Str) -> Page
+    fails Unavailable | NotKept {
   claim if succeeds {
     last Connection.get(_, _) returned answer
       and answer is some(served)
@@ -87,8 +90,8 @@ fn get_page(connection: Connection, days: Days, cursor: Str) -> Page fails Unava
 // A refusal is final, and the historian's readings may be down while its list of runs works. So a
 // run is unusable only after a second bad answer, and only with evidence that readings are being
 // served: readings in the run's own damaged record, or else in another run's.
-pub fn fetch_run(connection: Connection, run: ListedRun, listed: [ListedRun]) -> Fetched
-    fails Unavailable {
+pub fn fetch_run(edit connection: Connection, run: ListedRun, listed: [ListedRun]) -> Fetched
+    fails Unavailable | NotKept {
   claim if succeeds and result is :usable(found) {
     last get_run(_, id) returned answer
       and id == run.id
@@ -110,10 +113,10 @@ pub fn fetch_run(connection: Connection, run: ListedRun, listed: [ListedRun]) ->
   claim after get_run(_, id) failed _ { id == run.id or get_run(id: run.id) called }
   claim after get_run(_, id) returned _ { id == run.id or get_run(id: run.id) called }
 
-  first = get_run(connection, run.id)
+  first = get_run(edit connection, run.id)
   if first is :whole(found) { return :usable(found) }
-  is_serving = first is :missing and serves_another(connection, run, listed)
-  match get_run(connection, run.id) {
+  is_serving = first is :missing and serves_another(edit connection, run, listed)
+  match get_run(edit connection, run.id) {
     :whole(found) => :usable(found)
     :damaged(fault) => :unusable("its record is malformed: {fault}")
     :missing if is_serving => :unusable("the historian has no readings for it")
@@ -124,14 +127,15 @@ pub fn fetch_run(connection: Connection, run: ListedRun, listed: [ListedRun]) ->
   }
 }
 
-fn serves_another(connection: Connection, run: ListedRun, listed: [ListedRun]) -> Bool {
-  claim if result {
+fn serves_another(edit connection: Connection, run: ListedRun, listed: [ListedRun]) -> Bool
+    fails NotKept {
+  claim if succeeds and result {
     any get_run(_, _) returned answer { answer is :whole(_) | :damaged(_) }
   }
 
   for other in witnesses(run, listed) {
     // The fault may be that run's alone. If it isn't, the next query for `run` will meet it too.
-    answer = get_run(connection, other.id) catch _ { continue }
+    answer = get_run(edit connection, other.id) catch Unavailable(_) { continue }
     if answer is :whole(_) | :damaged(_) { return true }
   }
 
@@ -160,7 +164,7 @@ spec fn is_run_in(record: RunReply, run: Run) -> Bool {
     }
 }
 
-fn get_run(connection: Connection, id: Str) -> Answer fails Unavailable {
+fn get_run(edit connection: Connection, id: Str) -> Answer fails Unavailable | NotKept {
   claim if succeeds { last Connection.get returned _ }
   claim if succeeds and result is :whole(run) {
     last Connection.get(_, _) returned reply

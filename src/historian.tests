@@ -4,7 +4,7 @@ import sim
 import system { FakeDisk }
 import test_peers { with_peers }
 import web
-import ./ledger { Ledger }
+import ./ledger { Ledger, NotKept }
 import ./queries { RequestLimit, Turns }
 
 with fake_net, Http = client.new_pool(quiet: true), Turns = limit.limiter()
@@ -33,9 +33,8 @@ fn connect() -> Connection {
 fn scripted(
   script: [(Str, Int, Str)],
   has_length: Bool = true,
-  program: concurrent fn(Connection) -> Text fails Unavailable,
+  program: concurrent fn(edit Connection) -> Text fails Unavailable | NotKept,
 ) -> Text {
-  connection = connect()
   var count = 0
   outcome = with_peers(
     1h,
@@ -49,7 +48,13 @@ fn scripted(
       if has_length { return test_peers.response_steps(5, status, body) }
       [test_peers.send(5, "HTTP/1.1 {status} OK\r\n\r\n{body}"), test_peers.Step { action: :close }]
     },
-    () => program(connection) catch e { "unavailable: {e.reason}" },
+    () => {
+      var connection = connect()
+      program(edit connection) catch e {
+        Unavailable(fault) = e else panic("the disk works")
+        "unavailable: {fault.reason}"
+      }
+    },
   )
   expect count == script.size
   outcome.result else panic("it never finished")
@@ -60,7 +65,7 @@ fn scripted(
 const list_march = "/runs?from=2024-03-01&to=2024-03-31"
 
 fn list_ids(script: [(Str, Int, Str)]) -> Text {
-  scripted(script, connection => list_runs(connection, march).map(run => "{run.id}").join(" "))
+  scripted(script, connection => list_runs(edit connection, march).map(run => "{run.id}").join(" "))
 }
 
 test "every page is read, even after an empty one" {
@@ -120,7 +125,7 @@ fn fetch(
   has_length: Bool = true,
 ) -> Text {
   listed = [listed_run("RO 1/7")] + others.map(id => listed_run(id))
-  scripted(script, has_length, connection => match fetch_run(connection, listed[0], listed) {
+  scripted(script, has_length, connection => match fetch_run(edit connection, listed[0], listed) {
     :usable(run) => "{run.celsius} {run.kilopascals} {run.readings.map(r => (r.seconds, r.liters))}"
     :unusable(reason) => reason
   })
@@ -215,7 +220,6 @@ test "a record with a NaN is refused, even if the reply doesn't give its length"
 // Fetches a run from a historian that sends these bytes for every run. It's none if the backfill
 // stops.
 fn fetch_from(reply: [u8]) -> Fetched? {
-  connection = connect()
   outcome = with_peers(
     1h,
     [test_peers.Server { port: 80 }],
@@ -224,7 +228,10 @@ fn fetch_from(reply: [u8]) -> Fetched? {
       if test_peers.read_http_message(edit received) is none { return [] }
       [test_peers.Step { action: :send(copy reply) }, test_peers.Step { action: :close }]
     },
-    () => some(fetch_run(connection, listed_run("a"), [listed_run("b")])) catch _ { none },
+    () => {
+      var connection = connect()
+      some(fetch_run(edit connection, listed_run("a"), [listed_run("b")])) catch _ { none }
+    },
   )
   outcome.result else panic("it never finished")
 }

@@ -1,5 +1,9 @@
 // What one user's backfills share about a historian. Each historian has a folder under the user's
-// state folder, and the backfill that's using it holds that folder's lock.
+// state folder. The backfill that's using the historian holds that folder's lock, and keeps a file
+// there which says how long the next backfill would have to wait.
+import bytes { Bytes }
+import clock
+import crc
 import io
 import net
 import settings
@@ -10,8 +14,19 @@ pub data InUse {}
 // The state folder can't be used, so nothing more may be sent.
 pub data NotKept { reason: Text }
 
+// A query is taken to reach the historian within this time, or never.
+pub const query_timeout = 60s
+
+// The historian is owed silence for this long.
+pub data Debt { cause: Cause, length: Duration }
+pub type Cause = throttled | unanswered
+
+// What the file holds, after a checksum. The debt counts from `saved_at`.
+data Entry { debt: Debt?, saved_at: Moment }
+Entry is Bytes { is_saved = true }
+
 // While this is open, other backfills are kept away from the historian. A kill closes it too.
-pub unique type Ledger { lock: io.Lock }
+pub unique type Ledger { lock: io.Lock, file: Path }
 
 // Only the host and the port decide the folder, so no path, query or token is kept.
 pub fn folder_for(historian: net.Destination) -> Path fails NotKept {
@@ -44,5 +59,80 @@ pub fn Ledger.open(folder: Path) -> Ledger fails InUse | NotKept {
     fail NotKept { reason: "{e}" }
   }
 
-  Ledger { lock }
+  Ledger { lock, file: "{folder}/owed" }
+}
+
+// Returns what's left of the debt that earlier backfills ran up.
+pub fn Ledger.take_over(self) -> Debt? fails NotKept {
+  contents = io.read(@file) catch e {
+    if e.reason is :missing { return none }
+    fail NotKept { reason: "{e}" }
+  }
+
+  debt = match decode(contents) {
+    some(entry) => entry.debt_at(Clock.now())
+    none => some(Debt { cause: :unanswered, length: query_timeout })
+  }
+
+  // Otherwise damage, or a date in the future, would start the wait afresh at every rerun.
+  @save(debt)
+  debt
+}
+
+fn Entry.debt_at(self, now: Moment) -> Debt? {
+  // Whatever the clock says, the wait is never longer than it first was.
+  claim if result is some(left) {
+    @debt is some(debt) and left.cause == debt.cause and left.length <= debt.length
+  }
+
+  // Nor does it end early, unless the clock was set back and all of it is waited for again.
+  claim if @debt is some(debt) {
+    max(now, @saved_at) + (result?.length else 0s) >= @saved_at + debt.length
+  }
+
+  debt = try @debt
+  passed = max(now - @saved_at, 0s)
+  if passed >= debt.length { none } else { Debt { ..debt, length: debt.length - passed } }
+}
+
+// Records that a query is about to be sent, and may never be answered.
+pub fn Ledger.save_query(self) fails NotKept {
+  claim if succeeds {
+    last Ledger.save(_, saved) returned _
+      and saved is some(debt)
+      and debt.cause is :unanswered
+      and debt.length > query_timeout
+  }
+
+  // The query's timeout starts only after the save, so the debt has to cover that too. Half of the
+  // lead is for saving, and half for getting the query on its way.
+  var lead = 1s
+  loop {
+    invariant lead >= 1s
+
+    started = Clock.monotonic()
+    @save(Debt { cause: :unanswered, length: query_timeout + lead })
+    taken = clock.since(started)
+    if taken <= lead / 2 { return }
+    lead = taken * 4
+  }
+}
+
+// Replaces the debt with this one, which counts from now.
+pub fn Ledger.save(self, debt: Debt?) fails NotKept {
+  // If a power cut undoes the clearing of a debt, that only costs a wait.
+  contents = encode(Entry { debt, saved_at: Clock.now() })
+  io.save(@file, contents, durable: debt is not none) catch e { fail NotKept { reason: "{e}" } }
+}
+
+fn encode(entry: Entry) -> List<u8> {
+  encoded = bytes.encode(entry)
+  concat([crc.crc32(0, encoded).be_bytes(), encoded])
+}
+
+// Returns none if the file is damaged.
+fn decode(contents: [u8]) -> Entry? {
+  checksum = try contents.be32(0)
+  if checksum != crc.crc32(0, contents[4..]) { return none }
+  bytes.try_decode<Entry>(contents[4..])
 }

@@ -102,10 +102,10 @@ fn Options.access(self) -> Access fails error.Error {
 fn run(options: Options, access: Access) {
   var output = Results.open(options.out.path())
   kept = Ledger.open(ledger.folder_for(access.destination))
-  connection = Connection.new(access.site, access.auth, options.request_limit(), kept)
+  var connection = Connection.new(access.site, access.auth, options.request_limit(), kept)
   with Turns = options.request_limit().limiter() {
-    listed = historian.list_runs(connection, Days { first: options.from, last: options.to })
-    tally = backfill.process(connection, listed, options.criteria(), edit output)
+    listed = historian.list_runs(edit connection, Days { first: options.from, last: options.to })
+    tally = backfill.process(edit connection, listed, options.criteria(), edit output)
     Console.print("done: {tally.indexed} indexed, {tally.refused} refused")
   }
 }

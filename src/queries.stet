@@ -2,12 +2,12 @@
 //
 // Queries are spaced evenly, and not sent in bursts. A burst would be safe only if the historian
 // had been left alone for a whole window, and a rerun can't know that. With even spacing, it only
-// has to wait out one gap.
+// has to wait out one gap, and whatever the ledger says that the historian is owed.
 import backoff
 import json
 import rate_limit { Limiter }
 import web
-import ./ledger { Ledger }
+import ./ledger { Debt, Ledger, NotKept, query_timeout }
 
 pub type QueryCount = Int where it >= 1, "must be at least 1"
 
@@ -22,7 +22,12 @@ pub data Unavailable { reason: Text }
 pub locked port Turns = Limiter
 
 // It holds the historian's ledger, so no query can be sent while another backfill is running.
-pub unique type Connection { api: web.Client, limit: RequestLimit, ledger: Ledger }
+pub unique type Connection {
+  api: web.Client,
+  limit: RequestLimit,
+  ledger: Ledger,
+  delay: Duration,  // how long the next query has to wait, if that's more than the usual gap
+}
   // The client would send a query again without waiting for a turn if it had retries of its own, or
   // if a reused connection closed.
   claim @api.retry is none and @api.network is some(network) and network.reuse is some(:never)
@@ -30,8 +35,8 @@ pub unique type Connection { api: web.Client, limit: RequestLimit, ledger: Ledge
 const max_attempts = 8
 const max_reply_bytes = 1 << 28
 
-// How long the last query of a backfill that was killed may still be on its way.
-const in_flight_allowance = 1s
+// How much longer than a gap the first query waits, even if nothing is owed.
+const start_margin = 1s
 
 // Returns the time to leave between two queries.
 fn RequestLimit.gap(self) -> Duration {
@@ -44,7 +49,7 @@ fn RequestLimit.gap(self) -> Duration {
 // Returns the provider of `Turns`, which supposes that an earlier backfill has only just stopped.
 pub fn RequestLimit.limiter(self) -> Limiter {
   var limiter = Limiter.new(rate_limit.WindowLimit { n: 1, per: @gap() }, margin: 0s)
-  limiter.pause(@gap() + in_flight_allowance)
+  limiter.pause(@gap() + start_margin)
   limiter
 }
 
@@ -53,21 +58,36 @@ pub fn Connection.new(
   auth: web.Auth?,
   limit: RequestLimit,
   take ledger: Ledger,
-) -> Connection {
-  claim result.limit == limit
+) -> Connection fails NotKept {
+  claim if succeeds { result.limit == limit }
+
+  delay = match ledger.take_over() {
+    none => 0s
+    some(debt) => match debt.cause {
+      :throttled => debt.length
+      :unanswered => debt.length + limit.gap()  // It may arrive at the very end of its timeout.
+    }
+  }
 
   network = web.Network { reuse: :never }
-  Connection { api: web.Client { site, auth, timeout: 60s, network }, limit, ledger }
+  Connection {
+    api: web.Client { site, auth, timeout: query_timeout, network },
+    limit,
+    ledger,
+    delay,
+  }
 }
 
-fn Connection.send_in_turn(self, path: Url) -> web.SendResult fails Unavailable {
+fn Connection.send_in_turn(edit self, path: Url) -> web.SendResult fails Unavailable | NotKept {
   claim before web.Client.send(_, _, _) { rate_limit.wait_for_turn returned _ }
   claim before web.Client.send(_, _, request) { request.max_redirects == 0 }
   claim web.Client.send.calls.size <= 1
   claim web.Http.send.calls.size <= 1
   claim after web.Client.send(_, _, _) returned _ { Turns.pause(@limit.gap()) called }
 
+  Turns.pause(replace(edit @delay, 0s))
   rate_limit.wait_for_turn(Turns) catch _ { fail Unavailable { reason: "the wait was canceled" } }
+  @ledger.save_query()
   sent = @api.send(path, web.Request { max_body: max_reply_bytes })
 
   // The historian counts a query when it arrives, which may be at any time until its reply comes.
@@ -78,7 +98,7 @@ fn Connection.send_in_turn(self, path: Url) -> web.SendResult fails Unavailable 
 
 // Returns the body of the historian's answer, or none if it says that there's no such thing. After
 // throttling or a fault that may pass, it waits and tries again.
-pub fn Connection.get(self, path: Url) -> List<u8>? fails Unavailable {
+pub fn Connection.get(edit self, path: Url) -> List<u8>? fails Unavailable | NotKept {
   // Throttling and faults never pass for an answer.
   claim if succeeds {
     last Connection.send_in_turn(_, _) returned sent
@@ -93,13 +113,17 @@ pub fn Connection.get(self, path: Url) -> List<u8>? fails Unavailable {
   var attempts = 0
   loop {
     attempts += 1
-    match @judge(@send_in_turn(path)) {
+    sent = @send_in_turn(path)
+    may_yet_arrive = sent.status() is none and not sent.shows_not_done()
+    verdict = @judge(sent)
+    if not may_yet_arrive { @ledger.save(verdict.debt()) }
+    match take verdict {
       :found(body) => return body
       :missing => return none
       :lasting_fault(reason) => fail Unavailable { reason }
       :passing_fault(reason, asked_wait) => {
         // Even after the last try, since the caller may go on to another query.
-        Turns.pause(max(asked_wait, backoff.delay_after(attempts, 1s, 1m)))
+        @delay = max(asked_wait, backoff.delay_after(attempts, 1s, 1m))
         if attempts == max_attempts {
           fail Unavailable { reason: "{reason}, after {attempts} tries" }
         }
@@ -113,6 +137,11 @@ type Verdict =
   | missing
   | passing_fault(Text, asked_wait: Duration)
   | lasting_fault(Text)
+
+fn Verdict.debt(self) -> Debt? {
+  :passing_fault(_, asked_wait) = self else return none
+  if asked_wait > 0s { Debt { cause: :throttled, length: asked_wait } } else { none }
+}
 
 fn Connection.judge(self, take sent: web.SendResult) -> Verdict {
   match sent {

@@ -14,11 +14,17 @@ data Exchange { answers: List<Text>, arrivals: List<Int> }
 
 fn ask(limit: RequestLimit, count: Size) -> List<Text> {
   site = web.site("http://historian:80") catch _ { panic("that's an address") }
-  kept = Ledger.open("state") catch _ { panic("nothing else has it open") }
-  connection = Connection.new(site, none, limit, kept)
+  var connection = Connection.new(site, none, limit, Ledger.open("state")) catch _ {
+    panic("the disk works, and nothing else is using it")
+  }
+
   with Turns = limit.limiter() {
     List.filled_by(count, _ => {
-      body = connection.get("/runs") catch e { return "unavailable: {e.reason}" }
+      body = connection.get("/runs") catch e {
+        Unavailable(fault) = e else panic("the disk works")
+        return "unavailable: {fault.reason}"
+      }
+
       if body is some(bytes) { bytes.utf8_lossy() } else { "missing" }
     })
   }
