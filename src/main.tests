@@ -2,8 +2,9 @@
 import sim
 import tasks
 import server/scenarios {
-  Behavior, CommandResult, FakeResponse, HostProcess, PeerRequest, Peers, becomes_true, move_clock,
-  peer_address, read_file, run_command, set_peer, set_peer_behavior, start_command, wait,
+  Behavior, CommandResult, FakeResponse, HostProcess, PeerRequest, PeerResponse, Peers,
+  count_files_containing, main_host, set_disk_fault, becomes_true, move_clock, peer_address,
+  read_file, read_file_bytes, run_command, set_peer, set_peer_behavior, start_command, wait,
   write_file,
 }
 
@@ -308,9 +309,11 @@ test "the window is a minute unless the engineer gives one" {
   })
 }
 
-test "the token is sent if there is one" {
+test "the token is sent if there is one, and isn't kept" {
   with_tool(["HISTORIAN_TOKEN=placeholder-token"], () => {
     expect run_command(command()).exit_code == 0 and Peers.token == "Bearer placeholder-token"
+    expect read_file_bytes(ledger_file()) is not none
+    expect count_files_containing("placeholder-token") == 0
   })
 }
 
@@ -583,5 +586,116 @@ test "a rerun waits out the timeout of a query that was left unanswered, and the
     leave_unanswered()
     expect run_command(command()).exit_code == 0 and read_file("out.csv") == all_rows
     expect 60s + usual_gap < Peers.arrivals[1] - Peers.arrivals[0] < 62s + usual_gap
+  })
+}
+
+// Runs a backfill to its end, and returns how long it took to send its first query.
+fn time_to_first_query() -> Duration {
+  started = Clock.monotonic()
+  count = Peers.arrivals.size
+  expect run_command(command()).exit_code == 0 and read_file("out.csv") == all_rows
+  Peers.arrivals[count] - started
+}
+
+fn starts_promptly() -> Bool { time_to_first_query() < usual_gap + 1.2s }
+
+fn ledger_file() -> Text {
+  port = peer_address("historian").cut_last(':').1 else panic("it has a port")
+  "/home/ann/.local/state/fouling/127.0.0.1/{port}/owed"
+}
+
+test "with nothing owed, a backfill starts after a gap and a second" {
+  with_tool(() => {
+    match each("first", "finished", "unanswered", "throttled", "down", "failing") {
+      "finished" => expect run_command(command_into("a.csv")).exit_code == 0
+      "unanswered" => {
+        leave_unanswered()
+        wait(2m)
+      }
+      "throttled" => {
+        throttled_backfill(20s).signal(:kill)
+        wait(20s)
+      }
+      "down" => give_up_on(:down)
+      "failing" => give_up_on(:status(500))
+      else => {}
+    }
+
+    expect starts_promptly()
+  })
+}
+
+fn give_up_on(response: PeerResponse) {
+  set_peer("historian", response)
+  expect run_command(command_into("a.csv")).exit_code == 3
+  set_peer("historian", :ok)
+}
+
+test "a backfill that gives up leaves the next one what the historian is owed" {
+  (behavior, owed) = each(
+    (Behavior { response: :status(429), headers: [("retry-after", "90")] }, 90s),
+    (Behavior { response: :status(503), headers: [("retry-after", "90")] }, 90s),
+    (Behavior { response: :status(429) }, 10s),
+    (Behavior { response: :drop }, 61s + usual_gap),
+  )
+  with_tool(() => {
+    set_peer_behavior("historian", behavior)
+    expect run_command(command_into("a.csv")).exit_code == 3
+    set_peer("historian", :ok)
+    expect (time_to_first_query() - owed).abs() < 200ms
+  })
+}
+
+test "a backfill that's killed as it waits passes on the rest of the wait" {
+  with_tool(() => {
+    throttled_backfill(90s).signal(:kill)
+    move_clock(each(0s, -9000h))
+    waiting = start_command(command())
+    wait(50s)
+    waiting.signal(:kill)
+    expect time_to_first_query() < 41s  // The fake historian checks that it's long enough.
+  })
+}
+
+test "setting the clock back never makes a wait longer than it first was" {
+  with_tool(() => {
+    is_throttled = each(true, false)
+    if is_throttled { throttled_backfill(20s).signal(:kill) } else { leave_unanswered() }
+    move_clock(-each(10s, 9000h))
+    first_length = if is_throttled { 20s } else { 61s + usual_gap }
+    expect (time_to_first_query() - first_length).abs() < 200ms
+  })
+}
+
+test "a slow disk doesn't shorten the wait for an unanswered query" {
+  with_tool(() => {
+    set_disk_fault(:slow(2s))
+    Peers.is_silent = true
+    backfill = start_command(command_into("a.csv"))
+    expect becomes_true(5m, () => Peers.arrivals.size == 1)
+    backfill.signal(:kill)
+    Peers.is_silent = false
+    set_disk_fault(:ok)
+    expect run_command(command()).exit_code == 0
+    expect Peers.arrivals[1] - Peers.arrivals[0] > 60s + usual_gap
+  })
+}
+
+test "a damaged ledger counts as a query that was just left unanswered" {
+  with_tool(() => {
+    write_file(ledger_file(), each("", "\0\0\0\0", "not a ledger"))
+    expect (time_to_first_query() - (60s + usual_gap)).abs() < 200ms
+  })
+}
+
+test "whenever the ledger stops working, the backfill exits with 4 and sends nothing more" {
+  count = each(1..=7)  // The fifth query checks on a missing run.
+  with_tool(() => {
+    backfill = start_command(command())
+    expect becomes_true(1m, () => Peers.arrivals.size == count)
+    wait(1s)
+    main_host().edit_disk(disk => disk.denied.push(ledger_file()))
+    expect backfill.wait_for_exit(5s) == 4 and Peers.arrivals.size == count
+    expect backfill.stderr().contains("can't keep track of the historian's limit")
   })
 }
