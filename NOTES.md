@@ -48,6 +48,8 @@
   stops the backfill, unless it was only asking for another run to check on a missing one.
 - A later backfill is held to a Retry-After on any reply that's tried again, and to the window after
   a 429 without one. It isn't held to the tool's own pauses between failed tries.
+- The tool's own pauses between failed tries are announced like any other long wait. An announced
+  length is rounded up to a whole second.
 - A query is unanswered if it may have been sent and no status came, as when the connection closes.
   One that couldn't connect leaves nothing owed. A later backfill allows a second more than the
   timeout, or more on a slow disk, since the query was recorded just before it was sent.

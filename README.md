@@ -59,7 +59,8 @@ the next one out.
 A later backfill, into any file, sends nothing until any throttling wait has passed. If a query was
 left unanswered, it waits out that query's 60 s timeout and then the usual gap. Setting the clock
 back never makes a wait longer than it first was, but setting it forward between two backfills
-shortens it.
+shortens it. A wait that's more than 10 s beyond the usual gap is announced on standard error, with
+its length and cause.
 
 For this the tool keeps a folder, `~/.local/state/fouling/HOST/PORT`. If `XDG_STATE_HOME` or else
 `LOCALAPPDATA` is set, it takes the place of `~/.local/state`, so set it alike for all your

@@ -19,7 +19,12 @@ pub const query_timeout = 60s
 
 // The historian is owed silence for this long.
 pub data Debt { cause: Cause, length: Duration }
-pub type Cause = throttled | unanswered
+
+pub table Cause | description: Str {
+  throttled     | "the historian is throttling queries"
+  unanswered    | "an earlier backfill left a query unanswered"
+  damaged       | "the state folder was damaged, so a query may have been left unanswered"
+}
 
 // What the file holds, after a checksum. The debt counts from `saved_at`.
 data Entry { debt: Debt?, saved_at: Moment }
@@ -71,7 +76,7 @@ pub fn Ledger.take_over(self) -> Debt? fails NotKept {
 
   debt = match decode(contents) {
     some(entry) => entry.debt_at(Clock.now())
-    none => some(Debt { cause: :unanswered, length: query_timeout })
+    none => some(Debt { cause: :damaged, length: query_timeout })
   }
 
   // Otherwise damage, or a date in the future, would start the wait afresh at every rerun.

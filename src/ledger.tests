@@ -26,7 +26,6 @@ test "XDG_STATE_HOME is used unless it's empty or relative" {
 }
 
 const throttling = Debt { cause: :throttled, length: 20s }
-const just_unanswered = Debt { cause: :unanswered, length: 60s }
 
 fn next_backfills_debt() -> Debt? { Ledger.open("state").take_over() }
 
@@ -56,5 +55,5 @@ test "a file that's cut short or changed anywhere counts as a query just left un
   at = each(0..contents.size)
   if each(true, false) { contents.truncate(at) } else { contents[at] ^= 1 }
   io.save("state/owed", contents)
-  expect next_backfills_debt() == just_unanswered
+  expect next_backfills_debt() == Debt { cause: :damaged, length: 60s }
 }

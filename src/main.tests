@@ -206,7 +206,13 @@ test "an outage stops the backfill, and refuses nothing" {
     set_peer_behavior("historian", Behavior { path: "/readings", response: :status(503) })
     expect run_command(command()) == CommandResult {
       exit_code: 3,
-      stderr: "fouling: can't use the historian: at run z: it replied with status 503, after 8 tries\n",
+      stderr: """
+        fouling: waiting 16s, because a query failed: it replied with status 503
+        fouling: waiting 32s, because a query failed: it replied with status 503
+        fouling: waiting 60s, because a query failed: it replied with status 503
+        fouling: can't use the historian: at run z: it replied with status 503, after 8 tries
+
+        """,
     }
 
     expect read_file("out.csv") == header
@@ -697,5 +703,55 @@ test "whenever the ledger stops working, the backfill exits with 4 and sends not
     main_host().edit_disk(disk => disk.denied.push(ledger_file()))
     expect backfill.wait_for_exit(5s) == 4 and Peers.arrivals.size == count
     expect backfill.stderr().contains("can't keep track of the historian's limit")
+  })
+}
+
+test "a wait is announced as it begins if it's more than 10 s beyond the usual gap" {
+  cause = "the historian is throttling queries: it replied with status 429"
+  (length, notice) = each((13s, ""), (14s, "fouling: waiting 14s, because {cause}\n"[..]))
+  with_tool(() => {
+    backfill = throttled_backfill(length)
+    expect backfill.stderr() == notice
+    expect backfill.wait_for_exit(5m) == 0 and backfill.stderr() == notice
+  })
+}
+
+test "a later backfill announces what it's waiting for" {
+  with_tool(() => {
+    notice = match each("throttled", "unanswered", "damaged") {
+      "throttled" => {
+        throttled_backfill(20s).signal(:kill)
+        "waiting 18s, because the historian is throttling queries"
+      }
+      "unanswered" => {
+        leave_unanswered()
+        "waiting 63s, because an earlier backfill left a query unanswered"
+      }
+      else => {
+        write_file(ledger_file(), "")
+        "waiting 64s, because the state folder was damaged, so a query may have been left unanswered"
+      }
+    }
+
+    backfill = start_command(command())
+    wait(1s)
+    expect backfill.stderr() == "fouling: {notice}\n"
+    expect backfill.wait_for_exit(5m) == 0 and backfill.stderr() == "fouling: {notice}\n"
+  })
+}
+
+test "the wait after giving up on another run is announced too" {
+  with_tool(() => {
+    Peers.replies["c"] = FakeResponse { status: 429, headers: [("retry-after", "90")] }
+    write_file("out.csv", "{header}c,,skipped,,,,,,\n")
+    result = run_command(command())
+    expect result.exit_code == 0 and result.stderr.count("waiting 90s") == 8
+  })
+}
+
+test "a long usual gap isn't announced" {
+  with_tool(() => {
+    result = run_command(command(march.replace("10s", "3m")))
+    expect result.exit_code == 0 and result.stderr == ""
   })
 }

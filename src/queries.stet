@@ -6,8 +6,9 @@
 import backoff
 import json
 import rate_limit { Limiter }
+import system
 import web
-import ./ledger { Debt, Ledger, NotKept, query_timeout }
+import ./ledger { Cause, Debt, Ledger, NotKept, query_timeout }
 
 pub type QueryCount = Int where it >= 1, "must be at least 1"
 
@@ -21,13 +22,11 @@ pub data Unavailable { reason: Text }
 
 pub locked port Turns = Limiter
 
+// A wait that the next query has to make, which runs alongside the usual gap.
+data Delay { length: Duration, cause: Text }
+
 // It holds the historian's ledger, so no query can be sent while another backfill is running.
-pub unique type Connection {
-  api: web.Client,
-  limit: RequestLimit,
-  ledger: Ledger,
-  delay: Duration,  // how long the next query has to wait, if that's more than the usual gap
-}
+pub unique type Connection { api: web.Client, limit: RequestLimit, ledger: Ledger, delay: Delay? }
   // The client would send a query again without waiting for a turn if it had retries of its own, or
   // if a reused connection closed.
   claim @api.retry is none and @api.network is some(network) and network.reuse is some(:never)
@@ -37,6 +36,9 @@ const max_reply_bytes = 1 << 28
 
 // How much longer than a gap the first query waits, even if nothing is owed.
 const start_margin = 1s
+
+// A wait that's longer than the usual gap by more than this is announced.
+const max_silent_excess = 10s
 
 // Returns the time to leave between two queries.
 fn RequestLimit.gap(self) -> Duration {
@@ -61,14 +63,7 @@ pub fn Connection.new(
 ) -> Connection fails NotKept {
   claim if succeeds { result.limit == limit }
 
-  delay = match ledger.take_over() {
-    none => 0s
-    some(debt) => match debt.cause {
-      :throttled => debt.length
-      :unanswered => debt.length + limit.gap()  // It may arrive at the very end of its timeout.
-    }
-  }
-
+  delay = ledger.take_over().map(debt => delay_for(debt, limit))
   network = web.Network { reuse: :never }
   Connection {
     api: web.Client { site, auth, timeout: query_timeout, network },
@@ -78,6 +73,23 @@ pub fn Connection.new(
   }
 }
 
+fn delay_for(debt: Debt, limit: RequestLimit) -> Delay {
+  length = match debt.cause {
+    :throttled => debt.length
+    :unanswered | :damaged => debt.length + limit.gap()  // It may arrive as its timeout ends.
+  }
+
+  Delay { length, cause: debt.cause.description }
+}
+
+fn Delay.begin(self, gap: Duration) {
+  if @length > gap + max_silent_excess {
+    Log.line("fouling: waiting {@length.round_up(1s)}, because {system.unquoted_line(@cause)}")
+  }
+
+  Turns.pause(@length)
+}
+
 fn Connection.send_in_turn(edit self, path: Url) -> web.SendResult fails Unavailable | NotKept {
   claim before web.Client.send(_, _, _) { rate_limit.wait_for_turn returned _ }
   claim before web.Client.send(_, _, request) { request.max_redirects == 0 }
@@ -85,7 +97,7 @@ fn Connection.send_in_turn(edit self, path: Url) -> web.SendResult fails Unavail
   claim web.Http.send.calls.size <= 1
   claim after web.Client.send(_, _, _) returned _ { Turns.pause(@limit.gap()) called }
 
-  Turns.pause(replace(edit @delay, 0s))
+  if @delay.take() is some(delay) { delay.begin(@limit.gap()) }
   rate_limit.wait_for_turn(Turns) catch _ { fail Unavailable { reason: "the wait was canceled" } }
   @ledger.save_query()
   sent = @api.send(path, web.Request { max_body: max_reply_bytes })
@@ -123,13 +135,19 @@ pub fn Connection.get(edit self, path: Url) -> List<u8>? fails Unavailable | Not
       :lasting_fault(reason) => fail Unavailable { reason }
       :passing_fault(reason, asked_wait) => {
         // Even after the last try, since the caller may go on to another query.
-        @delay = max(asked_wait, backoff.delay_after(attempts, 1s, 1m))
+        @delay = delay_after_fault(reason, asked_wait, attempts)
         if attempts == max_attempts {
           fail Unavailable { reason: "{reason}, after {attempts} tries" }
         }
       }
     }
   }
+}
+
+fn delay_after_fault(reason: Str, asked_wait: Duration, attempts: Int) -> Delay {
+  length = max(asked_wait, backoff.delay_after(attempts, 1s, 1m))
+  cause = if length == asked_wait { Cause.throttled.description } else { "a query failed" }
+  Delay { length, cause: "{cause}: {reason}" }
 }
 
 type Verdict =

@@ -1,6 +1,7 @@
 #!/usr/bin/env python3
 # Kills the built tool partway through a backfill and reruns it at once, on a real clock and disk.
 import csv
+import re
 
 from fake_historian import Historian, record
 
@@ -18,7 +19,10 @@ first.wait()
 
 second = historian.start_backfill(*options)
 output, errors = second.communicate()
-assert (second.returncode, errors) == (0, ""), errors
+
+# On a busy machine, the kill may come after the next query has been recorded.
+notice = r"fouling: waiting \d+s, because an earlier backfill left a query unanswered\n"
+assert second.returncode == 0 and (errors == "" or re.fullmatch(notice, errors)), errors
 assert "run-8:" not in output, output
 
 with open("out.csv") as file:
