@@ -255,6 +255,49 @@ test "a whole reply has the same outcome whether or not it gives its length" (bl
     == fetch_from(concat(["HTTP/1.1 200 OK\r\ncontent-length: {body.size}\r\n\r\n", body]))
 }
 
+// ## Fields that aren't used
+
+// This has a reading of V liters at V × (70 + 2V) seconds, for each V from 0 to 12.
+fn long_run() -> Text {
+  readings = List.filled_by(13, v => "\{\"time_s\":{v * (70 + 2 * v)},\"volume_l\":{v}\}")
+  "\{\"temperature_c\":20,\"pressure_kpa\":200,\"readings\":[{readings.join(",")}]\}"
+}
+
+// The reply may give its length or not.
+fn fetch_body(body: [u8]) -> Fetched? {
+  length = each("", "content-length: {body.size}\r\n")
+  fetch_from(concat(["HTTP/1.1 200 OK\r\n{length}\r\n", body]))
+}
+
+fn is_read_as_long_run(body: [u8]) -> Bool {
+  :whole(run) = read_answer(long_run()) else panic("that's a good record")
+  fetch_body(body) == :usable(run)
+}
+
+test "a NaN or a stray byte in an unused field changes nothing" {
+  expect is_read_as_long_run(
+    each(
+      concat([`{"turbidity_ntu": NaN,`, long_run()[1..]]),
+      concat([long_run().replace(`"volume_l":5`, `"volume_l":5,"q": -Infinity`)]),
+      concat([`{"note":"20 `, [0xb0], `C",`, long_run()[1..]]),
+    )
+  )
+}
+
+test "a NaN or an infinity in a field that's used refuses the run, and the field is named" {
+  (name, value, path) = each(
+    (`"volume_l":`, "5", "readings[5].volume_l"),
+    (`"time_s":`, "400", "readings[5].time_s"),
+    (`"temperature_c":`, "20", "temperature_c"),
+    (`"pressure_kpa":`, "200", "pressure_kpa"),
+  )
+  body = long_run().replace(name + value, name + each("NaN", "Infinity", "-Infinity"))
+  expect fetch_body(`{"turbidity_ntu":NaN,` + body[1..])
+    == :unusable("its record is malformed: {path} must be a finite number")
+}
+
+// ## Choosing other runs to ask for
+
 test "only eight other runs are tried, from across the list" {
   listed = List.filled_by(801, i => listed_run("{i}"))
   expect witnesses(listed[0], listed).map(run => "{run.id}").join(" ")
