@@ -275,13 +275,67 @@ fn is_read_as_long_run(body: [u8]) -> Bool {
 }
 
 test "a NaN or a stray byte in an unused field changes nothing" {
-  expect is_read_as_long_run(
-    each(
-      concat([`{"turbidity_ntu": NaN,`, long_run()[1..]]),
-      concat([long_run().replace(`"volume_l":5`, `"volume_l":5,"q": -Infinity`)]),
-      concat([`{"note":"20 `, [0xb0], `C",`, long_run()[1..]]),
-    )
+  body = each(
+    concat([`{"turbidity_ntu": NaN,`, long_run()[1..]]),
+    concat([long_run().replace(`"volume_l":5`, `"volume_l":5,"q": -Infinity`)]),
+    concat([`{"note":"20 `, [0xb0], `C",`, long_run()[1..]]),
   )
+  expect is_read_as_long_run(body)
+}
+
+// What a historian may put in a field of its own.
+type Extra =
+  | word(Word)
+  | text(List<u8>)
+  | number_with_unit(StrayByte)
+  | list(List<Extra>)
+  | object(List<Extra>)
+  | deep(Word)
+
+type StrayByte = u8 where it < 0x20 or it >= 0x7f
+
+table Word     | json: Str {
+  nan          | "NaN"
+  infinity     | "Infinity"
+  negative     | "-Infinity"
+  huge         | "1e999"
+  null         | "null"
+  windows_path | `"C:\data"`
+  like_json    | `"\"}],\"time_s\":/*\\"`
+  extra_comma  | "[1,]"
+  commented    | `[/* 5" ] */]`
+}
+
+fn quoted(text: [u8]) -> List<u8> {
+  concat([`"`, text.replace(`\`, `\\`).replace(`"`, `\"`), `"`])
+}
+
+fn Extra.json(self) -> List<u8> {
+  match self {
+    :word(word) => concat([word.json])
+    :text(text) => quoted(text)
+    :number_with_unit(byte) => concat(["20", [u8(byte)]])
+    :list(items) => concat(["[", items.map(item => item.json()).join(","), "]"])
+    :object(values) =>
+      concat(["\{", values.map(value => concat([`"time_s":`, value.json()])).join(","), "\}"])
+    :deep(word) => concat(["[".repeat(20_000), word.json, "]".repeat(20_000)])
+  }
+}
+
+test "no unused field changes a run, whatever it holds and wherever it is" (
+  name: List<u8>,
+  extra: Extra,
+) {
+  field = concat([quoted(concat(["x", name])), " : ", extra.json()])
+  record = long_run()
+  at = sim.one_of(List.filled_by(record.size, i => i).filter(i => record[i] is '{' | '}'))
+  body = if record[at] == '{' {
+    concat([record[..=at], field, ",", record[at + 1..]])
+  } else {
+    concat([record[..at], ",", field, record[at..]])
+  }
+
+  expect is_read_as_long_run(body)
 }
 
 test "a NaN or an infinity in a field that's used refuses the run, and the field is named" {
