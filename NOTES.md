@@ -30,7 +30,8 @@
    all of one user's backfills on one computer, however they overlap, are killed or are rerun.
 5. Runs are processed oldest first, and each gets exactly one result, however often the backfill is
    stopped and rerun.
-6. A good run is never recorded as refused just because the historian was busy or down.
+6. A good run is never recorded as refused just because the historian was busy or down, or for a
+   field that the tool doesn't use.
 
 ## Other rules
 - The longest region is the one with the most readings, and the earliest wins a tie. Runs that
@@ -53,8 +54,11 @@
 - A query is unanswered if it may have been sent and no status came, as when the connection closes.
   One that couldn't connect leaves nothing owed. A later backfill allows a second more than the
   timeout, or more on a slow disk, since the query was recorded just before it was sent.
-- A run whose record is malformed, but has some reading in it, is refused at the second answer. That
-  includes a NaN or a stray byte in a field that the tool doesn't use.
+- A run whose record is malformed, but has some reading in it, is refused at the second answer. A NaN,
+  Infinity or -Infinity as a time, volume, temperature or pressure is malformed, and the reason names
+  the field.
+- A record's unused fields are skipped whatever they hold. If a stray quote or bracket hides where
+  one ends, the reply isn't a record at all. The list of runs has to be strict JSON throughout.
 - A run is missing if it gets a 404, a 410, or a record with no readings. It's refused
   only if another run's record is served between two such answers. Up to eight others in the date
   range are tried, even finished ones. One whose query fails is passed over, after the usual tries.

@@ -45,6 +45,8 @@ asks again with `&cursor=` and its value.
     GET /readings?run=z
     {"temperature_c": 20, "pressure_kpa": 200, "readings": [{"time_s": 42, "volume_l": 1}]}
 
+A record may have other fields, at any depth, and a NaN or a stray byte in one changes nothing.
+
 A run that it doesn't have gets a 404, a 410 or a record with no readings. That run is refused only
 if another in the date range is being served. Otherwise the historian may be down, so the backfill
 stops with 3. If it isn't down, widen the dates to take in a good run, or add a line to skip it.

@@ -3,6 +3,7 @@ import json { Json }
 import time { Date }
 import ./fouling { Run }
 import ./ledger { NotKept }
+import ./loose_json
 import ./queries { Connection, Unavailable }
 import ./readings { Reading }
 
@@ -169,7 +170,7 @@ fn get_run(edit connection: Connection, id: Str) -> Answer fails Unavailable | N
   claim if succeeds and result is :whole(run) {
     last Connection.get(_, _) returned reply
       and reply is some(body)
-      and json.decode<RunReply>(body) returns record
+      and read_record(body) returns record
       and is_run_in(record, run)
   }
 
@@ -177,7 +178,7 @@ fn get_run(edit connection: Connection, id: Str) -> Answer fails Unavailable | N
   claim if succeeds and result is not :whole(_) {
     last Connection.get(_, _) returned reply
       and not (reply is some(body)
-        and json.decode<RunReply>(body) returns record
+        and read_record(body) returns record
         and not record.readings.is_empty())
   }
 
@@ -188,8 +189,24 @@ fn get_run(edit connection: Connection, id: Str) -> Answer fails Unavailable | N
   read_answer(body)
 }
 
+fn read_record(body: [u8]) -> RunReply fails json.Error {
+  claim if json.decode<RunReply>(body) returns record { succeeds and identical(result, record) }
+
+  json.decode<RunReply>(body) catch _ { json.decode<RunReply>(used_fields(body)) }
+}
+
+// The names are those in RunReply and ReadingReply.
+const record_fields: [Str] = ["temperature_c", "pressure_kpa", "readings"]
+const reading_fields: [Str] = ["time_s", "volume_l"]
+
+fn used_fields(body: [u8]) -> List<u8> {
+  loose_json.blank_unused(body, (name, depth) => {
+    if depth == 1 { record_fields.has(name) } else { reading_fields.has(name) }
+  })
+}
+
 fn read_answer(body: [u8]) -> Answer {
-  reply = json.decode<RunReply>(body) catch e { return classify_malformed(body, e) }
+  reply = read_record(body) catch e { return classify_malformed(used_fields(body), e) }
   if reply.readings.is_empty() { return :missing }
   :whole(Run {
     celsius: reply.temperature_c,
@@ -199,14 +216,20 @@ fn read_answer(body: [u8]) -> Answer {
 }
 
 fn classify_malformed(body: [u8], error: json.Error) -> Answer {
-  reply = queries.parse_leniently(body) else return :not_a_record
+  reply = loose_json.parse(body) else return :not_a_record
   if reply.at("readings").as_list() is some(items) and items.any(item => item.has_value()) {
-    return :damaged(describe(error))
+    return :damaged(describe(field_error(body) else error))
   }
 
-  is_record =
-    ["temperature_c", "pressure_kpa", "readings"].any(name => reply.root().get(name) is not none)
+  is_record = record_fields.any(name => reply.root().get(name) is not none)
   if is_record { :missing } else { :not_a_record }
+}
+
+// To a strict reader, a bare NaN is a fault of syntax, which has no field. This finds the field.
+fn field_error(body: [u8]) -> json.Error? {
+  strict = json.make_strict(body.utf8_lossy(), :text)
+  _ = json.decode<RunReply>(strict, accepts_non_finite: false) catch e { return e }
+  none
 }
 
 fn describe(error: json.Error) -> Text {

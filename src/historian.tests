@@ -98,6 +98,7 @@ test "a malformed list isn't taken for a short one" {
     "<html>",
     `{}`,
     `{"runs":[{"id":"a"}]}`,
+    `{"runs":[],"load":NaN}`,
     `{"runs":[{"id":"","started_at":"2024-03-02T08:00:00Z"}]}`,
     `{"runs":[{"id":"a\nb","started_at":"2024-03-02T08:00:00Z"}]}`,
   )
@@ -205,7 +206,8 @@ test "a reply that isn't a record never counts against the run, even while other
 
 test "a record is known for one even if it isn't strict JSON" {
   body = each(
-    concat([`{"unit":"`, [0xb0], `C",`, good_run[1..]]),
+    concat([`{"temperature_c":"20`, [0xb0], `",`, good_run[22..]]),
+    concat([good_run.replace("]", ",]")]),
     concat([`{"temperature_c":19,`, good_run[1..]]),
     concat([good_run.replace("0.5", "-Infinity")]),
   )

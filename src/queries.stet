@@ -4,11 +4,11 @@
 // had been left alone for a whole window, and a rerun can't know that. With even spacing, it only
 // has to wait out one gap, and whatever the ledger says that the historian is owed.
 import backoff
-import json
 import rate_limit { Limiter }
 import system
 import web
 import ./ledger { Cause, Debt, Ledger, NotKept, query_timeout }
+import ./loose_json
 
 pub type QueryCount = Int where it >= 1, "must be at least 1"
 
@@ -185,13 +185,5 @@ fn Connection.judge_response(self, response: web.Response) -> Verdict {
 
 // If a reply has no stated length, only its JSON shows whether all of it came.
 fn may_be_cut_short(response: web.Response) -> Bool {
-  response.maybe_truncated and parse_leniently(response.body) is none
-}
-
-// Returns none unless this is one whole JSON value. A record with a bare NaN or a stray byte in it
-// is damaged, but all of it came.
-pub fn parse_leniently(body: [u8]) -> json.Doc? {
-  strict = json.make_strict(body.utf8_lossy(), :null)
-  options = json.Options { allow_duplicates: true, keep_deeper_raw: true }
-  json.parse_with(strict, options) catch _ { none }
+  response.maybe_truncated and not loose_json.is_whole(response.body)
 }
