@@ -42,6 +42,7 @@ shared type FakeHistorian {
   fetched: List<Text> = [],
   token: Text? = none,
   replies: Map<Text, FakeResponse> = Map(),  // for these runs, in place of the usual ones
+  list: Text? = none,                        // in place of the two usual pages
   outage: Outage? = none,
   is_silent: Bool = false,
   retry_after: Duration? = none,  // If it's set, the next query is throttled for this long.
@@ -63,6 +64,7 @@ FakeHistorian is Peers {
     }
 
     if request.route.last() == "runs" {
+      if @list is some(body) { return FakeResponse { body } }
       return FakeResponse {
         body: if request.query.has("cursor") { second_page } else { first_page },
       }
@@ -440,6 +442,39 @@ test "a row that another backfill adds while the file is being opened isn't repe
     if operation == 100 { expect has_added != true }
     expect outcome.exit_code is 0 | 4
     expect run_command(command()).exit_code == 0 and read_file("out.csv") == all_rows
+  })
+}
+
+// ## Many missing runs
+
+// Lists runs r0, r1 and so on, a minute apart. Those that aren't good get a 404.
+fn list_runs(count: Size, good: [Int]) {
+  start = Date { year: 2024, month: 3, day: 1 }.start_of_day()
+  runs = List.filled_by(count, i => "\{\"id\":\"r{i}\",\"started_at\":\"{start + i * 1m}\"\}")
+  Peers.list = "\{\"runs\":[{runs.reversed().join(",")}]\}"
+  for i in good {
+    Peers.replies["r{i}"] = record(2, 200, List.filled_by(13, v => v))
+  }
+}
+
+fn statuses() -> List<Text> {
+  rows = read_file("out.csv") else panic("there are no results")
+  rows.lines()[1..].map(row => copy (row.split(',').get(2) else panic("a row is short")))
+}
+
+fn stop_after_rows(count: Int) {
+  backfill = start_command(command())
+  expect becomes_true(1h, () => backfill.stdout().lines().size == count)
+  backfill.signal(:kill)
+}
+
+test "runs are refused as missing though only the oldest few have readings" {
+  set_time_limit(120s)
+  with_tool(() => {
+    list_runs(100, [0, 1, 2, 3, 4])
+    if each(false, true) { stop_after_rows(5) }
+    expect run_command(command()).exit_code == 0 and is_within_limit()
+    expect statuses() == List<Text>.filled(5, "ok") + List<Text>.filled(95, "refused")
   })
 }
 
