@@ -478,6 +478,26 @@ test "runs are refused as missing though only the oldest few have readings" {
   })
 }
 
+type RunNumber = Int where 0 <= it < 30
+type FewRuns = List<RunNumber> where it.size <= 3
+
+test "once a run has an index, a working historian is never called down" (
+  indexed: RunNumber,
+  others: FewRuns,
+) {
+  set_time_limit(120s)
+  with_tool(() => {
+    good = [Int(indexed)] + others.map(number => Int(number))
+    list_runs(30, good)
+    write_file("out.csv", header + row_z.replace("z,", "r{indexed},"))
+    expect run_command(command()).exit_code == 0
+
+    rest = List.filled_by(30, i => i).filter(i => i != indexed)
+    expected: List<Text> = rest.map(i => if good.has(i) { "ok" } else { "refused" })
+    expect statuses()[1..] == expected
+  })
+}
+
 // ## Several backfills
 
 test "a second backfill gives way to one that's using the historian, whatever its path" {
