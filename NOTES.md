@@ -1,25 +1,11 @@
 # Notes
 
 ## Open questions about the spec
-- **Which historian?** The spec names no product or API, so the tool speaks a small JSON API of its
-  own, which README.md gives. A real historian needs an adapter, or a change to src/historian.stet.
-- **Is a run missing, or is the historian down?** Both can give a 404, or a record with no
-  readings. A run is taken to be missing only while another run is being served, so a date range
-  with nothing but missing or empty runs stops the backfill, and so does one whose good runs aren't
-  among the eight that are tried. Refusing such runs at once would refuse good ones in an outage.
-  An outage that hits just some runs or queries, or gives false readings or only some of them, can't
-  be told from the truth, and those runs are judged by what was served.
-- **How long is the initial transient?** The spec doesn't say how to find its end. It's a length of
-  time that the engineer gives, 60 s by default.
-- **What is the required quality, and the minimum number of points?** R² of at least 0.99, and 10
-  points, by default. R² is low for very clean water, whose line is almost level, so noise can get
-  such a run refused.
-- **What if the longest linear region falls?** An index can't be negative, so the run is refused. The
-  tool doesn't fall back on a shorter region, since flow that speeds up suggests a leak.
-- **Which reference conditions?** 20 °C and 200 kPa. The spec corrects only for temperature and
-  pressure, so indexes from filters of different areas can't be compared.
-- **Are six decimal places enough?** An index below 0.0000005 s/L², as a run of thousands of liters
-  may have, is written as 0.000000. The alternative is six significant digits.
+- **What if the oldest runs are missing, and nothing has an index yet?** Then only the eight runs
+  from across the range are tried. If the few good runs aren't among them, the backfill still stops
+  with 3. A backfill of just a good run's day, into the same file, gets past that.
+- **Must a wait survive setting the clock forward?** A later backfill goes by the date, so a clock
+  that's set forward between two backfills shortens what's owed by as much.
 
 ## Rules that must always hold
 1. A run's readings are used only if both its times and its volumes strictly increase.
@@ -36,6 +22,8 @@
 ## Other rules
 - The longest region is the one with the most readings, and the earliest wins a tie. Runs that
   started together go in order of id.
+- If the longest region falls, the run is refused. The tool doesn't fall back on a shorter one.
+- An index has six decimal places, so one below 0.0000005 s/L² is written as 0.000000.
 - A level line counts as a perfect fit, and has an index of 0.
 - A reading with no volume isn't plotted.
 - A run is refused if its temperature is outside 0 to 100 °C, its pressure isn't positive, or a time
@@ -60,9 +48,12 @@
 - A record's unused fields are skipped whatever they hold. If a stray quote or bracket hides where
   one ends, the reply isn't a record at all. The list of runs has to be strict JSON throughout.
 - A run is missing if it gets a 404, a 410, or a record with no readings. It's refused
-  only if another run's record is served between two such answers. Up to eight others in the date
-  range are tried, even finished ones. One whose query fails is passed over, after the usual tries.
-  If none is served, the backfill stops.
+  only if another run's record is served between two such answers. The latest listed run in the
+  date range that has an `ok` row is tried first, and then up to eight from across the range, even
+  finished ones. None is tried twice, and one whose query fails is passed over, after the usual
+  tries. If none is served, the backfill stops, and says how many were tried.
+- An outage that hits just some runs or queries, or gives false readings or only some of them, can't
+  be told from the truth, and those runs are judged by what was served.
 - These stop the backfill, and refuse nothing: a malformed list, an id that isn't printable text, a
   redirect, a refused token, a reply over 256 MiB, and a second answer for a run that isn't a record
   at all, such as a web page, an error in JSON, or JSON that's cut short.

@@ -48,8 +48,9 @@ asks again with `&cursor=` and its value.
 A record may have other fields, at any depth, and a NaN or a stray byte in one changes nothing.
 
 A run that it doesn't have gets a 404, a 410 or a record with no readings. That run is refused only
-if another in the date range is being served. Otherwise the historian may be down, so the backfill
-stops with 3. If it isn't down, widen the dates to take in a good run, or add a line to skip it.
+if another in the date range is being served. The tool tries the latest that has an `ok` row, and then
+up to eight more. If none is served, the historian may be down, so the backfill stops with 3. If it
+isn't down, index a good run first and have the dates take it in, or add a line to skip this one.
 
 Pressure is the drop across the filter, time counts from the run's start, and volume is cumulative.
 

@@ -36,7 +36,7 @@ pub fn process(
   // Each run is recorded with the assessment of what was just fetched for that same run.
   claim before Results.record(_, run, outcome) {
     listed.has(run)
-      and last historian.fetch_run(_, asked, _) returned fetched
+      and last historian.fetch_run(_, asked, _, _) returned fetched
       and asked == run
       and is_outcome_of(outcome, fetched, criteria)
   }
@@ -49,7 +49,7 @@ pub fn process(
   runs = oldest_first(listed)
   for run in runs {
     if output.finished.has(run.id) { continue }
-    fetched = historian.fetch_run(edit connection, run, runs) catch Unavailable(e) {
+    fetched = historian.fetch_run(edit connection, run, runs, output.indexed) catch Unavailable(e) {
       fail Unavailable { reason: "at run {run.id}: {e.reason}" }
     }
 

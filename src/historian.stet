@@ -24,7 +24,7 @@ data Page is Json { runs: List<ListedRun>, next: Text? }
 data RunReply is Json { temperature_c: F64, pressure_kpa: F64, readings: List<ReadingReply> }
 data ReadingReply is Json { time_s: F64, volume_l: F64 }
 
-// How many other runs are asked for, to tell a missing run from an outage.
+// How many runs from across the list are asked for, to tell a missing run from an outage.
 const max_witnesses = 8
 
 spec fn Days.has(self, run: ListedRun) -> Bool { @first <= time.date(run.started_at) <= @last }
@@ -90,9 +90,14 @@ fn get_page(edit connection: Connection, days: Days, cursor: Str) -> Page
 
 // A refusal is final, and the historian's readings may be down while its list of runs works. So a
 // run is unusable only after a second bad answer, and only with evidence that readings are being
-// served: readings in the run's own damaged record, or else in another run's.
-pub fn fetch_run(edit connection: Connection, run: ListedRun, listed: [ListedRun]) -> Fetched
-    fails Unavailable | NotKept {
+// served: readings in the run's own damaged record, or else in another run's. `listed` is oldest
+// first, and `indexed` has the ids of the runs that have an index.
+pub fn fetch_run(
+  edit connection: Connection,
+  run: ListedRun,
+  listed: [ListedRun],
+  indexed: Set<Text>,
+) -> Fetched fails Unavailable | NotKept {
   claim if succeeds and result is :usable(found) {
     last get_run(_, id) returned answer
       and id == run.id
@@ -116,39 +121,44 @@ pub fn fetch_run(edit connection: Connection, run: ListedRun, listed: [ListedRun
 
   first = get_run(edit connection, run.id)
   if first is :whole(found) { return :usable(found) }
-  is_serving = first is :missing and serves_another(edit connection, run, listed)
+  others: List<RunId> = if first is :missing { witnesses(run, listed, indexed) } else { [] }
+  is_serving = serves_any(edit connection, others)
   match get_run(edit connection, run.id) {
     :whole(found) => :usable(found)
     :damaged(fault) => :unusable("its record is malformed: {fault}")
     :missing if is_serving => :unusable("the historian has no readings for it")
     :missing => fail Unavailable {
-      reason: "it has no readings for this run, and gave none for any other, so it may be down",
+      reason: "it has no readings for this run, and gave none for any other ({others.size} tried), so it may be down",
     }
     :not_a_record => fail Unavailable { reason: "its reply isn't a run's record" }
   }
 }
 
-fn serves_another(edit connection: Connection, run: ListedRun, listed: [ListedRun]) -> Bool
-    fails NotKept {
+fn serves_any(edit connection: Connection, ids: [RunId]) -> Bool fails NotKept {
   claim if succeeds and result {
     any get_run(_, _) returned answer { answer is :whole(_) | :damaged(_) }
   }
 
-  for other in witnesses(run, listed) {
-    // The fault may be that run's alone. If it isn't, the next query for `run` will meet it too.
-    answer = get_run(edit connection, other.id) catch Unavailable(_) { continue }
+  for id in ids {
+    // The fault may be that run's alone. If it isn't, the missing run's next query meets it.
+    answer = get_run(edit connection, id) catch Unavailable(_) { continue }
     if answer is :whole(_) | :damaged(_) { return true }
   }
 
   false
 }
 
-// Picks a few other runs from across the list, so that an outage doesn't cost a query for every
-// run. The last comes first, since a historian drops its oldest readings first.
-fn witnesses(run: ListedRun, listed: [ListedRun]) -> List<ListedRun> {
+// Picks a few other runs, so that an outage doesn't cost a query for every run. The latest that has
+// an index comes first, since it has been served before. The rest are from across the list, latest
+// first, since a historian drops its oldest readings first.
+fn witnesses(run: ListedRun, listed: [ListedRun], indexed: Set<Text>) -> List<RunId> {
   others = listed.filter(other => other.id != run.id).reversed()
+  var picked = List<RunId>()
+  if others.first_where(other => indexed.has(other.id)) is some(latest) { picked.push(latest.id) }
+
   count = min(others.size, max_witnesses)
-  List.filled_by(count, i => others[i * others.size / count])
+  for i in 0..count { picked.push_unique(others[i * others.size / count].id) }
+  picked
 }
 
 // What the historian said when it was asked for one run. A `damaged` record holds its fault, and

@@ -112,8 +112,9 @@ const ask_run = "/readings?run=RO%201%2F7"
 const ask_newest = "/readings?run=newest"
 const ask_older = "/readings?run=older"
 
-const may_be_down =
-  "unavailable: it has no readings for this run, and gave none for any other, so it may be down"
+fn may_be_down(tried: Int) -> Text {
+  "unavailable: it has no readings for this run, and gave none for any other ({tried} tried), so it may be down"
+}
 
 fn listed_run(id: Text) -> ListedRun {
   ListedRun { id: RunId(id), started_at: march.first.start_of_day() }
@@ -126,10 +127,15 @@ fn fetch(
   has_length: Bool = true,
 ) -> Text {
   listed = [listed_run("RO 1/7")] + others.map(id => listed_run(id))
-  scripted(script, has_length, connection => match fetch_run(edit connection, listed[0], listed) {
-    :usable(run) => "{run.celsius} {run.kilopascals} {run.readings.map(r => (r.seconds, r.liters))}"
-    :unusable(reason) => reason
-  })
+  scripted(
+    script,
+    has_length,
+    connection => match fetch_run(edit connection, listed[0], listed, Set()) {
+      :usable(run) =>
+        "{run.celsius} {run.kilopascals} {run.readings.map(r => (r.seconds, r.liters))}"
+      :unusable(reason) => reason
+    },
+  )
 }
 
 test "a run's conditions and readings are fetched with one query" {
@@ -176,9 +182,9 @@ test "a missing run isn't blamed if no other run is served" {
     (ask_newest, status, body),
     (ask_older, 200, "<html>"),
     (ask_run, status, body),
-  ]) == may_be_down
-  expect fetch([(ask_run, status, body), (ask_run, status, body)], others: []) == may_be_down
-  expect fetch([(ask_run, 200, "<html>"), (ask_run, status, body)]) == may_be_down
+  ]) == may_be_down(2)
+  expect fetch([(ask_run, status, body), (ask_run, status, body)], others: []) == may_be_down(0)
+  expect fetch([(ask_run, 200, "<html>"), (ask_run, status, body)]) == may_be_down(0)
 }
 
 test "a reply with no readings in it settles nothing, whatever else it has" {
@@ -232,7 +238,7 @@ fn fetch_from(reply: [u8]) -> Fetched? {
     },
     () => {
       var connection = connect()
-      some(fetch_run(edit connection, listed_run("a"), [listed_run("b")])) catch _ { none }
+      some(fetch_run(edit connection, listed_run("a"), [listed_run("b")], Set())) catch _ { none }
     },
   )
   outcome.result else panic("it never finished")
@@ -356,6 +362,14 @@ test "a NaN or an infinity in a field that's used refuses the run, and the field
 
 test "only eight other runs are tried, from across the list" {
   listed = List.filled_by(801, i => listed_run("{i}"))
-  expect witnesses(listed[0], listed).map(run => "{run.id}").join(" ")
+  expect witnesses(listed[0], listed, Set()).map(id => "{id}").join(" ")
     == "800 700 600 500 400 300 200 100"
+}
+
+test "the latest listed run that has an index is tried before those, and just once" {
+  (latest, expected) =
+    each(("55", "55 800 700 600 500 400 300 200 100"), ("300", "300 800 700 600 500 400 200 100"))
+  listed = List.filled_by(801, i => listed_run("{i}"))
+  indexed = Set<Text>.of(["7", latest, "9", "not listed"])
+  expect witnesses(listed[0], listed, indexed).map(id => "{id}").join(" ") == expected
 }

@@ -100,6 +100,7 @@ const row_z = "z,2024-03-01T08:00:00.000Z,ok,2.000000,1.000000,10,88,682,\n"
 const row_a = "a,2024-03-10T08:00:00.000Z,refused,,,,,,the historian has no readings for it\n"
 const row_b = "b,2024-03-10T08:00:00.000Z,refused,,,,,,reading 3 has a time that doesn't increase\n"
 const row_c = "c,2024-03-20T08:00:00.000Z,ok,1.500000,1.000000,10,92,803,\n"
+const skipped_z = "z,,skipped,,,,,,\n"  // With this, z isn't the first to be tried for a.
 const all_rows = "{header}{row_z}{row_a}{row_b}{row_c}"
 
 const march = "--from 2024-03-01 --to 2024-03-31 --limit 3 --window 10s"
@@ -188,10 +189,10 @@ test "a finished run can show that a new one is missing" {
 test "a skipped run that can't be served doesn't hold up a missing one" {
   with_tool(() => {
     Peers.replies["c"] = FakeResponse { status: each(403, 500) }
-    kept = "{header}c,,skipped,,,,,,\n"
+    kept = "{header}c,,skipped,,,,,,\n{each(row_z, skipped_z)}"
     write_file("out.csv", kept)
     expect run_command(command()).exit_code == 0
-    expect read_file("out.csv") == "{kept}{row_z}{row_a}{row_b}" and is_within_limit()
+    expect read_file("out.csv") == "{kept}{row_a}{row_b}" and is_within_limit()
   })
 }
 
@@ -226,7 +227,8 @@ test "an outage stops the backfill, and refuses nothing" {
 
 test "an error page in place of the readings refuses nothing, though runs can be listed" {
   not_a_record = "its reply isn't a run's record"
-  may_be_down = "it has no readings for this run, and gave none for any other, so it may be down"
+  may_be_down =
+    "it has no readings for this run, and gave none for any other (3 tried), so it may be down"
   (status, page, reason) = each(
     (200, "<html>down</html>", not_a_record),
     (200, `{"error":"down"}`, not_a_record),
@@ -399,9 +401,11 @@ test "whatever a later run is answered with, the runs before it get their result
   set_time_limit(120s)
   with_tool(() => {
     Peers.replies["c"] = FakeResponse { status: each(status, 0) }  // With 0, there's no reply.
+    kept = header + each(row_z, skipped_z)
+    write_file("out.csv", kept)
     _ = run_command(command())
     rows = read_file("out.csv") else panic("there are no results")
-    expect rows.starts_with("{header}{row_z}{row_a}{row_b}") and is_within_limit()
+    expect rows.starts_with("{kept}{row_a}{row_b}") and is_within_limit()
   })
 }
 
@@ -475,6 +479,18 @@ test "runs are refused as missing though only the oldest few have readings" {
     if each(false, true) { stop_after_rows(5) }
     expect run_command(command()).exit_code == 0 and is_within_limit()
     expect statuses() == List<Text>.filled(5, "ok") + List<Text>.filled(95, "refused")
+  })
+}
+
+test "an outage refuses nothing though some runs have an index, and says how many were tried" {
+  with_tool(() => {
+    list_runs(100, [0, 1, 2, 3, 4])
+    stop_after_rows(5)
+    Peers.replies = Map()
+    result = run_command(command())
+    expect result.exit_code == 3 and result.stderr.contains("any other (9 tried)")
+    expect Peers.fetched[5..].join(" ") == "r5 r4 r99 r87 r75 r62 r50 r38 r25 r13 r5"
+    expect statuses() == List<Text>.filled(5, "ok")
   })
 }
 
@@ -798,7 +814,7 @@ test "a later backfill announces what it's waiting for" {
 test "the wait after giving up on another run is announced too" {
   with_tool(() => {
     Peers.replies["c"] = FakeResponse { status: 429, headers: [("retry-after", "90")] }
-    write_file("out.csv", "{header}c,,skipped,,,,,,\n")
+    write_file("out.csv", "{header}{skipped_z}c,,skipped,,,,,,\n")
     result = run_command(command())
     expect result.exit_code == 0 and result.stderr.count("waiting 90s") == 8
   })

@@ -13,7 +13,11 @@ pub type Outcome = indexed(Index) | refused(Text)
 pub data NotResults { line: Int }
 
 // While this is open, other backfills are kept out of the file.
-pub unique type Results { file: io.Appender, pub readonly finished: Set<Text> }
+pub unique type Results {
+  file: io.Appender,
+  pub readonly finished: Set<Text>,
+  pub readonly indexed: Set<Text>,  // the finished runs that have an `ok` row
+}
 
 const header = "run,started_at,status,mfi_s_per_l2,r_squared,points,first_time_s,last_time_s,reason"
 const column_count = header.count(",") + 1
@@ -23,7 +27,7 @@ pub fn Results.open(path: Path) -> Results fails io.Error | NotResults {
   old_file = io.open_appender(path, wait: 0s)
   contents = old_file.file.read_all()
   (kept, torn) = split_off_torn_row(contents)
-  finished = finished_runs(kept)
+  rows = read_rows(kept)
   if torn is some(line) {
     Log.line("fouling: dropping an unfinished last row: {line.utf8_lossy()}")
   }
@@ -35,7 +39,9 @@ pub fn Results.open(path: Path) -> Results fails io.Error | NotResults {
 
   // The copy had no lock for a moment.
   if file.file.read_all() != kept { fail io.error(path, :busy) }
-  Results { file, finished }
+  finished = Set.of(rows.map(each => each.id))
+  indexed = Set.of(rows.filter(each => each.status == "ok").map(each => each.id))
+  Results { file, finished, indexed }
 }
 
 // The row is on the disk when this returns.
@@ -50,9 +56,15 @@ pub fn Results.record(edit self, run: ListedRun, outcome: Outcome) fails io.Erro
     @finished.has(id) == ((old @finished).has(id) or (succeeds and id == run.id))
   }
 
+  claim every id: Text {
+    @indexed.has(id)
+      == ((old @indexed).has(id) or (succeeds and id == run.id and outcome is :indexed(_)))
+  }
+
   @file.add(row(run, outcome))
   @file.sync()
   @finished.add(run.id)
+  if outcome is :indexed(_) { @indexed.add(run.id) }
 }
 
 // Returns the whole lines, and then the last line if a crash may have torn it. The header is saved
@@ -78,25 +90,27 @@ fn may_be_torn(line: [u8]) -> Bool {
   cells.size < column_count or (cells.size == column_count and cells[2] == "refused")
 }
 
-fn finished_runs(contents: [u8]) -> Set<Text> fails NotResults {
+data SavedRow { id: Text, status: Text }
+
+fn read_rows(contents: [u8]) -> List<SavedRow> fails NotResults {
   text = contents.utf8_lossy()
   lines = text.trim_prefix("\u{feff}").lines()
   if lines.first() != header { fail NotResults { line: 1 } }
 
-  var finished = Set<Text>()
+  var rows = List<SavedRow>()
   for i, line in lines {
     if i == 0 or line.is_empty() { continue }
-    finished.add(run_in(line) else fail NotResults { line: i + 1 })
+    rows.push(read_row(line) else fail NotResults { line: i + 1 })
   }
 
-  finished
+  rows
 }
 
-fn run_in(line: Str) -> Text? {
+fn read_row(line: Str) -> SavedRow? {
   rows = csv.rows(line, ',') catch _ { return none }
   [cells] = rows else return none
   if cells.size != column_count or line.has(0) { return none }
-  csv.unescape_formula(cells[0])
+  SavedRow { id: csv.unescape_formula(cells[0]), status: cells[2] }
 }
 
 // What belongs in each of the header's columns, counting from 0.

@@ -126,3 +126,9 @@ test "a second backfill is kept out" {
   _first = Results.open("out.csv")
   expect finished_ids() fails io.Error { reason: :busy, .. }
 }
+
+test "only a run with an ok row counts as indexed" {
+  rows = Row.all.map(kind => "{kind.name},{kind.cells}\n").join("")
+  io.save("out.csv", "{header}\n{rows}")
+  expect Results.open("out.csv").indexed.keys() == ["indexed", "quoted"]
+}
