@@ -115,9 +115,14 @@ pub fn fetch_run(
   }
 
   // Nothing that happens to another run stops the backfill at this one, which is always asked
-  // again.
-  claim after get_run(_, id) failed _ { id == run.id or get_run(id: run.id) called }
-  claim after get_run(_, id) returned _ { id == run.id or get_run(id: run.id) called }
+  // again, unless the ledger has failed and nothing more may be sent.
+  claim if not (fails NotKept) {
+    after get_run(_, id) failed _ { id == run.id or get_run(id: run.id) called }
+  }
+
+  claim if not (fails NotKept) {
+    after get_run(_, id) returned _ { id == run.id or get_run(id: run.id) called }
+  }
 
   first = get_run(edit connection, run.id)
   if first is :whole(found) { return :usable(found) }
