@@ -86,7 +86,8 @@ Proved, about an index:
 Proved, about a backfill:
 - It goes by the dates, the criteria and the request limit that were read from the command line.
 - Each run is recorded with the assessment of what was just fetched for it. Those are the readings
-  and conditions in the historian's reply, with none dropped, moved or changed.
+  and conditions in the historian's reply, with none dropped, moved or changed. If the reply isn't
+  strict JSON, the proof starts once its unused fields have been blanked, which is only tested.
 - The cells of a row are that run's id and start, and its status, index, R², number of points, first
   and last times and reason, in that order. The proof stops where they're handed to the CSV writer.
 - It records runs oldest first, and records none that it knows to be finished. A run that it records
@@ -99,10 +100,15 @@ Proved, about a backfill:
   readings is never assessed. Telling a damaged record from an empty one or an error page is only
   tested.
 - After the tool checks on another run, it always asks for the missing run again, even if that check
-  failed.
+  failed, unless the state folder has stopped working.
 - Every query, including a retry, waits for a turn of its own, and is followed by a pause. The HTTP
   client is set never to send one again by itself. With pauses of that length, one query more than
   the limit can't fit in a window.
+- Every query is saved as unanswered before it's sent. That's cleared only once a status has come, or
+  the query is known not to have been sent.
+- What's left of a saved wait is never more than it first was, whatever the clock says, and runs down
+  no faster than the clock. A backfill's first delay is what's left, and a gap more if a query was
+  unanswered. Reading that wait back from the state folder is only tested.
 
 Checked at run time: the ranges of the options, and that each id is printable.
 
@@ -111,9 +117,14 @@ Only tested:
   a row under three sets of criteria. The temperature correction is compared with published
   viscosities.
 - That the rate limiter keeps to those pauses, so that the historian sees no more than its limit
-  through throttling, slow networks, kills and reruns. This supposes that a query arrives before its
-  60 s timeout or never, and within a second if the tool is killed as it sends it.
-- That a backfill gets to its end when the historian works. The proofs would let it stop with 3.
+  through throttling, slow networks, kills, reruns and overlapping backfills. This supposes that a
+  query never arrives after its 60 s timeout, or after the historian's side has closed the connection.
+- That a second backfill gives way, and which addresses are the same historian.
+- The length of the throttling wait that's saved, noticing a damaged state folder, stopping when it
+  can't be used, and announcing long waits.
+- That no unused field changes a run, whatever it holds.
+- That a backfill gets to its end when the historian works, and which runs it checks on. The proofs
+  would let it stop with 3.
 - Reading the command line, the address of each query, and the words of each reason.
 - That an outage of the readings changes no result, wherever it starts and ends, whether it gives a
   404, a web page or a record with no readings. NOTES.md has the outages that can't be told from a

@@ -157,6 +157,11 @@ fn serves_any(edit connection: Connection, ids: [RunId]) -> Bool fails NotKept {
 // an index comes first, since it has been served before. The rest are from across the list, latest
 // first, since a historian drops its oldest readings first.
 fn witnesses(run: ListedRun, listed: [ListedRun], indexed: Set<Text>) -> List<RunId> {
+  claim every i, other in listed {
+    is_latest = every j in i + 1..listed.size { not indexed.has(listed[j].id) }
+    if other.id != run.id and indexed.has(other.id) and is_latest { result.first() == other.id }
+  }
+
   others = listed.filter(other => other.id != run.id).reversed()
   var picked = List<RunId>()
   if others.first_where(other => indexed.has(other.id)) is some(latest) { picked.push(latest.id) }

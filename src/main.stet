@@ -21,6 +21,9 @@ import ./results { NotResults, Results }
 // Every query waits for its turn under the request limit.
 claim never uses web.Http except [Connection.send_in_turn]
 
+// Only the code that sends queries changes the ledger, so the claims there cover every change.
+claim never uses Ledger.save except [Connection.get, Ledger.take_over]
+
 // Nothing else writes a row, so the claims on `process` cover every one.
 claim never uses Results.record except [backfill.process]
 

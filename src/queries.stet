@@ -61,7 +61,18 @@ pub fn Connection.new(
   limit: RequestLimit,
   take ledger: Ledger,
 ) -> Connection fails NotKept {
-  claim if succeeds { result.limit == limit }
+  claim if succeeds {
+    result.limit == limit and result.api.timeout == query_timeout
+  }
+
+  // The first query waits out what's owed, and a gap more if a query may still be on its way.
+  claim if succeeds {
+    last Ledger.take_over returned owed and match owed {
+      none => result.delay is none
+      some(debt) => result.delay is some(first)
+        and first.length == debt.length + if debt.cause is :throttled { 0s } else { limit.gap() }
+    }
+  }
 
   delay = ledger.take_over().map(debt => delay_for(debt, limit))
   network = web.Network { reuse: :never }
@@ -97,6 +108,13 @@ fn Connection.send_in_turn(edit self, path: Url) -> web.SendResult fails Unavail
   claim web.Http.send.calls.size <= 1
   claim after web.Client.send(_, _, _) returned _ { Turns.pause(@limit.gap()) called }
 
+  // Whenever the tool is killed, the ledger already knows of any query that's on its way.
+  claim before web.Client.send(_, _, _) { Ledger.save_query returned _ }
+  claim before Ledger.save_query(_) { rate_limit.wait_for_turn returned _ }
+  claim before rate_limit.wait_for_turn(_, _) {
+    if (old self).delay is some(delay) { Turns.pause(delay.length) called }
+  }
+
   if @delay.take() is some(delay) { delay.begin(@limit.gap()) }
   rate_limit.wait_for_turn(Turns) catch _ { fail Unavailable { reason: "the wait was canceled" } }
   @ledger.save_query()
@@ -120,6 +138,13 @@ pub fn Connection.get(edit self, path: Url) -> List<u8>? fails Unavailable | Not
       } else {
         response.status is 404 | 410
       }
+  }
+
+  // The ledger forgets a query only once it can't still arrive.
+  claim before Ledger.save(_, debt) {
+    debt?.cause == :unanswered
+      or (last Connection.send_in_turn(_, _) returned sent
+        and (sent.status() is not none or sent.shows_not_done()))
   }
 
   var attempts = 0
