@@ -35,16 +35,17 @@
 - Throttling is waited out for as long as Retry-After says, up to a day. A 429 without it waits a
   whole window. After eight failed tries, which take over a minute, a query is given up on. That
   stops the backfill, unless it was only asking for another run to check on a missing one.
-- A later backfill is held to a Retry-After on any reply that's tried again, and to the window after
-  a 429 without one. It isn't held to the tool's own pauses between failed tries.
+- A later backfill is held to a Retry-After on a 408, 429 or 5xx, and to the window after a 429
+  without one. It isn't held to the tool's own pauses between failed tries.
 - The tool's own pauses between failed tries are announced like any other long wait. An announced
   length is rounded up to a whole second.
 - A query is unanswered if it may have been sent and no status came, as when the connection closes.
-  One that couldn't connect leaves nothing owed. A later backfill allows a second more than the
-  timeout, or more on a slow disk, since the query was recorded just before it was sent.
-- A run whose record is malformed, but has some reading in it, is refused at the second answer. A NaN,
-  Infinity or -Infinity as a time, volume, temperature or pressure is malformed, and the reason names
-  the field.
+  One that couldn't connect leaves nothing owed, and only a backfill's last query counts. A later
+  backfill allows a second more than the timeout, or more on a slow disk, since the query was
+  recorded just before it was sent.
+- A run whose record is malformed, but has some reading in it, is refused at the second answer. A
+  NaN, Infinity or -Infinity as a time, volume, temperature or pressure is malformed, and the reason
+  names the field.
 - A record's unused fields are skipped whatever they hold. If a stray quote or bracket hides where
   one ends, the reply isn't a record at all. The list of runs has to be strict JSON throughout.
 - A run is missing if it gets a 404, a 410, or a record with no readings. It's refused

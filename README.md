@@ -48,16 +48,17 @@ asks again with `&cursor=` and its value.
 A record may have other fields, at any depth, and a NaN or a stray byte in one changes nothing.
 
 A run that it doesn't have gets a 404, a 410 or a record with no readings. That run is refused only
-if another in the date range is being served. The tool tries the latest that has an `ok` row, and then
-up to eight more. If none is served, the historian may be down, so the backfill stops with 3. If it
-isn't down, index a good run first and have the dates take it in, or add a line to skip this one.
+if another in the date range is being served. The tool tries the latest that has an `ok` row, and
+then up to eight more. If none is served, the historian may be down, so the backfill stops with 3.
+If it isn't down, index a good run first and have the dates take it in, or add a line to skip this
+one.
 
 Pressure is the drop across the filter, time counts from the run's start, and volume is cumulative.
 
 ## The request limit
-Only one backfill runs against a historian at a time, from whatever folder, and a second exits with 3
-at once. Addresses with the same host and port are the same historian. A killed backfill never locks
-the next one out.
+Only one backfill runs against a historian at a time, from whatever folder, and a second exits with
+3 at once. Addresses with the same host and port are the same historian. A killed backfill never
+locks the next one out.
 
 A later backfill, into any file, sends nothing until any throttling wait has passed. If a query was
 left unanswered, it waits out that query's 60 s timeout and then the usual gap. Setting the clock
@@ -104,11 +105,11 @@ Proved, about a backfill:
 - Every query, including a retry, waits for a turn of its own, and is followed by a pause. The HTTP
   client is set never to send one again by itself. With pauses of that length, one query more than
   the limit can't fit in a window.
-- Every query is saved as unanswered before it's sent. That's cleared only once a status has come, or
-  the query is known not to have been sent.
-- What's left of a saved wait is never more than it first was, whatever the clock says, and runs down
-  no faster than the clock. A backfill's first delay is what's left, and a gap more if a query was
-  unanswered. Reading that wait back from the state folder is only tested.
+- Every query is saved as unanswered before it's sent. That's cleared only once a status has come,
+  or the query is known not to have been sent.
+- What's left of a saved wait is never more than it first was, whatever the clock says, and runs
+  down no faster than the clock. A backfill's first delay is what's left, and a gap more if a query
+  was unanswered. Writing all this to the state folder and reading it back are only tested.
 
 Checked at run time: the ranges of the options, and that each id is printable.
 
@@ -118,7 +119,8 @@ Only tested:
   viscosities.
 - That the rate limiter keeps to those pauses, so that the historian sees no more than its limit
   through throttling, slow networks, kills, reruns and overlapping backfills. This supposes that a
-  query never arrives after its 60 s timeout, or after the historian's side has closed the connection.
+  query never arrives after its 60 s timeout, or after the historian's side has closed the
+  connection.
 - That a second backfill gives way, and which addresses are the same historian.
 - The length of the throttling wait that's saved, noticing a damaged state folder, stopping when it
   can't be used, and announcing long waits.
