@@ -1,11 +1,11 @@
 # Notes
 
 ## Open questions about the spec
-- **What if the oldest runs are missing, and nothing has an index yet?** Then only the eight runs
-  from across the range are tried. If the few good runs aren't among them, the backfill still stops
-  with 3. A backfill of just a good run's day, into the same file, gets past that.
-- **Must a wait survive setting the clock forward?** A later backfill goes by the date, so a clock
-  that's set forward between two backfills shortens what's owed by as much.
+- **Should a backfill give a row to a kept run that the historian no longer lists?** It doesn't,
+  since it goes by the list. `reassess` does.
+- **What should be kept for a run that has an `ok` row, if the historian has since lost it?** It gets
+  a refused line, on the usual evidence, so `reassess` refuses a run whose old row has an index. To
+  ask for it again, delete that line.
 
 ## Rules that must always hold
 1. A run's readings are used only if both its times and its volumes strictly increase.
@@ -17,7 +17,12 @@
 5. Runs are processed oldest first, and each gets exactly one result, however often the backfill is
    stopped and rerun.
 6. A good run is never recorded as refused just because the historian was busy or down, or for a
-   field that the tool doesn't use.
+   field that the tool doesn't use. Kept readings are no evidence that the historian is up.
+7. A kept run's row is byte for byte what a backfill with those criteria gives from the answer that
+   was kept, and its plot shows that same result.
+8. However often it's killed and rerun, a backfill with `--keep` ends with exactly one line for each
+   listed run whose row is `ok` or `refused`. A run's line is on the disk before its row.
+9. `reassess` and `plot` never change the kept file, and nothing changes a damaged one.
 
 ## Other rules
 - The longest region is the one with the most readings, and the earliest wins a tie. Runs that
@@ -67,3 +72,17 @@
   file are reported before a historian that's in use, so one that gives way has made its file.
 - A host's case, the spelling of an IPv6 address and whether a default port is written don't make
   another historian. An XDG_STATE_HOME that's a relative path is ignored.
+- A kept file's last line is torn if it's the start of a JSON object with no line ending, or if zero
+  bytes break into it. One that's whole but for its line ending is kept. Blank lines, CR LF and a
+  byte-order mark are passed over.
+- A kept line that has an unknown field, an empty list of readings, or fields of both forms is damage.
+- A run that's listed twice goes by its earlier start, both for its row and against the kept file.
+- Faults of the kept file are reported after those of the results file, and before a historian
+  that's in use. A backfill whose `--keep` is its `--out` exits with 4.
+- `plot` exits with 2 if its `--out` is the kept file under any name, and with 4 if it can't be saved.
+  Either way it prints no result.
+- A plot's V axis ends at the readings after the transient, if there are any, so a wild volume in the
+  transient is marked at the edge too.
+- If the reading that a reason names has no volume or is out of range, it's left out of the plot like
+  any other, and the caption says so.
+- An id's U+FFFE or U+FFFF is plotted as U+FFFD, since SVG can't hold them.
