@@ -1,7 +1,9 @@
 // A run's readings of cumulative volume against time, and the checks that they have to pass.
+import json { Json }
 
 // Seconds since the run began, and liters filtered so far.
 pub data Reading { seconds: F64, liters: F64 }
+pub Reading is Json { seconds as "time_s"; liters as "volume_l" }
 
 // Readings that have passed the checks. Only `accept` makes them.
 pub type Readings { pub readonly items: List<Reading> }
