@@ -1,0 +1,74 @@
+import system { FakeDisk }
+
+with Fs, Disk, FileInfo, FileControl = FakeDisk.new()
+
+// This has a wide character, escapes and every part of a number, to be cut in the middle of.
+const line_a = `{"id":"a°\"","started_at":"2024-03-01T08:00:00Z","temperature_c":-1.5e-7,"pressure_kpa":"NaN","readings":[{"time_s":72,"volume_l":1e+30}]}`
+
+fn line_for(id: Str, reason: Str = "no good") -> Text {
+  "\{\"id\":\"{id}\",\"started_at\":\"2024-03-02T08:00:00Z\",\"refused\":\"{reason}\"\}\n"
+}
+
+fn ids_in(contents: [u8]) -> List<Text> {
+  io.save("kept", contents)
+  read("kept").keys()
+}
+
+test "every line is read, however an editor saved the file" {
+  contents = "{each("", "\u{feff}")}{line_for("b")}{each("", "\n")}{line_a}{each("", "\n", "\n\n")}"
+  expect ids_in(contents.replace("\n", each("\n", "\r\n"))) == ["b", "a°\""]
+  expect ids_in("").is_empty()
+}
+
+test "lines are read whole, wherever a read ends" {
+  size = (1 << 18) - line_for("a", "").size + each(-1, 0, 1, 1 << 20)
+  long = line_for("a", "x".repeat(size))
+  expect ids_in(long) == ["a"]
+  expect ids_in(long + line_for("b")) == ["a", "b"]
+  expect ids_in(line_for("b") + long + line_for("c")) == ["b", "a", "c"]
+}
+
+// What a crash may leave of `line_a`.
+fn torn_line() -> List<u8> {
+  whole = concat([line_a, "\n"])
+  at = each(1..line_a.size)
+  match each("cut", "zeros at the end", "zeros at the start", "a zero") {
+    "cut" => whole[..at]
+    "zeros at the end" => whole[..=at] + List.filled(whole.size - at - 1, u8(0))
+    "zeros at the start" => List.filled(at, u8(0)) + whole[at..]
+    else => concat([whole[..at], "\0", whole[at + 1..]])
+  }
+}
+
+test "a last line that's torn anywhere is passed over" {
+  expect ids_in(concat([line_for("b"), torn_line()])) == ["b"]
+}
+
+// Files that no crash leaves, with the reason that each is refused.
+fn damaged_file() -> (Text, Text) {
+  b = line_for("b")
+  (contents, number) = each(
+    ("my notes"[..], 1),
+    ("my\0notes"[..], 1),
+    (`{"theme":"dark"}`[..], 1),
+    ("[1, 2"[..], 1),
+    ("{b}notes\n{line_a}\n"[..], 2),
+    ("{b}\n{line_a[..40]}\n"[..], 3),
+    ("{line_a[..40]}\0\n{b}"[..], 1),
+    ("{line_a}{b.trim_end()}"[..], 1),
+    ("{b}{line_a.replace("72", "7x")}"[..], 2),
+    ("{b}{line_a}\n{b}"[..], 0),
+    ("{b}{line_a}\n{b.trim_end()}"[..], 0),
+  )
+  (contents, if number == 0 { "line 3 repeats run b" } else { "it's damaged at line {number}" })
+}
+
+test "other damage, or a repeated id, is reported with its line" {
+  (contents, expected) = damaged_file()
+  expect ids_in(contents) fails Unusable { reason: expected }
+}
+
+test "a file that's missing, or is a folder, can't be read" {
+  io.make_folders("folder")
+  expect read("./{each("absent", "folder")}") fails Unusable { .. }
+}
