@@ -71,11 +71,11 @@ pub fn process(
 }
 
 // Ties go by id, so that the order doesn't depend on the historian's.
-fn oldest_first(listed: [ListedRun]) -> List<ListedRun> {
+pub fn oldest_first(listed: [ListedRun]) -> List<ListedRun> {
   listed.sorted_by(run => (run.started_at, run.id[..]))
 }
 
-fn outcome_of(fetched: Fetched, criteria: Criteria) -> Outcome {
+pub fn outcome_of(fetched: Fetched, criteria: Criteria) -> Outcome {
   claim is_outcome_of(result, fetched, criteria)
 
   match fetched {

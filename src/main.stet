@@ -1,4 +1,5 @@
 // fouling --historian URL --from DATE --to DATE --out FILE --limit N
+// fouling reassess --keep FILE
 //
 // Works out the modified fouling index of each filtration run that a plant historian has for these
 // days. If the historian needs a bearer token, it's in HISTORIAN_TOKEN.
@@ -13,8 +14,10 @@ import web
 import ./backfill
 import ./fouling { Criteria }
 import ./historian { Days }
+import ./kept_file { Unusable }
 import ./ledger { InUse, Ledger, NotKept }
 import ./queries { Connection, QueryCount, RequestLimit, Turns, Unavailable, Window }
+import ./reassess
 import ./region { PointCount, Quality, RSquared }
 import ./results { NotResults, Results }
 
@@ -42,7 +45,7 @@ claim before backfill.process(_, listed, _, _) {
 
 claim before historian.list_runs(_, days) {
   any cli.read<Options>(_, _, _, _, _) returned options {
-    days.first == options.from and days.last == options.to
+    options.from == days.first and options.to == days.last
   }
 }
 
@@ -52,34 +55,58 @@ claim before Connection.new(_, _, limit, _) { is_engineers_limit(limit) }
 
 spec fn is_engineers_limit(limit: RequestLimit) -> Bool {
   any cli.read<Options>(_, _, _, _, _) returned options {
-    limit.queries == options.limit and limit.window == options.window
+    options.limit == limit.queries and limit.window == (options.window else 1m)
   }
 }
 
-// Computes the modified fouling index of each run in a date range, oldest first.
+// Computes the modified fouling index of each run in a date range, oldest first. With no command,
+// it's a backfill, which needs --historian, --from, --to, --out and --limit.
 data Options {
-  historian: cli.Setting,          // the historian's address
-  from: Date,                      // the first day, in UTC
-  to: Date,                        // the last day, in UTC
-  out: cli.File,                   // the CSV file of results, which a rerun adds to
-  limit: QueryCount,               // the most queries that the historian allows in a window
-  window: Window = 1m,             // the length of that window
+  command: Command?,
+  historian: cli.Setting?,         // the historian's address
+  from: Date?,                     // the first day, in UTC
+  to: Date?,                       // the last day, in UTC
+  out: cli.File?,                  // the CSV file of results, which a rerun adds to
+  limit: QueryCount?,              // the most queries that the historian allows in a window
+  window: Window?,                 // the length of that window (60s by default)
+  keep: cli.File?,                 // the file that each fetched run is kept in
   transient: Transient = 60s,      // how much of the start of each run to leave out
   min_points: PointCount = 10,     // the fewest readings in a linear region
   min_r_squared: RSquared = 0.99,  // how well a linear region has to fit its line
-} where from <= to, "--from is after --to"
+} where not (from is some(first) and to is some(last) and first > last), "--from is after --to"
+
+type Command =
+  | reassess  // print a results file for the runs in --keep, within any --from and --to
 
 type Transient = Duration where it >= 0s, "can't be negative"
 
 Options is cli.Cli {
+  command as "COMMAND",
   historian as "--historian URL",
   from as "--from DATE",
   to as "--to DATE",
   out as "--out FILE",
+  keep as "--keep FILE",
   min_r_squared as "--min-r2 R2"
 }
 
-fn Options.request_limit(self) -> RequestLimit { RequestLimit { queries: @limit, window: @window } }
+// The commands share one set of options, so each says for itself which it needs and which it
+// refuses.
+fn needed(name: Literal) -> cli.Error { cli.invalid("fouling", "{name} is needed") }
+
+fn refuse_options(command: Literal, options: [(Literal, Bool)]) fails cli.Error {
+  for (name, is_given) in options {
+    if is_given { fail cli.invalid("fouling", "{command} doesn't take {name}") }
+  }
+}
+
+fn Options.historian_options(self) -> [(Literal, Bool); 3] {
+  [
+    ("--historian", @historian is not none),
+    ("--limit", @limit is not none),
+    ("--window", @window is not none),
+  ]
+}
 
 fn Options.criteria(self) -> Criteria {
   quality = Quality { min_points: @min_points, min_r_squared: @min_r_squared }
@@ -89,9 +116,9 @@ fn Options.criteria(self) -> Criteria {
 // Where the historian is, and the token for it.
 data Access { site: web.Site, destination: net.Destination, auth: web.Auth? }
 
-fn Options.access(self) -> Access fails error.Error {
+fn Access.new(address: system.Setting) -> Access fails error.Error {
   not_a_url = error.other("--historian must be an http or https URL")
-  url = settings.parse_url(@historian.setting()) else fail not_a_url
+  url = settings.parse_url(address) else fail not_a_url
   auth = if settings.has("HISTORIAN_TOKEN") {
     some(web.bearer_from_env("HISTORIAN_TOKEN", url))
   } else {
@@ -102,14 +129,37 @@ fn Options.access(self) -> Access fails error.Error {
   Access { site, destination: site.destination() else fail not_a_url, auth }
 }
 
-fn run(options: Options, access: Access) {
-  var output = Results.open(options.out.path())
-  kept = Ledger.open(ledger.folder_for(access.destination))
-  var connection = Connection.new(access.site, access.auth, options.request_limit(), kept)
-  with Turns = options.request_limit().limiter() {
-    listed = historian.list_runs(edit connection, Days { first: options.from, last: options.to })
+fn run_backfill(options: Options) {
+  address = options.historian else fail needed("--historian")
+  first = options.from else fail needed("--from")
+  last = options.to else fail needed("--to")
+  out = options.out else fail needed("--out")
+  queries = options.limit else fail needed("--limit")
+  limit = RequestLimit { queries, window: options.window else 1m }
+  access = Access(address.setting())
+
+  var output = Results.open(out.path())
+  state = Ledger.open(ledger.folder_for(access.destination))
+  var connection = Connection.new(access.site, access.auth, limit, state)
+  with Turns = limit.limiter() {
+    listed = historian.list_runs(edit connection, Days { first, last })
     tally = backfill.process(edit connection, listed, options.criteria(), edit output)
     Console.print("done: {tally.indexed} indexed, {tally.refused} refused")
+  }
+}
+
+fn run_reassess(options: Options) {
+  refuse_options("reassess", options.historian_options() + [("--out", options.out is not none)])
+  keep = options.keep else fail needed("--keep")
+
+  kept = kept_file.read(keep.path())
+  io.write_stdout(reassess.results_for(kept, options.from, options.to, options.criteria()))
+}
+
+fn run(options: Options) {
+  match options.command {
+    none => run_backfill(options)
+    some(:reassess) => run_reassess(options)
   }
 }
 
@@ -119,15 +169,21 @@ fn report(exit_code: u8, message: Str) -> u8 {
 
 fn main() -> u8 {
   // The exception is for --help.
-  claim if result == 0 { backfill.process returned _ or cli.read failed _ }
+  claim if result == 0 {
+    backfill.process returned _
+      or cli.read failed _
+      or any cli.read<Options>(_, _, _, _, _) returned options { options.command is not none }
+  }
 
   options = cli.read<Options>("fouling") catch e { return cli.report(e) }
-  access = options.access() catch e { return report(2, e.operator_message()) }
-  run(options, access) catch failure {
+  run(options) catch failure {
     return match failure {
+      cli.Error(e) => cli.report(e)
+      error.Error(e) => report(2, e.operator_message())
       Unavailable(e) => report(3, "can't use the historian: {e.reason}")
       InUse(_) => report(3, "another backfill is using this historian")
       NotKept(e) => report(4, "can't keep track of the historian's limit: {e.reason}")
+      Unusable(e) => report(4, "can't use the kept file: {e.reason}")
       io.Error(e) if e.reason is :busy => report(4, "another backfill is using the results file")
       io.Error(e) => report(4, "can't save results: {e}")
       NotResults(e) => report(4, "--out isn't a results file, or is damaged at line {e.line}")

@@ -826,3 +826,132 @@ test "a long usual gap isn't announced" {
     expect result.exit_code == 0 and result.stderr == ""
   })
 }
+
+// ## Judging kept runs again
+
+// A run with a reading at each of these times and volumes.
+fn conditions_and_readings(pairs: [(Int, Int)], celsius: Int = 20, kilopascals: Int = 200) -> Text {
+  readings = pairs.map(((t, v)) => "\{\"time_s\":{t},\"volume_l\":{v}\}").join(",")
+  "\"temperature_c\":{celsius},\"pressure_kpa\":{kilopascals},\"readings\":[{readings}]"
+}
+
+// Its index is 2, from 12 points.
+fn good_pairs() -> List<(Int, Int)> { List.filled_by(13, v => (v * (70 + 2 * v), v)) }
+
+fn kept_line(id: Str, start: Str, fields: Str = conditions_and_readings(good_pairs())) -> Text {
+  "\{\"id\":\"{id}\",\"started_at\":\"{start}\",{fields}\}\n"
+}
+
+const no_readings = `"refused":"the historian has no readings for it"`
+
+fn line_z() -> Text { kept_line("z", "2024-03-01T08:00:00Z") }
+fn line_m() -> Text { kept_line("m", "2024-03-06T00:00:00Z", no_readings) }
+
+// These are out of order.
+fn six_lines() -> Text {
+  bend = List.filled_by(12, i => (i + 1) * (53 + 3 * i)) + [1261, 1736, 2505, 3616]
+  var repeated = good_pairs()
+  repeated[2].0 = 72
+  [
+    kept_line("w", "2024-03-05T23:59:59Z", conditions_and_readings(good_pairs(), 10, 150)),
+    line_z(),
+    line_m(),
+    kept_line(
+      "bend",
+      "2024-03-02T08:00:00Z",
+      conditions_and_readings(List.filled_by(16, i => (bend[i], i + 1))),
+    ),
+    kept_line("b", "2024-03-02T08:00:00Z", conditions_and_readings(repeated)),
+    kept_line("=1,2", "2024-02-29T12:00:00Z", conditions_and_readings(good_pairs()[..6])),
+  ].join("")
+}
+
+// There's no historian and no state folder.
+fn with_kept_file(contents: Str, scene: fn()) {
+  scenarios.run(main, autostart: false, () => {
+    write_file("kept.jsonl", contents)
+    scene()
+    expect read_file("kept.jsonl") == contents
+  })
+}
+
+test "reassess prints a row for each kept run, oldest first" {
+  with_kept_file(six_lines(), () => {
+    expect run_command("reassess --keep kept.jsonl") == CommandResult {
+      stdout: header + """
+        "'=1,2","2024-02-29T12:00:00.000Z","refused","","","","","","10 readings are needed after the first 60s, and it has 5"
+        z,2024-03-01T08:00:00.000Z,ok,2.000000,1.000000,12,72,1128,
+        b,2024-03-02T08:00:00.000Z,refused,,,,,,reading 3 has a time that doesn't increase
+        bend,2024-03-02T08:00:00.000Z,ok,3.000000,1.000000,11,112,1032,
+        w,2024-03-05T23:59:59.000Z,ok,1.154809,1.000000,12,72,1128,
+        m,2024-03-06T00:00:00.000Z,refused,,,,,,the historian has no readings for it
+
+        """,
+    }
+  })
+}
+
+test "reassess goes by the engineer's days and criteria" {
+  options = "--from 2024-03-02 --to 2024-03-05 --transient 200s --min-points 9 --min-r2 0.7"
+  with_kept_file(six_lines(), () => {
+    expect run_command("reassess --keep kept.jsonl {options}") == CommandResult {
+      stdout: header + """
+        b,2024-03-02T08:00:00.000Z,refused,,,,,,reading 3 has a time that doesn't increase
+        bend,2024-03-02T08:00:00.000Z,ok,6.972028,0.700599,12,248,2505,
+        w,2024-03-05T23:59:59.000Z,ok,1.154809,1.000000,10,228,1128,
+
+        """,
+    }
+  })
+}
+
+test "reassess takes either day without the other" {
+  (option, ids) = each(
+    ("--from 2024-03-05", "run w m"),
+    ("--to 2024-03-01", `run "'=1 z`),
+    ("--to 2020-01-01", "run"),
+  )
+  with_kept_file(six_lines(), () => {
+    rows = run_command("reassess --keep kept.jsonl {option}").stdout
+    expect rows.lines().map(row => row.cut(',').0).join(" ") == ids
+  })
+}
+
+test "reassess passes over a torn last line" {
+  with_kept_file(line_z() + six_lines()[..150], () => {
+    expect run_command("reassess --keep kept.jsonl") == CommandResult {
+      stdout: "{header}z,2024-03-01T08:00:00.000Z,ok,2.000000,1.000000,12,72,1128,\n",
+    }
+  })
+}
+
+test "a kept file that's missing or damaged gives no output" {
+  (file, reason) = each(
+    ("kept.jsonl", "line 3 repeats run z"),
+    ("absent.jsonl", `"absent.jsonl": no such file or folder`),
+  )
+  with_kept_file(line_z() + line_m() + line_z(), () => {
+    expect run_command("reassess --keep {file}")
+      == CommandResult { exit_code: 4, stderr: "fouling: can't use the kept file: {reason}\n" }
+    expect read_file("absent.jsonl") is none
+  })
+}
+
+test "each command asks for the options that it needs, and refuses the others'" {
+  backfill = "--historian http://h --out out.csv {march}"
+  (arguments, message) = each(
+    (backfill.replace("--historian http://h ", ""), "--historian is needed"),
+    (backfill.replace("--from 2024-03-01 ", ""), "--from is needed"),
+    (backfill.replace("--to 2024-03-31 ", ""), "--to is needed"),
+    (backfill.replace("--out out.csv ", ""), "--out is needed"),
+    (backfill.replace("--limit 3 ", ""), "--limit is needed"),
+    ("reassess", "--keep is needed"),
+    ("reassess --keep kept.jsonl --out out.csv", "reassess doesn't take --out"),
+    ("reassess --keep kept.jsonl --limit 3", "reassess doesn't take --limit"),
+    ("reassess --keep kept.jsonl --from 2024-03-02 --to 2024-03-01", "--from is after --to"),
+  )
+  with_kept_file(line_z(), () => {
+    expect run_command(arguments)
+      == CommandResult { exit_code: 2, stderr: "fouling: {message} (see --help)\n" }
+  })
+}

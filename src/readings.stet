@@ -3,7 +3,11 @@ import json { Json }
 
 // Seconds since the run began, and liters filtered so far.
 pub data Reading { seconds: F64, liters: F64 }
-pub Reading is Json { seconds as "time_s"; liters as "volume_l" }
+
+pub Reading is Json {
+  seconds as "time_s"
+  liters as "volume_l"
+}
 
 // Readings that have passed the checks. Only `accept` makes them.
 pub type Readings { pub readonly items: List<Reading> }

@@ -19,7 +19,9 @@ pub unique type Results {
   pub readonly indexed: Set<Text>,  // the finished runs that have an `ok` row
 }
 
-const header = "run,started_at,status,mfi_s_per_l2,r_squared,points,first_time_s,last_time_s,reason"
+pub const header =
+  "run,started_at,status,mfi_s_per_l2,r_squared,points,first_time_s,last_time_s,reason"
+
 const column_count = header.count(",") + 1
 
 // Creates the file if it's missing, and removes any row that a crash left half written.
@@ -130,7 +132,7 @@ spec fn cell_under(column: Int, run: ListedRun, outcome: Outcome) -> Str {
   }
 }
 
-fn row(run: ListedRun, outcome: Outcome) -> Text {
+pub fn row(run: ListedRun, outcome: Outcome) -> Text {
   claim before csv.Writer.write_cell(_, cell) {
     column = csv.Writer.write_cell.calls.size
     column < column_count and cell == cell_under(column, run, outcome)
