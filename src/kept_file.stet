@@ -1,6 +1,7 @@
 // The kept file, which has a line for each run that a backfill has fetched.
 import io
 import json
+import ./historian { ListedRun }
 import ./kept_run { KeptRun }
 
 // The kept file is missing, damaged or in use, or the disk has failed.
@@ -13,9 +14,81 @@ pub fn read(path: Path) -> Map<Text, KeptRun> fails Unusable {
   read_contents(io.open(path)).runs catch io.Error(e) { fail unusable(e) }
 }
 
-fn unusable(error: io.Error) -> Unusable { Unusable { reason: "{error}" } }
+// While this is open, other backfills are kept out of the file.
+pub unique type KeptFile { file: io.Appender, pub readonly runs: Map<Text, KeptRun> }
 
-data Contents { runs: Map<Text, KeptRun> = Map() }
+// Creates the file if it's missing, and removes any line that a crash left half written.
+pub fn KeptFile.open(path: Path) -> KeptFile fails Unusable {
+  open_copy(path) catch io.Error(e) { fail unusable(e) }
+}
+
+// If an earlier backfill's sync failed, its last line may read back and yet not be on the disk. As
+// with the results file, only a new copy mends that.
+fn open_copy(path: Path) -> KeptFile fails io.Error | Unusable {
+  // A damaged file is left alone.
+  claim before io.save_with(_, _, _) { read_contents returned _ }
+
+  old_file = io.open_appender(path, wait: 0s)
+  contents = read_contents(old_file.file)
+  if contents.torn_line is some(number) {
+    Log.line("fouling: dropping an unfinished last line of the kept file: line {number}")
+  }
+
+  ending = if contents.is_ended { "" } else { "\n" }
+  io.save_with(path, add => {
+    old_file.file.read_with(max_bytes: contents.size, add)
+    add(ending)
+  })
+
+  // The copy had no lock for a moment.
+  file = io.open_appender(path, wait: 0s)
+  if file.size != contents.size + ending.size { fail io.error(path, :busy) }
+  KeptFile { file, runs: contents.runs }
+}
+
+// The line is on the disk when this returns.
+pub fn KeptFile.add(edit self, take kept: KeptRun) fails Unusable {
+  // No run gets a second line.
+  proved require not @runs.has(kept.run.id)
+
+  {
+    @file.add(kept.encode() + "\n")
+    @file.sync()
+  } catch e {
+    fail unusable(e)
+  }
+
+  id = kept.run.id
+  @runs[id] = kept
+}
+
+// Fails if the historian gives a kept run another start. `listed` is oldest first, and a run that's
+// in it twice goes by its first start, as its row does.
+pub fn KeptFile.check_starts(self, listed: [ListedRun]) fails Unusable {
+  var checked = Set<Text>()
+  for run in listed {
+    if checked.has(run.id) { continue }
+    checked.add(run.id)
+    if @runs.get(run.id) is some(kept) and kept.run.started_at != run.started_at {
+      fail Unusable {
+        reason: "it may be another historian's, since it has run {run.id} starting at {kept.run.started_at}, and the list says {run.started_at}",
+      }
+    }
+  }
+}
+
+fn unusable(error: io.Error) -> Unusable {
+  Unusable {
+    reason: if error.reason is :busy { "another backfill is using it" } else { "{error}" },
+  }
+}
+
+data Contents {
+  runs: Map<Text, KeptRun> = Map(),
+  size: Size = 0,          // in bytes, without any torn line
+  is_ended: Bool = true,   // whether the last of those lines has its ending
+  torn_line: Int? = none,  // its number
+}
 
 fn read_contents(file: io.File) -> Contents fails io.Error | Unusable {
   if file.stat().kind is not :file { fail file.error(:not_file) }
@@ -23,22 +96,26 @@ fn read_contents(file: io.File) -> Contents fails io.Error | Unusable {
   var contents = Contents {}, number = 0
   each_line(file, (line, is_last) => {
     number += 1
-    if line.trim().is_empty() { return }
-    kept = kept_run.decode(line) else {
-      if is_last and is_torn(line) { return }
+    if kept_run.decode(line) is some(kept) {
+      id = kept.run.id
+      if contents.runs.has(id) { fail Unusable { reason: "line {number} repeats run {id}" } }
+      contents.runs[id] = kept
+    } else if is_last and is_torn(line) {
+      contents.torn_line = number
+      return
+    } else if not line.trim().is_empty() {
       fail Unusable { reason: "it's damaged at line {number}" }
     }
 
-    id = kept.run.id
-    if contents.runs.has(id) { fail Unusable { reason: "line {number} repeats run {id}" } }
-    contents.runs[id] = kept
+    contents.size += line.size
+    contents.is_ended = line.ends_with("\n")
   })
 
   contents
 }
 
 // Passes on each line with its ending, and whether it's the last. All of a line comes from one
-// read, since a backfill may put a new line in place of a torn one between two.
+// read, since a backfill whose write fails takes it back, and the next may put another line there.
 fn each_line<E>(file: io.File, handle: fn([u8], Bool) fails E) {
   var buffer = List.filled(1 << 18, u8(0)), at = 0
   loop {
@@ -49,6 +126,7 @@ fn each_line<E>(file: io.File, handle: fn([u8], Bool) fails E) {
       start += length + 1
     }
 
+    if size == 0 { return }
     if size < buffer.size { return handle(buffer[start..size], true) }
     if start == 0 { buffer.grow_by(size, 0) }
     at += start

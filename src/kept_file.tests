@@ -1,4 +1,6 @@
 import system { FakeDisk }
+import time
+import ./historian { RunId }
 
 with Fs, Disk, FileInfo, FileControl = FakeDisk.new()
 
@@ -71,4 +73,72 @@ test "other damage, or a repeated id, is reported with its line" {
 test "a file that's missing, or is a folder, can't be read" {
   io.make_folders("folder")
   expect read("./{each("absent", "folder")}") fails Unusable { .. }
+}
+
+// ## Adding to the file
+
+fn listed(id: RunId, day: Int = 2) -> ListedRun {
+  ListedRun { id, started_at: time.parse("2024-03-0{day}T08:00:00Z") else panic("that's a time") }
+}
+
+fn keep(id: RunId) {
+  var file = KeptFile.open("kept")
+  if not file.runs.has(id) {
+    file.add(KeptRun { run: listed(id), fetched: :unusable("no good") })
+  }
+}
+
+test "each line is on the disk once it's added, and is known when the file is opened again" {
+  for id in ["a", "b", "a"] { keep(RunId(id)) }
+  Disk.restart(each(0..10))
+  expect io.read_text("kept") == line_for("a") + line_for("b")
+}
+
+test "a last line that's torn anywhere is dropped before the next is added" {
+  above: Text = each("", line_for("b"))
+  io.save("kept", concat([above, torn_line()]))
+  keep("c")
+  expect io.read_text("kept") == above + line_for("c")
+}
+
+test "a last line that lacks only its ending is kept" {
+  io.save("kept", line_a)
+  keep("c")
+  expect io.read_text("kept") == "{line_a}\n{line_for("c")}"
+}
+
+test "a damaged file is left as it is" {
+  (contents, expected) = damaged_file()
+  io.save("kept", contents)
+  expect keep("c") fails Unusable { reason: expected }
+  expect io.read_text("kept") == contents
+}
+
+test "a line that was left after a failed sync is on the disk once the file is opened" {
+  keep("a")
+
+  // A failed sync loses whole blocks, so this line is long enough to start a new one.
+  file = io.open_to_write("kept")
+  file.add(line_for("b", "x".repeat(5000)))
+  Disk.failing_syncs = 1
+  expect file.sync() fails io.Error { .. }
+  _ = take file
+
+  keep("c")
+  Disk.restart(0)
+  expect read("kept").keys() == ["a", "b", "c"]
+}
+
+test "a second backfill is kept out, and a reader isn't" {
+  keep("a")
+  _first = KeptFile.open("kept")
+  expect keep("b") fails Unusable { reason: "another backfill is using it" }
+  expect read("kept").keys() == ["a"]
+}
+
+test "a kept run has to be listed first with the start that it was kept with" {
+  keep("a")
+  file = KeptFile.open("kept")
+  file.check_starts([listed("b", 1), listed("a"), listed("a", 3)])
+  expect file.check_starts([listed("b", 1), listed("a", each(1, 3))]) fails Unusable { .. }
 }
