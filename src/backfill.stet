@@ -1,6 +1,9 @@
 // Takes runs from the historian to the results file, oldest first.
+import printf
 import ./fouling { Criteria, Refusal }
 import ./historian { Fetched, ListedRun }
+import ./kept_file { KeptFile }
+import ./kept_run { KeptRun }
 import ./queries { Connection, Unavailable }
 import ./results { Outcome, Results }
 
@@ -21,22 +24,24 @@ pub spec fn is_outcome_of(outcome: Outcome, fetched: Fetched, criteria: Criteria
   }
 }
 
-// Skips the runs that have a result. If the historian or the file fails, it stops at that run, so
-// that a rerun starts there.
+// Skips the runs that have a result, except to keep one that lacks a line. If the historian or a
+// file fails, it stops at that run, so that a rerun starts there.
 pub fn process(
   edit connection: Connection,
   listed: [ListedRun],
   criteria: Criteria,
   edit output: Results,
+  edit keep: KeptFile?,
 ) -> Tally {
   claim before Results.record(_, run, _) {
     every Results.record(_, earlier, _) returned _ { earlier.started_at <= run.started_at }
   }
 
-  // Each run is recorded with the assessment of what was just fetched for that same run.
+  // Each run is recorded with the assessment of what was just fetched or recalled for that same
+  // run.
   claim before Results.record(_, run, outcome) {
     listed.has(run)
-      and last historian.fetch_run(_, asked, _, _) returned fetched
+      and last recall_or_fetch(_, asked, _, _, _) returned fetched
       and asked == run
       and is_outcome_of(outcome, fetched, criteria)
   }
@@ -47,27 +52,50 @@ pub fn process(
 
   var tally = Tally {}
   runs = oldest_first(listed)
+  if keep is some(file) { file.check_starts(runs) }
   for run in runs {
-    if output.finished.has(run.id) { continue }
-    fetched = historian.fetch_run(edit connection, run, runs, output.indexed) catch Unavailable(e) {
-      fail Unavailable { reason: "at run {run.id}: {e.reason}" }
+    if output.finished.has(run.id) {
+      if keep is some(file) and output.judged.has(run.id) and not file.runs.has(run.id) {
+        _ = recall_or_fetch(edit connection, run, runs, output.indexed, edit keep)
+        Console.print("{run.id}: kept")
+      }
+
+      continue
     }
 
+    fetched = recall_or_fetch(edit connection, run, runs, output.indexed, edit keep)
     outcome = outcome_of(fetched, criteria)
     output.record(run, outcome)
-    match outcome {
-      :indexed(index) => {
-        tally.indexed += 1
-        Console.print("{run.id}: {index.value.to_fixed(6)} s/L2")
-      }
-      :refused(reason) => {
-        tally.refused += 1
-        Console.print("{run.id}: refused: {reason}")
-      }
-    }
+    if outcome is :indexed(_) { tally.indexed += 1 } else { tally.refused += 1 }
+    Console.print(summary(run, outcome))
   }
 
   tally
+}
+
+// If there's a kept file, the run has a line in it when this returns.
+fn recall_or_fetch(
+  edit connection: Connection,
+  run: ListedRun,
+  runs: [ListedRun],
+  indexed: Set<Text>,
+  edit keep: KeptFile?,
+) -> Fetched {
+  if keep is some(file) and file.runs.get(run.id) is some(kept) { return kept.fetched }
+  fetched = historian.fetch_run(edit connection, run, runs, indexed) catch Unavailable(e) {
+    fail Unavailable { reason: "at run {run.id}: {e.reason}" }
+  }
+
+  if edit keep is some(file) { file.add(KeptRun { run, fetched }) }
+  fetched
+}
+
+// The line that's printed for a run. A kept reason may have been edited, so it's made safe to show.
+pub fn summary(run: ListedRun, outcome: Outcome) -> Text {
+  match outcome {
+    :indexed(index) => "{run.id}: {index.value.to_fixed(6)} s/L2"
+    :refused(reason) => "{run.id}: refused: {printf.replace_control_chars(reason)}"
+  }
 }
 
 // Ties go by id, so that the order doesn't depend on the historian's.

@@ -14,11 +14,17 @@ pub fn read(path: Path) -> Map<Text, KeptRun> fails Unusable {
   read_contents(io.open(path)).runs catch io.Error(e) { fail unusable(e) }
 }
 
+// Whether `other` is the kept file too, under any name.
+pub fn is_also(path: Path, other: Path) -> Bool fails Unusable {
+  io.is_same_file(path, other) catch e { fail unusable(e) }
+}
+
 // While this is open, other backfills are kept out of the file.
 pub unique type KeptFile { file: io.Appender, pub readonly runs: Map<Text, KeptRun> }
 
 // Creates the file if it's missing, and removes any line that a crash left half written.
-pub fn KeptFile.open(path: Path) -> KeptFile fails Unusable {
+pub fn KeptFile.open(path: Path, results: Path) -> KeptFile fails Unusable {
+  if is_also(path, results) { fail Unusable { reason: "it's the results file too" } }
   open_copy(path) catch io.Error(e) { fail unusable(e) }
 }
 

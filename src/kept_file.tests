@@ -82,7 +82,7 @@ fn listed(id: RunId, day: Int = 2) -> ListedRun {
 }
 
 fn keep(id: RunId) {
-  var file = KeptFile.open("kept")
+  var file = KeptFile.open("kept", "out.csv")
   if not file.runs.has(id) {
     file.add(KeptRun { run: listed(id), fetched: :unusable("no good") })
   }
@@ -131,14 +131,14 @@ test "a line that was left after a failed sync is on the disk once the file is o
 
 test "a second backfill is kept out, and a reader isn't" {
   keep("a")
-  _first = KeptFile.open("kept")
+  _first = KeptFile.open("kept", "out.csv")
   expect keep("b") fails Unusable { reason: "another backfill is using it" }
   expect read("kept").keys() == ["a"]
 }
 
 test "a kept run has to be listed first with the start that it was kept with" {
   keep("a")
-  file = KeptFile.open("kept")
+  file = KeptFile.open("kept", "out.csv")
   file.check_starts([listed("b", 1), listed("a"), listed("a", 3)])
   expect file.check_starts([listed("b", 1), listed("a", each(1, 3))]) fails Unusable { .. }
 }

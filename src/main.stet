@@ -1,4 +1,4 @@
-// fouling --historian URL --from DATE --to DATE --out FILE --limit N
+// fouling --historian URL --from DATE --to DATE --out FILE --limit N [--keep FILE]
 // fouling reassess --keep FILE
 //
 // Works out the modified fouling index of each filtration run that a plant historian has for these
@@ -14,7 +14,7 @@ import web
 import ./backfill
 import ./fouling { Criteria }
 import ./historian { Days }
-import ./kept_file { Unusable }
+import ./kept_file { KeptFile, Unusable }
 import ./ledger { InUse, Ledger, NotKept }
 import ./queries { Connection, QueryCount, RequestLimit, Turns, Unavailable, Window }
 import ./reassess
@@ -31,7 +31,7 @@ claim never uses Ledger.save except [Connection.get, Ledger.take_over]
 claim never uses Results.record except [backfill.process]
 
 // The backfill judges by the engineer's criteria, and is given every run listed for their days.
-claim before backfill.process(_, _, criteria, _) {
+claim before backfill.process(_, _, criteria, _, _) {
   any cli.read<Options>(_, _, _, _, _) returned options {
     criteria.transient == options.transient
       and criteria.quality.min_points == options.min_points
@@ -39,7 +39,7 @@ claim before backfill.process(_, _, criteria, _) {
   }
 }
 
-claim before backfill.process(_, listed, _, _) {
+claim before backfill.process(_, listed, _, _, _) {
   last historian.list_runs returned runs and runs == listed
 }
 
@@ -139,11 +139,12 @@ fn run_backfill(options: Options) {
   access = Access(address.setting())
 
   var output = Results.open(out.path())
+  var keep = options.keep.map(file => KeptFile.open(file.path(), results: out.path()))
   state = Ledger.open(ledger.folder_for(access.destination))
   var connection = Connection.new(access.site, access.auth, limit, state)
   with Turns = limit.limiter() {
     listed = historian.list_runs(edit connection, Days { first, last })
-    tally = backfill.process(edit connection, listed, options.criteria(), edit output)
+    tally = backfill.process(edit connection, listed, options.criteria(), edit output, edit keep)
     Console.print("done: {tally.indexed} indexed, {tally.refused} refused")
   }
 }

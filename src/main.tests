@@ -955,3 +955,157 @@ test "each command asks for the options that it needs, and refuses the others'" 
       == CommandResult { exit_code: 2, stderr: "fouling: {message} (see --help)\n" }
   })
 }
+
+// ## Keeping runs
+
+fn keeping(file: Str = "out.csv", options: Str = "") -> Text {
+  "{command_into(file)} --keep kept.jsonl {options}"
+}
+
+fn kept_lines() -> List<Text> {
+  contents = read_file("kept.jsonl") else panic("there's no kept file")
+  contents.lines().map(line => copy line)
+}
+
+// What's kept of the four usual runs.
+fn all_lines() -> Text {
+  twelve = List.filled_by(12, i => i)
+  fields = [record(2, 200, twelve), record(2, 200, [1, 2, 2]), record(3, 100, twelve)].map(
+    reply => copy reply.body.trim_prefix("\{").trim_suffix("\}")
+  )
+  kept_line("z", "2024-03-01T08:00:00Z", fields[0])
+    + kept_line("a", "2024-03-10T08:00:00Z", no_readings)
+    + kept_line("b", "2024-03-10T08:00:00Z", fields[1])
+    + kept_line("c", "2024-03-20T08:00:00Z", fields[2])
+}
+
+test "keeping changes no result, no message and no query" {
+  with_tool(() => {
+    plain = run_command(command_into("plain.csv"))
+    fetched = replace(edit Peers.fetched, [])
+    expect run_command(keeping()) == plain and Peers.fetched == fetched
+    expect read_file("out.csv") == all_rows and read_file("kept.jsonl") == all_lines()
+  })
+}
+
+test "runs of every kind are judged from their lines as they were from the historian" {
+  good = conditions_and_readings(good_pairs())
+  tenths = List.filled_by(13, v => "\{\"time_s\":{v * (70 + 2 * v)},\"volume_l\":{F64(v) * 0.1}\}")
+  records = [
+    good,
+    good.replace(":148,", ":72,"),
+    good.replace(`"volume_l":5`, `"volume_l":NaN`),
+    "\"temperature_c\":20.1,\"pressure_kpa\":200,\"readings\":[{tenths.join(",")}]",
+  ]
+  with_tool(() => {
+    list_runs(5, [])
+    for i, fields in records {
+      Peers.replies["r{i}"] = FakeResponse { body: "\{{fields}\}" }
+    }
+
+    expect run_command(keeping()).exit_code == 0
+    expect kept_lines().map(line => line.contains(`"refused"`)) == [false, false, true, false, true]
+    expect kept_lines()[3].contains(records[3]) and records[3].contains("0.30000000000000004")
+    expect read_file("out.csv") == run_command("reassess --keep kept.jsonl").stdout
+
+    count = Peers.arrivals.size
+    expect run_command(keeping("new.csv", "--min-points 13")).exit_code == 0
+    expect read_file("new.csv") == run_command("reassess --keep kept.jsonl --min-points 13").stdout
+    expect read_file("new.csv") != read_file("out.csv")
+    expect Peers.arrivals.size == count + 1 and kept_lines().size == 5
+  })
+}
+
+test "a reading that's \"NaN\" in quotes is judged from its line as it was from the historian" {
+  fields = conditions_and_readings(good_pairs()).replace(`"volume_l":5`, `"volume_l":"NaN"`)
+  with_tool(() => {
+    Peers.replies["z"] = FakeResponse { body: "\{{fields}\}" }
+    expect run_command(keeping()).exit_code == 0
+    expect read_file("out.csv") == run_command("reassess --keep kept.jsonl").stdout
+  })
+}
+
+test "runs that have rows are fetched and kept, unless they were skipped" {
+  with_tool(() => {
+    list_runs(4, [0, 1, 2, 3])
+    write_file("out.csv", "{header}r3,,skipped,,,,,,\n")
+    expect run_command(command()).exit_code == 0
+    rows = read_file("out.csv")
+
+    Peers.fetched = []
+    expect run_command(keeping())
+      == CommandResult { stdout: "r0: kept\nr1: kept\nr2: kept\ndone: 0 indexed, 0 refused\n" }
+    expect run_command(keeping()) == CommandResult { stdout: "done: 0 indexed, 0 refused\n" }
+    expect Peers.fetched == ["r0", "r1", "r2"] and kept_lines().size == 3
+    expect read_file("out.csv") == rows and is_within_limit()
+  })
+}
+
+test "a run that has a row is kept in its turn, among those that have none" {
+  with_tool(() => {
+    write_file("out.csv", "{header}{row_c}{row_a}")
+    expect run_command(keeping()).stdout == """
+      z: 2.000000 s/L2
+      a: kept
+      b: refused: reading 3 has a time that doesn't increase
+      c: kept
+      done: 1 indexed, 1 refused
+
+      """
+    expect read_file("out.csv") == "{header}{row_c}{row_a}{row_z}{row_b}"
+    expect read_file("kept.jsonl") == all_lines()
+  })
+}
+
+test "kept readings are no evidence that the historian is up" {
+  with_tool(() => {
+    list_runs(3, [0, 1, 2])
+    expect run_command(keeping()).exit_code == 0
+    (rows, lines) = (read_file("out.csv"), read_file("kept.jsonl"))
+
+    list_runs(4, [])
+    Peers.replies = Map()
+    file = each("out.csv", "new.csv")
+    expect run_command(keeping(file)).exit_code == 3
+    expect read_file(file) == rows and read_file("kept.jsonl") == lines
+  })
+}
+
+test "nothing is added if the list gives a kept run another start" {
+  line = kept_line("c", each("2024-03-20T08:00:00.000001Z", "2023-03-20T08:00:00Z"))
+  rows = header + each("", row_c, "c,,skipped,,,,,,\n")
+  with_tool(() => {
+    write_file("kept.jsonl", line)
+    write_file("out.csv", rows)
+    result = run_command(keeping())
+    expect result.exit_code == 4
+      and result.stderr.contains("another historian's, since it has run c ")
+    expect read_file("kept.jsonl") == line and read_file("out.csv") == rows
+    expect Peers.fetched.is_empty()
+  })
+}
+
+test "a torn last line is dropped with a notice, and its run is fetched again" {
+  with_tool(() => {
+    write_file("kept.jsonl", all_lines()[..all_lines().size - 30])
+    result = run_command(keeping())
+    expect result.stderr == "fouling: dropping an unfinished last line of the kept file: line 4\n"
+    expect result.exit_code == 0 and Peers.fetched == ["c"]
+    expect read_file("kept.jsonl") == all_lines() and read_file("out.csv") == all_rows
+  })
+}
+
+test "a kept file that can't be used is reported before any query" {
+  damaged = "{line_z()}notes\n{line_m()}"
+  (file, reason) = each(
+    ("kept.jsonl", "it's damaged at line 2"),
+    ("absent/kept.jsonl", `"absent/kept.jsonl": no such file or folder`),
+    ("./out.csv", "it's the results file too"),
+  )
+  with_tool(() => {
+    write_file("kept.jsonl", damaged)
+    expect run_command("{command()} --keep {file}")
+      == CommandResult { exit_code: 4, stderr: "fouling: can't use the kept file: {reason}\n" }
+    expect read_file("kept.jsonl") == damaged and Peers.arrivals.is_empty()
+  })
+}

@@ -17,6 +17,7 @@ pub unique type Results {
   file: io.Appender,
   pub readonly finished: Set<Text>,
   pub readonly indexed: Set<Text>,  // the finished runs that have an `ok` row
+  pub readonly judged: Set<Text>,   // those that have an `ok` or a `refused` row
 }
 
 pub const header =
@@ -43,7 +44,8 @@ pub fn Results.open(path: Path) -> Results fails io.Error | NotResults {
   if file.file.read_all() != kept { fail io.error(path, :busy) }
   finished = Set.of(rows.map(each => each.id))
   indexed = Set.of(rows.filter(each => each.status == "ok").map(each => each.id))
-  Results { file, finished, indexed }
+  judged = Set.of(rows.filter(each => each.status is "ok" | "refused").map(each => each.id))
+  Results { file, finished, indexed, judged }
 }
 
 // The row is on the disk when this returns.
@@ -63,9 +65,14 @@ pub fn Results.record(edit self, run: ListedRun, outcome: Outcome) fails io.Erro
       == ((old @indexed).has(id) or (succeeds and id == run.id and outcome is :indexed(_)))
   }
 
+  claim every id: Text {
+    @judged.has(id) == ((old @judged).has(id) or (succeeds and id == run.id))
+  }
+
   @file.add(row(run, outcome))
   @file.sync()
   @finished.add(run.id)
+  @judged.add(run.id)
   if outcome is :indexed(_) { @indexed.add(run.id) }
 }
 

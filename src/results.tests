@@ -127,6 +127,12 @@ test "a second backfill is kept out" {
   expect finished_ids() fails io.Error { reason: :busy, .. }
 }
 
+test "only a run with an ok or a refused row counts as judged" {
+  rows = Row.all.map(kind => "{kind.name},{kind.cells}\n").join("")
+  io.save("out.csv", "{header}\n{rows}")
+  expect Results.open("out.csv").judged.keys() == ["indexed", "quoted", "refused"]
+}
+
 test "only a run with an ok row counts as indexed" {
   rows = Row.all.map(kind => "{kind.name},{kind.cells}\n").join("")
   io.save("out.csv", "{header}\n{rows}")
