@@ -1109,3 +1109,95 @@ test "a kept file that can't be used is reported before any query" {
     expect read_file("kept.jsonl") == damaged and Peers.arrivals.is_empty()
   })
 }
+
+// ## Faults and overlaps while keeping
+
+fn run_ids(rows: Str) -> List<Text> { rows.lines().map(row => copy row.cut(',').0) }
+
+test "whatever fails, no row comes before its line, and a rerun ends with one line for each run" {
+  set_time_limit(120s)
+  old_rows = header + each("", row_b)
+  with_tool(() => {
+    write_file("out.csv", old_rows)
+    _ = simulate(() => run_command(keeping()))
+
+    kept = run_ids(run_command("reassess --keep kept.jsonl").stdout)
+    rows = read_file_bytes("out.csv") else panic("there are no results")
+    for row in [row_z, row_a, row_b, row_c] {
+      if rows.contains(row) and not old_rows.contains(row) { expect kept.has(row.cut(',').0) }
+    }
+
+    expect run_command(keeping()).exit_code == 0 and read_file("kept.jsonl") == all_lines()
+    expect read_file("out.csv")?.lines().sorted() == all_rows.lines().sorted()
+    expect is_within_limit()
+  })
+}
+
+type Kills = List<Seconds> where it.size <= 6
+
+test "however often it's killed, a backfill ends with one line for each run" (kills: Kills) {
+  set_time_limit(120s)
+  with_tool(() => {
+    set_disk_fault(:slow(100ms))  // So a kill may come between any two file operations.
+    for seconds in kills {
+      backfill = start_command(keeping())
+      if backfill.wait_for_exit(seconds * 1s + Sim.below(1000) * 1ms) is none {
+        backfill.signal(:kill)
+      }
+    }
+
+    expect run_command(keeping()).exit_code == 0 and is_within_limit()
+    expect read_file("kept.jsonl") == all_lines() and read_file("out.csv") == all_rows
+  })
+}
+
+test "of two backfills that keep in one file, one gives way" {
+  other = peer_address("other")
+  with_tool(() => {
+    commands = [keeping("a.csv"), keeping("b.csv").replace(peer_address("historian"), other)]
+    outcomes = simulate(only: [], () => tasks.map_index(2, i => run_command(commands[i])))
+    expect outcomes.map(outcome => outcome.exit_code).sorted() == [0, 4]
+    expect outcomes.any(outcome => outcome.stderr.contains("kept file: another backfill is using"))
+    expect read_file("kept.jsonl") == all_lines()
+  })
+}
+
+test "a line that another backfill adds while the file is being opened isn't repeated" {
+  set_time_limit(120s)
+  with_tool(() => {
+    operation = each(1..=130)
+    (outcome, has_added) = sim.pause_at_file_operation(
+      operation,
+      1m,
+      () => run_command(keeping()),
+      _ => {
+        if not Peers.arrivals.is_empty() { return false }
+        write_file("kept.jsonl", all_lines().lines()[0] + "\n")
+        true
+      },
+    )
+
+    // So no operation before the first query was left out.
+    if operation == 130 { expect has_added != true }
+    expect outcome.exit_code is 0 | 4
+    expect run_command(keeping()).exit_code == 0 and read_file("kept.jsonl") == all_lines()
+  })
+}
+
+test "reassess works at any moment of a backfill, and doesn't get in its way" {
+  set_time_limit(120s)
+  with_tool(() => {
+    write_file("kept.jsonl", all_lines()[..30])
+    set_disk_fault(:slow(100ms))
+    backfill = start_command(keeping())
+    var sizes = Set<Int>()
+    while backfill.exit_code() is none {
+      result = run_command("reassess --keep kept.jsonl")
+      expect result.exit_code == 0 and result.stderr == "" and all_rows.starts_with(result.stdout)
+      sizes.add(result.stdout.lines().size)
+      wait(50ms)
+    }
+
+    expect backfill.exit_code() == 0 and read_file("kept.jsonl") == all_lines() and sizes.size == 5
+  })
+}
