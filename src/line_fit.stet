@@ -48,6 +48,11 @@ pub fn Fit.slope(self) -> F64 {
   if @is_level() { 0.0 } else { @joint_spread() / @x_spread() }
 }
 
+// The line passes through the mean of the points.
+pub fn Fit.point_at(self, x: F64) -> Point {
+  Point { x, y: @first.y + @y / @count + @slope() * (x - @first.x - @x / @count) }
+}
+
 // Returns the coefficient of determination, which is 1 for points that are all on one line.
 pub fn Fit.r_squared(self) -> F64 {
   if @is_level() { return 1.0 }
