@@ -4,4 +4,4 @@ stet 55 sha384:26ddffcae810c9e652173bd82c143449b901fbec22662ef3d37be99e9c436ea6b
 limits src/main.stet
   may connect to $--historian with HISTORIAN_TOKEN
   may edit $--out, $--keep, $XDG_STATE_HOME/fouling, $LOCALAPPDATA/fouling, $HOME/.local/state/fouling
-  only src/results, src/ledger, src/kept_file may use files
+  only src/results, src/ledger, src/kept_file, src/plot may use files

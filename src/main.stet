@@ -1,5 +1,6 @@
 // fouling --historian URL --from DATE --to DATE --out FILE --limit N [--keep FILE]
 // fouling reassess --keep FILE
+// fouling plot --keep FILE --run ID --out NAME.svg
 //
 // Works out the modified fouling index of each filtration run that a plant historian has for these
 // days. If the historian needs a bearer token, it's in HISTORIAN_TOKEN.
@@ -16,6 +17,7 @@ import ./fouling { Criteria }
 import ./historian { Days }
 import ./kept_file { KeptFile, Unusable }
 import ./ledger { InUse, Ledger, NotKept }
+import ./plot { NotSaved }
 import ./queries { Connection, QueryCount, RequestLimit, Turns, Unavailable, Window }
 import ./reassess
 import ./region { PointCount, Quality, RSquared }
@@ -63,20 +65,27 @@ spec fn is_engineers_limit(limit: RequestLimit) -> Bool {
 // it's a backfill, which needs --historian, --from, --to, --out and --limit.
 data Options {
   command: Command?,
-  historian: cli.Setting?,         // the historian's address
-  from: Date?,                     // the first day, in UTC
-  to: Date?,                       // the last day, in UTC
-  out: cli.File?,                  // the CSV file of results, which a rerun adds to
-  limit: QueryCount?,              // the most queries that the historian allows in a window
-  window: Window?,                 // the length of that window (60s by default)
-  keep: cli.File?,                 // the file that each fetched run is kept in
-  transient: Transient = 60s,      // how much of the start of each run to leave out
-  min_points: PointCount = 10,     // the fewest readings in a linear region
+  historian: cli.Setting?,  // the historian's address
+  from: Date?,  // the first day, in UTC
+  to: Date?,  // the last day, in UTC
+  out: cli.File?,  // the CSV file of results, which a rerun adds to, or plot's SVG file
+  limit: QueryCount?,  // the most queries that the historian allows in a window
+  window: Window?,  // the length of that window (60s by default)
+  keep: cli.File?,  // the file that each fetched run is kept in
+  transient: Transient = 60s,  // how much of the start of each run to leave out
+  min_points: PointCount = 10,  // the fewest readings in a linear region
   min_r_squared: RSquared = 0.99,  // how well a linear region has to fit its line
 } where not (from is some(first) and to is some(last) and first > last), "--from is after --to"
 
 type Command =
-  | reassess  // print a results file for the runs in --keep, within any --from and --to
+  | reassess           // print a results file for the runs in --keep, within any --from and --to
+  | plot(PlotOptions)  // draw one of the runs in --keep, and save it as --out
+
+data PlotOptions {
+  run: cli.AnyText,  // the run's id
+}
+
+PlotOptions is cli.Cli { run as "--run ID" }
 
 type Transient = Duration where it >= 0s, "can't be negative"
 
@@ -100,7 +109,7 @@ fn refuse_options(command: Literal, options: [(Literal, Bool)]) fails cli.Error 
   }
 }
 
-fn Options.historian_options(self) -> [(Literal, Bool); 3] {
+fn Options.historian_options(self) -> List<(Literal, Bool)> {
   [
     ("--historian", @historian is not none),
     ("--limit", @limit is not none),
@@ -150,17 +159,34 @@ fn run_backfill(options: Options) {
 }
 
 fn run_reassess(options: Options) {
-  refuse_options("reassess", options.historian_options() + [("--out", options.out is not none)])
+  refuse_options("reassess", options.historian_options())
+  refuse_options("reassess", [("--out", options.out is not none)])
   keep = options.keep else fail needed("--keep")
 
   kept = kept_file.read(keep.path())
   io.write_stdout(reassess.results_for(kept, options.from, options.to, options.criteria()))
 }
 
+fn run_plot(options: Options, id: Str) {
+  refuse_options("plot", options.historian_options())
+  refuse_options("plot", [("--from", options.from is not none), ("--to", options.to is not none)])
+  keep = options.keep else fail needed("--keep")
+  out = options.out else fail needed("--out")
+  if not out.text().ends_with(".svg") { fail cli.invalid("fouling", "--out must end in .svg") }
+  if kept_file.is_also(keep.path(), out.path()) {
+    fail cli.invalid("fouling", "--out is the kept file")
+  }
+
+  runs = kept_file.read(keep.path())
+  kept = runs.get(id) else fail error.other("--run {id} isn't in the kept file")
+  plot.save(kept, options.criteria(), out.path())
+}
+
 fn run(options: Options) {
   match options.command {
     none => run_backfill(options)
     some(:reassess) => run_reassess(options)
+    some(:plot(chosen)) => run_plot(options, chosen.run.text())
   }
 }
 
@@ -185,6 +211,7 @@ fn main() -> u8 {
       InUse(_) => report(3, "another backfill is using this historian")
       NotKept(e) => report(4, "can't keep track of the historian's limit: {e.reason}")
       Unusable(e) => report(4, "can't use the kept file: {e.reason}")
+      NotSaved(e) => report(4, "can't save the plot: {e.reason}")
       io.Error(e) if e.reason is :busy => report(4, "another backfill is using the results file")
       io.Error(e) => report(4, "can't save results: {e}")
       NotResults(e) => report(4, "--out isn't a results file, or is damaged at line {e.line}")

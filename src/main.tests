@@ -931,9 +931,9 @@ test "a kept file that's missing or damaged gives no output" {
     ("absent.jsonl", `"absent.jsonl": no such file or folder`),
   )
   with_kept_file(line_z() + line_m() + line_z(), () => {
-    expect run_command("reassess --keep {file}")
+    expect run_command("{each("reassess", "plot --run m --out m.svg")} --keep {file}")
       == CommandResult { exit_code: 4, stderr: "fouling: can't use the kept file: {reason}\n" }
-    expect read_file("absent.jsonl") is none
+    expect read_file("absent.jsonl") is none and read_file("m.svg") is none
   })
 }
 
@@ -946,6 +946,10 @@ test "each command asks for the options that it needs, and refuses the others'" 
     (backfill.replace("--out out.csv ", ""), "--out is needed"),
     (backfill.replace("--limit 3 ", ""), "--limit is needed"),
     ("reassess", "--keep is needed"),
+    ("plot --run z --out z.svg", "--keep is needed"),
+    ("plot --keep kept.jsonl --out z.svg", "--run is needed"),
+    ("plot --keep kept.jsonl --run z", "--out is needed"),
+    ("plot --keep kept.jsonl --run z --out z.svg --to 2024-03-01", "plot doesn't take --to"),
     ("reassess --keep kept.jsonl --out out.csv", "reassess doesn't take --out"),
     ("reassess --keep kept.jsonl --limit 3", "reassess doesn't take --limit"),
     ("reassess --keep kept.jsonl --from 2024-03-02 --to 2024-03-01", "--from is after --to"),
@@ -1184,7 +1188,7 @@ test "a line that another backfill adds while the file is being opened isn't rep
   })
 }
 
-test "reassess works at any moment of a backfill, and doesn't get in its way" {
+test "reassess and plot work at any moment of a backfill, and don't get in its way" {
   set_time_limit(120s)
   with_tool(() => {
     write_file("kept.jsonl", all_lines()[..30])
@@ -1195,9 +1199,69 @@ test "reassess works at any moment of a backfill, and doesn't get in its way" {
       result = run_command("reassess --keep kept.jsonl")
       expect result.exit_code == 0 and result.stderr == "" and all_rows.starts_with(result.stdout)
       sizes.add(result.stdout.lines().size)
+      if result.stdout.contains(row_z) { expect plot_run("z").stdout == "z: 2.000000 s/L2\n" }
       wait(50ms)
     }
 
     expect backfill.exit_code() == 0 and read_file("kept.jsonl") == all_lines() and sizes.size == 5
+  })
+}
+
+// ## Plotting
+
+fn plot_run(id: Str, options: Str = "") -> CommandResult {
+  run_command("plot --keep kept.jsonl --run {id} --out plot.svg {options}")
+}
+
+fn plot_has(text: Str) -> Bool { read_file("plot.svg")?.contains(text) == true }
+
+test "plot prints a run's result, and writes or replaces its image" {
+  with_kept_file(six_lines() + line_z()[..each(0, 150)], () => {
+    expect plot_run("bend") == CommandResult { stdout: "bend: 3.000000 s/L2\n" }
+    expect plot_has("Run bend") and plot_has("Index 3.000000 s/L²")
+
+    reason = "13 readings are needed after the first 60s, and it has 12"
+    expect plot_run("z", "--min-points 13") == CommandResult { stdout: "z: refused: {reason}\n" }
+    expect plot_has("Refused: {reason}") and plot_has("at least 13 points") and not plot_has("bend")
+  })
+}
+
+test "plot prints the line that a backfill prints, under any criteria" {
+  options = each("", "--transient 5m --min-points 5", "--min-points 11 --min-r2 0.5")
+  with_tool(() => {
+    printed = run_command(keeping(options: options)).stdout
+    plotted = ["z", "a", "b", "c"].map(id => plot_run(id, options).stdout).join("")
+    expect plotted == printed.cut_text("done: ").0
+  })
+}
+
+test "any id can be plotted" {
+  (id, shown) = each(("<a&b>", "&lt;a&amp;b&gt;"), ("-x", "-x"), ("--help", "--help"), ("é", "é"))
+  with_kept_file(kept_line(id, "2024-03-01T08:00:00Z"), () => {
+    expect plot_run(id) == CommandResult { stdout: "{id}: 2.000000 s/L2\n" }
+    expect plot_has(">Run {shown}</tspan>")
+  })
+}
+
+test "plot writes and prints nothing for an unknown run or an image that it can't save" {
+  (options, exit_code, message) = each(
+    ("--run y --out plot.svg", 2, "--run y isn't in the kept file"),
+    ("--run z --out kept.jsonl", 2, "--out must end in .svg"),
+    ("--run z --out plot.svg.png", 2, "--out must end in .svg"),
+    ("--run z --out absent/plot.svg", 4, "can't save the plot: \"absent/plot.svg\""),
+  )
+  with_kept_file(line_z(), () => {
+    result = run_command("plot --keep kept.jsonl {options}")
+    expect result.exit_code == exit_code and result.stderr.contains(message) and result.stdout == ""
+    expect count_files_containing("<svg") == 0
+  })
+}
+
+test "plot doesn't replace a kept file whose name ends in .svg" {
+  with_kept_file("", () => {
+    write_file("kept.svg", line_z())
+    result = run_command("plot --keep kept.svg --run z --out ./kept.svg")
+    expect result.exit_code == 2 and result.stderr.contains("--out is the kept file")
+    expect read_file("kept.svg") == line_z()
   })
 }

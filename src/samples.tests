@@ -8,13 +8,17 @@ import ./kept_run { KeptRun }
 import ./readings { Reading }
 import ./region { Quality }
 
-pub const usual =
-  Criteria { transient: 60s, quality: Quality { min_points: 10, min_r_squared: 0.99 } }
+pub const usual = Criteria {
+  transient: 60s,
+  quality: Quality { min_points: 10, min_r_squared: 0.99 },
+}
 
 pub fn reading(seconds: F64, liters: F64) -> Reading { Reading { seconds, liters } }
 
 // Its index is 2, from 12 points.
-pub fn good() -> List<Reading> { List.filled_by(13, v => reading(F64(v * (70 + 2 * v)), F64(v))) }
+pub fn good() -> List<Reading> {
+  List.filled_by(13, v => reading(F64(v * (70 + 2 * v)), F64(v)))
+}
 
 // It has a reading in the transient, eleven on a line and four that bend away.
 pub fn bend() -> List<Reading> {
