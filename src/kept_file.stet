@@ -57,6 +57,17 @@ pub fn KeptFile.add(edit self, take kept: KeptRun) fails Unusable {
   // No run gets a second line.
   proved require not @runs.has(kept.run.id)
 
+  // A run counts as kept only once its line has been added and synced.
+  claim if succeeds {
+    @file.added == old @file.added + (old kept).encode().bytes + ['\n']
+  }
+
+  claim if succeeds { @file.synced_size == @file.size }
+  claim if succeeds { identical(@runs.get((old kept).run.id), old kept) }
+  claim every other: Text {
+    if fails or other != (old kept).run.id { identical(@runs.get(other), (old @runs).get(other)) }
+  }
+
   {
     @file.add(kept.encode() + "\n")
     @file.sync()

@@ -32,8 +32,21 @@ claim never uses Ledger.save except [Connection.get, Ledger.take_over]
 // Nothing else writes a row, so the claims on `process` cover every one.
 claim never uses Results.record except [backfill.process]
 
-// The backfill judges by the engineer's criteria, and is given every run listed for their days.
-claim before backfill.process(_, _, criteria, _, _) {
+// Nothing else adds a line to the kept file either.
+claim never uses KeptFile.add except [backfill.process]
+
+// Every command judges by the engineer's criteria, and a backfill is given every run listed for
+// their days.
+claim before backfill.process(_, _, criteria, _, _) { are_engineers_criteria(criteria) }
+claim before plot.save(_, criteria, _) { are_engineers_criteria(criteria) }
+
+claim before reassess.results_for(_, first, last, criteria) {
+  are_engineers_criteria(criteria) and any cli.read<Options>(_, _, _, _, _) returned options {
+    options.from == first and options.to == last
+  }
+}
+
+spec fn are_engineers_criteria(criteria: Criteria) -> Bool {
   any cli.read<Options>(_, _, _, _, _) returned options {
     criteria.transient == options.transient
       and criteria.quality.min_points == options.min_points
@@ -139,6 +152,8 @@ fn Access.new(address: system.Setting) -> Access fails error.Error {
 }
 
 fn run_backfill(options: Options) {
+  claim before backfill.process(_, _, _, _, keep) { (keep is none) == (options.keep is none) }
+
   address = options.historian else fail needed("--historian")
   first = options.from else fail needed("--from")
   last = options.to else fail needed("--to")
@@ -159,6 +174,9 @@ fn run_backfill(options: Options) {
 }
 
 fn run_reassess(options: Options) {
+  claim never uses network
+  claim never uses files except [files.read]
+
   refuse_options("reassess", options.historian_options())
   refuse_options("reassess", [("--out", options.out is not none)])
   keep = options.keep else fail needed("--keep")
@@ -168,6 +186,16 @@ fn run_reassess(options: Options) {
 }
 
 fn run_plot(options: Options, id: Str) {
+  // Its only write is the image, and that's been found not to be the kept file.
+  claim never uses network
+  claim never uses files except [files.read, plot.save]
+  claim before plot.save(_, _, image) {
+    last kept_file.is_also(checked, other) returned false
+      and other == image
+      and last kept_file.read(path) returned _
+      and path == checked
+  }
+
   refuse_options("plot", options.historian_options())
   refuse_options("plot", [("--from", options.from is not none), ("--to", options.to is not none)])
   keep = options.keep else fail needed("--keep")
@@ -197,9 +225,13 @@ fn report(exit_code: u8, message: Str) -> u8 {
 fn main() -> u8 {
   // The exception is for --help.
   claim if result == 0 {
-    backfill.process returned _
-      or cli.read failed _
-      or any cli.read<Options>(_, _, _, _, _) returned options { options.command is not none }
+    cli.read failed _ or any cli.read<Options>(_, _, _, _, _) returned options {
+      match options.command {
+        none => backfill.process returned _
+        some(:reassess) => io.write_stdout returned _
+        some(:plot(_)) => plot.save returned _
+      }
+    }
   }
 
   options = cli.read<Options>("fouling") catch e { return cli.report(e) }

@@ -10,6 +10,20 @@ pub data NotSaved { reason: Text }
 
 // Writes or replaces the image, and then prints the run's result.
 pub fn save(kept: KeptRun, criteria: Criteria, out: Path) fails NotSaved {
+  // The figure and the printed line are given one result, which is the kept answer's.
+  claim before Figure.new(drawn, used, outcome) {
+    identical(drawn, kept)
+      and identical(used, criteria)
+      and backfill.is_outcome_of(outcome, kept.fetched, criteria)
+  }
+
+  claim before backfill.summary(run, outcome) {
+    run == kept.run and last Figure.new(_, _, drawn) returned _ and identical(drawn, outcome)
+  }
+
+  claim never uses files except [io.save]
+  claim before io.save(path, _, _) { path == out }
+
   outcome = backfill.outcome_of(kept.fetched, criteria)
   io.save(out, svg.draw(Figure(kept, criteria, outcome))) catch e {
     fail NotSaved { reason: "{e}" }
