@@ -2,7 +2,7 @@
 
 `fouling` pulls timed filtration runs from a plant historian, oldest first and within its request
 limit, and writes each run's modified fouling index (MFI) to a CSV file. A run that has no linear
-region is refused, with its reason.
+region is refused, with its reason. It can also keep the readings, to judge them again or plot them.
 
 Build it with `stet release -o out/fouling`, and keep that folder's files together. Then:
 
@@ -11,7 +11,7 @@ Build it with `stet release -o out/fouling`, and keep that folder's files togeth
 
 If it stops, run it again, and it carries on after the last finished run. If the historian needs a
 bearer token, put it in `HISTORIAN_TOKEN` and use https. The exit code is 0 when every run has a
-result, 2 for a wrong option, 3 if the historian can't be used, and 4 if the file or the state
+result, 2 for a wrong option, 3 if the historian can't be used, and 4 if a file or the state
 folder can't be.
 
 ## The index
@@ -33,6 +33,40 @@ your instruments can give.
 
 A run that has a row is skipped, even if the options have changed. To redo one, delete its row. To
 get past one that the historian can never serve, add a line for it, such as `z,,skipped,,,,,,`.
+
+## Keeping the readings
+With `--keep FILE`, a backfill adds a line of JSON to that file for each run that it fetches, before
+the run's row. Every reading is kept exactly, even if the run is refused. The second form is only for
+a missing or malformed record.
+
+    {"id":"z","started_at":"2024-03-01T08:00:00Z","temperature_c":20,"pressure_kpa":200,"readings":[{"time_s":72,"volume_l":1}]}
+    {"id":"m","started_at":"2024-03-02T08:00:00Z","refused":"the historian has no readings for it"}
+
+- A kept run with no row is judged from its line, without a query. To fetch a run again, delete its
+  line as well as its row.
+- A run that has an `ok` or `refused` row but no line is fetched and kept, and its row stays. So to
+  keep what earlier backfills did, rerun them with `--keep`.
+- Use a file for each historian. If the list gives a kept id another start, the backfill exits with 4.
+- A last line that a crash tore is dropped, with a notice. Other damage or a repeated id gives exit 4
+  with the line's number, and the file is left alone. A second backfill into the file gives 4 too.
+- A backfill starts by replacing the file with a fresh copy, so its folder needs room for one.
+
+These two commands need only the kept file. They never change it, and work while a backfill is adding
+to it. Both take `--transient`, `--min-points` and `--min-r2`, and exit with 4 if the file is missing
+or damaged.
+
+    out/fouling reassess --keep kept.jsonl --min-r2 0.999 > strict.csv
+    out/fouling plot --keep kept.jsonl --run z --out z.svg
+
+`reassess` prints a results file for the kept runs, oldest first, within any `--from` and `--to`.
+
+`plot` prints one run's result, and draws its t/V against V, with the transient, the linear region,
+the fitted line and a caption. A refused run is drawn too, with a ring around any reading that its
+reason names. The readings after the transient set the scale, and earlier ones that are off it are
+marked at the edge. An id that isn't kept, or a name that doesn't end in `.svg`, gives exit 2.
+
+For 5,000 runs of 900 readings, the file is about 200 MB. Reading it takes about half a second and
+85 MB of memory. `reassess` takes up to about 8 s, if none of the runs has a linear region.
 
 ## The historian
 It has to answer these two queries with JSON. The list has the completed runs that started on those
@@ -86,16 +120,17 @@ Proved, about an index:
 
 Proved, about a backfill:
 - It goes by the dates, the criteria and the request limit that were read from the command line.
-- Each run is recorded with the assessment of what was just fetched for it. Those are the readings
-  and conditions in the historian's reply, with none dropped, moved or changed. If the reply isn't
-  strict JSON, the proof starts once its unused fields have been blanked, which is only tested.
+- Each run is recorded with the assessment of what was kept for it, or else of what was just fetched.
+  What's fetched is the readings and conditions in the historian's reply, with none dropped, moved or
+  changed. If the reply isn't strict JSON, the proof starts once its unused fields have been blanked,
+  which is only tested.
 - The cells of a row are that run's id and start, and its status, index, R², number of points, first
   and last times and reason, in that order. The proof stops where they're handed to the CSV writer.
 - It records runs oldest first, and records none that it knows to be finished. A run that it records
   counts as finished only once the row has been added and synced.
 - It exits with 0 only when every run in the date range, on every page that it read, is finished.
   It stops reading at a page that has no next.
-- Throttling and server errors are never taken for an answer. A run is refused as missing or
+- Throttling and server errors are never taken for an answer. A fetched run is refused as missing or
   malformed only if its own last answer was that, and if a record of it or of another run was served
   during the same fetch. A well-formed record with readings is never called either, and one with no
   readings is never assessed. Telling a damaged record from an empty one or an error page is only
@@ -110,6 +145,18 @@ Proved, about a backfill:
 - What's left of a saved wait is never more than it first was, whatever the clock says, and runs
   down no faster than the clock. A backfill's first delay is what's left, and a gap more if a query
   was unanswered. Writing all this to the state folder and reading it back are only tested.
+
+Proved, about kept runs:
+- A line reads back as the very id, start, conditions and readings, or reason, that it was made from.
+- With `--keep`, a run gets its row only once it has a line, and a new line has been added and synced
+  by then. No line is added for a run that's known to have one, and that run is judged without a query.
+- A backfill with `--keep` gets to its end only when every listed run that's known to be `ok` or
+  `refused` has a line. Finding the lines and rows that are already in the files is only tested.
+- `reassess` makes a row for each run that it read in the date range, oldest first, with the assessment
+  of what was kept for it under the command line's criteria. Joining those rows is only tested.
+- `plot` hands that assessment to both the drawing and the printed line. What they show is only tested.
+- Neither uses the network. `reassess` writes no file, and `plot` only saves its image, after finding
+  that it isn't the kept file.
 
 Checked at run time: the ranges of the options, and that each id is printable.
 
@@ -133,3 +180,6 @@ Only tested:
   bad run.
 - The header and the CSV quoting, and finding the finished runs in the file, through kills, power
   cuts, disk faults, an editor's line endings and a second backfill.
+- The same for the kept file, telling a torn line from damage, noticing another start for a kept run,
+  and reading the file while a backfill adds to it.
+- That `reassess` prints a backfill's results file byte for byte, and that `plot` prints its line.
