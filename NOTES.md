@@ -1,34 +1,37 @@
 # Notes
 
 ## Open questions about the spec
-- **Should a backfill give a row to a kept run that the historian no longer lists?** It doesn't,
-  since it goes by the list. `reassess` does.
-- **What should be kept for a run that has an `ok` row, if the historian has since lost it?** It gets
-  a refused line, on the usual evidence, so `reassess` refuses a run whose old row has an index. To
-  ask for it again, delete that line.
+- **What should a run get if the blank is more than its index?** Subtracting would give a negative
+  index, which SPEC.md forbids. So it's refused, and the reason gives both numbers. Writing 0 instead
+  would pass a mistyped blank off as clean water.
 
 ## Rules that must always hold
 1. A run's readings are used only if both its times and its volumes strictly increase.
 2. Every index comes from the longest region after the transient that has enough points and fits a
    line well enough. A run with no such region is refused, with its reason.
-3. No index is negative.
+3. No index is negative, whatever the blank.
 4. The historian never gets more queries in any window than its limit allows, counting retries and
    all of one user's backfills on one computer, however they overlap, are killed or are rerun.
 5. Runs are processed oldest first, and each gets exactly one result, however often the backfill is
    stopped and rerun.
 6. A good run is never recorded as refused just because the historian was busy or down, or for a
    field that the tool doesn't use. Kept readings are no evidence that the historian is up.
-7. A kept run's row is byte for byte what a backfill with those criteria gives from the answer that
-   was kept, and its plot shows that same result.
+7. A kept run's row is byte for byte what a backfill with those criteria and that blank gives from
+   the answer that was kept, and its plot shows that same result.
 8. However often it's killed and rerun, a backfill with `--keep` ends with exactly one line for each
    listed run whose row is `ok` or `refused`. A run's line is on the disk before its row.
 9. `reassess` and `plot` never change the kept file, and nothing changes a damaged one.
+10. The blank comes off the corrected index, before rounding. It never changes a region, a plot's
+    points or line, or what's kept. A run that's refused without it is refused for the same reason.
 
 ## Other rules
 - The longest region is the one with the most readings, and the earliest wins a tie. Runs that
   started together go in order of id.
 - If the longest region falls, the run is refused. The tool doesn't fall back on a shorter one.
 - An index has six decimal places, so one below 0.0000005 s/L² is written as 0.000000.
+- A run whose index less the blank rounds to zero gets 0.000000, even from just below. So a blank
+  that's copied from a run's row doesn't refuse that run.
+- A run that's refused for being below the blank still has its region and line in its plot.
 - A level line counts as a perfect fit, and has an index of 0.
 - A reading with no volume isn't plotted.
 - A run is refused if its temperature is outside 0 to 100 °C, its pressure isn't positive, or a time
@@ -55,9 +58,10 @@
   one ends, the reply isn't a record at all. The list of runs has to be strict JSON throughout.
 - A run is missing if it gets a 404, a 410, or a record with no readings. It's refused
   only if another run's record is served between two such answers. The latest listed run in the
-  date range that has an `ok` row is tried first, and then up to eight from across the range, even
-  finished ones. None is tried twice, and one whose query fails is passed over, after the usual
-  tries. If none is served, the backfill stops, and says how many were tried.
+  date range that has an `ok` row, or was refused for being below the blank, is tried first, and then
+  up to eight from across the range, even finished ones. None is tried twice, and one whose query
+  fails is passed over, after the usual tries. If none is served, the backfill stops, and says how
+  many were tried.
 - An outage that hits just some runs or queries, or gives false readings or only some of them, can't
   be told from the truth, and those runs are judged by what was served.
 - These stop the backfill, and refuse nothing: a malformed list, an id that isn't printable text, a
@@ -76,6 +80,9 @@
   bytes break into it. One that's whole but for its line ending is kept. Blank lines, CR LF and a
   byte-order mark are passed over.
 - A kept line that has an unknown field, an empty list of readings, or fields of both forms is damage.
+- A backfill gives no row to a kept run that the historian no longer lists, though `reassess` does.
+- A run that has an `ok` row, but that the historian has since lost, is kept as a refused line, on the
+  usual evidence. To ask for it again, delete that line.
 - A run that's listed twice goes by its earlier start, both for its row and against the kept file.
 - Faults of the kept file are reported after those of the results file, and before a historian
   that's in use. A backfill whose `--keep` is its `--out` exits with 4.
