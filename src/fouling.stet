@@ -1,5 +1,5 @@
 // Works out a run's modified fouling index: the slope of t/V against V, in s/L², as it would be at
-// 20 °C and 200 kPa.
+// 20 °C and 200 kPa, less the rig's blank.
 import ./line_fit { Point }
 import ./readings { BadReading, Reading }
 import ./region { Quality, Region }
@@ -7,8 +7,11 @@ import ./region { Quality, Region }
 // One filtration test, as the historian recorded it. Nothing here has been checked.
 pub data Run { celsius: F64, kilopascals: F64, readings: List<Reading> }
 
+// The index that the rig shows on clean water, already corrected to 20 °C and 200 kPa.
+pub type Blank = F64 where it.is_finite() and it >= 0.0, "must be a finite number, 0 or more"
+
 // `transient` is how long a run takes to settle, from time zero.
-pub data Criteria { transient: Duration, quality: Quality }
+pub data Criteria { transient: Duration, quality: Quality, blank: Blank = 0.0 }
 
 // `first` and `last` are the readings at the two ends of the region.
 pub type Index {
@@ -26,6 +29,7 @@ pub type Refusal =
   | too_few_points(Size)
   | no_linear_region
   | falling_line
+  | below_blank(F64)  // the index as measured
 
 // These spec functions say what the answer has to be. They repeat the formulas on purpose, and call
 // none of this module's code, so that a slip there can't change both.
@@ -40,17 +44,28 @@ pub spec fn curve_of(run: Run, criteria: Criteria) -> [Point] {
     .map(reading => Point { x: reading.liters, y: reading.seconds / reading.liters })
 }
 
-pub spec fn is_index_of(index: Index, run: Run, criteria: Criteria) -> Bool {
-  settled = settled_readings(run, criteria)
-  linear = index.region
-  warmth = (run.celsius + 42.5) / 62.5
+// The run has no fault of its own, and this is its region. The blank has no part in that.
+pub spec fn is_region_of(linear: Region, run: Run, criteria: Criteria) -> Bool {
   readings.strictly_increase(run.readings)
     and 0.0 <= run.celsius <= 100.0
     and 1e-30 <= run.kilopascals <= 1e30
     and region.is_longest_linear(curve_of(run, criteria), linear, criteria.quality)
+    and linear.fit.slope() >= 0.0
+}
+
+pub spec fn corrected_slope(linear: Region, run: Run) -> F64 {
+  warmth = (run.celsius + 42.5) / 62.5
+  linear.fit.slope() * (warmth * warmth.sqrt() * (run.kilopascals / 200.0))
+}
+
+pub spec fn is_index_of(index: Index, run: Run, criteria: Criteria) -> Bool {
+  settled = settled_readings(run, criteria)
+  linear = index.region
+  net = corrected_slope(linear, run) - criteria.blank
+  is_region_of(linear, run, criteria)
     and identical(index.first, settled[linear.start])
     and identical(index.last, settled[linear.end - 1])
-    and index.value == linear.fit.slope() * (warmth * warmth.sqrt() * (run.kilopascals / 200.0))
+    and (index.value == net or (index.value == 0.0 and -0.0000005 <= net < 0.0))
 }
 
 pub spec fn is_fault_of(refusal: Refusal, run: Run, criteria: Criteria) -> Bool {
@@ -64,11 +79,19 @@ pub spec fn is_fault_of(refusal: Refusal, run: Run, criteria: Criteria) -> Bool 
     :falling_line => any linear: Region {
       region.is_longest_linear(curve, linear, criteria.quality) and not (linear.fit.slope() >= 0.0)
     }
+    :below_blank(measured) => any linear: Region {
+      is_region_of(linear, run, criteria)
+        and measured == corrected_slope(linear, run)
+        and measured - criteria.blank < -0.0000005
+    }
   }
 }
 
 const reference_celsius = 20.0
 const reference_kilopascals = 200.0
+
+// An index is written to six places, so anything this close to zero rounds to it.
+const rounds_to_zero = 0.0000005
 
 fn is_liquid_water(celsius: F64) -> Bool { 0.0 <= celsius <= 100.0 }
 fn is_pressure(kilopascals: F64) -> Bool { kilopascals > 0.0 and readings.is_in_range(kilopascals) }
@@ -122,8 +145,12 @@ pub fn assess(run: Run, criteria: Criteria) -> Index fails Refusal {
   slope = linear.fit.slope()
   if not (slope >= 0.0) { fail Refusal.falling_line }
 
+  measured = slope * correction(run.celsius, run.kilopascals)
+  net = measured - criteria.blank
+  if net < -rounds_to_zero { fail Refusal.below_blank(measured) }
+
   Index {
-    value: slope * correction(run.celsius, run.kilopascals),
+    value: if net < 0.0 { 0.0 } else { net },  // It would be written as -0.000000.
     region: linear,
     first: settled[linear.start],
     last: settled[linear.end - 1],
@@ -140,5 +167,7 @@ pub fn Refusal.explain(self, criteria: Criteria) -> Text {
     :too_few_points(count) => "{quality.min_points} readings are needed after the first {criteria.transient}, and it has {count}"
     :no_linear_region => "no region of {quality.min_points} or more points fits a line with R2 of at least {quality.min_r_squared}"
     :falling_line => "t/V falls across the longest linear region, so the index would be negative"
+    :below_blank(measured) =>
+      "the blank of {criteria.blank} s/L2 is more than the measured index of {measured.to_fixed(6)}"
   }
 }

@@ -98,3 +98,57 @@ test "the index is right at any scale that's accepted" (time: Exponent, volume: 
   expected = F64.from_decimal(25, time - 2 * volume - 1)
   expect assess(run, Criteria { ..usual, transient: 0s }).value.is_near(expected, expected * 1e-9)
 }
+
+// ## The blank
+
+fn less(blank: Blank) -> Criteria { Criteria { ..usual, blank } }
+
+test "the blank comes off after the correction, and before rounding" {
+  run = Run { ..cake_run(), kilopascals: 100.0 }
+  expect assess(run, less(0.25)).value.to_fixed(9) == "1.000000000"
+  expect assess(run, less(0.0000004)).value.to_fixed(9) == "1.249999600"
+}
+
+test "a run is refused if the blank is more than its corrected index" {
+  run = Run { ..cake_run(), kilopascals: 100.0 }
+  expect assess(run, less(each(1.2500006, 2.0, F64.max_value()))) fails :below_blank(_)
+}
+
+test "an index that the blank brings to zero, to six places, has no minus sign" {
+  expect assess(cake_run(), less(each(2.4999996, 2.5, 2.5000004))).value.to_fixed(6) == "0.000000"
+}
+
+test "a level run is refused just when the blank would show in the sixth place" {
+  level = run_of(20, _ => 100.0)
+  (hidden, shown) = (0.0000005, F64.from_bits(0.0000005.bits() + 1))
+  expect hidden.to_fixed(6) == "0.000000" and shown.to_fixed(6) == "0.000001"
+  expect assess(level, less(hidden)).value.to_fixed(6) == "0.000000"
+  expect assess(level, less(shown)) fails :below_blank(_)
+}
+
+test "the blank changes no region and no other refusal" (rises: List<i8>, eighths: u8) {
+  var height = 200.0, items = List<Reading>()
+  for i, rise in rises {
+    height += F64(rise % 8)
+    items.push(Reading { seconds: F64(i) * height, liters: F64(i) })
+  }
+
+  run = Run { celsius: 12.0, kilopascals: 180.0, readings: items }
+  plain = Criteria { ..usual, quality: Quality { min_points: 3, min_r_squared: 0.98 } }
+  criteria = Criteria { ..plain, blank: F64(eighths % 32) / 8.0 }
+  measured = assess(run, plain) catch refusal {
+    _ = assess(run, criteria) catch other {
+      expect other.explain(criteria) == refusal.explain(plain)
+      return
+    }
+
+    panic("the blank gave a refused run an index")
+  }
+
+  if measured.value < criteria.blank {
+    expect assess(run, criteria) fails :below_blank(_)
+  } else {
+    index = assess(run, criteria)
+    expect index.region == measured.region and index.value == measured.value - criteria.blank
+  }
+}
