@@ -13,7 +13,7 @@ import system
 import time { Date }
 import web
 import ./backfill
-import ./fouling { Criteria }
+import ./fouling { Blank, Criteria }
 import ./historian { Days }
 import ./kept_file { KeptFile, Unusable }
 import ./ledger { InUse, Ledger, NotKept }
@@ -51,6 +51,7 @@ spec fn are_engineers_criteria(criteria: Criteria) -> Bool {
     criteria.transient == options.transient
       and criteria.quality.min_points == options.min_points
       and criteria.quality.min_r_squared == options.min_r_squared
+      and criteria.blank == options.blank
   }
 }
 
@@ -88,6 +89,7 @@ data Options {
   transient: Transient = 60s,  // how much of the start of each run to leave out
   min_points: PointCount = 10,  // the fewest readings in a linear region
   min_r_squared: RSquared = 0.99,  // how well a linear region has to fit its line
+  blank: Blank = 0.0,  // the rig's own index in s/L2, at 20 C and 200 kPa, to take off each run's
 } where not (from is some(first) and to is some(last) and first > last), "--from is after --to"
 
 type Command =
@@ -109,7 +111,8 @@ Options is cli.Cli {
   to as "--to DATE",
   out as "--out FILE",
   keep as "--keep FILE",
-  min_r_squared as "--min-r2 R2"
+  min_r_squared as "--min-r2 R2",
+  blank as "--blank X"
 }
 
 // The commands share one set of options, so each says for itself which it needs and which it
@@ -132,7 +135,7 @@ fn Options.historian_options(self) -> List<(Literal, Bool)> {
 
 fn Options.criteria(self) -> Criteria {
   quality = Quality { min_points: @min_points, min_r_squared: @min_r_squared }
-  Criteria { transient: @transient, quality }
+  Criteria { transient: @transient, quality, blank: @blank }
 }
 
 // Where the historian is, and the token for it.

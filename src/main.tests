@@ -1227,7 +1227,8 @@ test "plot prints a run's result, and writes or replaces its image" {
 }
 
 test "plot prints the line that a backfill prints, under any criteria" {
-  options = each("", "--transient 5m --min-points 5", "--min-points 11 --min-r2 0.5")
+  options =
+    each("", "--transient 5m --min-points 5", "--min-points 11 --min-r2 0.5", "--blank 1.75")
   with_tool(() => {
     printed = run_command(keeping(options: options)).stdout
     plotted = ["z", "a", "b", "c"].map(id => plot_run(id, options).stdout).join("")
@@ -1263,5 +1264,115 @@ test "plot doesn't replace a kept file whose name ends in .svg" {
     result = run_command("plot --keep kept.svg --run z --out ./kept.svg")
     expect result.exit_code == 2 and result.stderr.contains("--out is the kept file")
     expect read_file("kept.svg") == line_z()
+  })
+}
+
+// ## The rig's blank
+
+const blank_rows = header + """
+  z,2024-03-01T08:00:00.000Z,ok,1.750000,1.000000,12,72,1128,
+  c,2024-03-02T08:00:00.000Z,ok,0.904809,1.000000,12,72,1128,
+  b,2024-03-03T08:00:00.000Z,refused,,,,,,reading 3 has a time that doesn't increase
+  m,2024-03-04T08:00:00.000Z,refused,,,,,,the historian has no readings for it
+
+  """
+
+// Each run's id, start and record. With no blank, z's index is 2 and c's is 1.154809.
+fn four_runs() -> List<(Text, Text, Text)> {
+  [
+    ("z", "2024-03-01T08:00:00Z", conditions_and_readings(good_pairs())),
+    ("c", "2024-03-02T08:00:00Z", conditions_and_readings(good_pairs(), 10, 150)),
+    ("b", "2024-03-03T08:00:00Z", conditions_and_readings([(72, 1), (148, 2), (148, 3)])),
+    ("m", "2024-03-04T08:00:00Z", no_readings),
+  ]
+}
+
+fn four_lines() -> Text {
+  four_runs().map(((id, start, fields)) => kept_line(id, start, fields)).join("")
+}
+
+fn serve_four_runs() {
+  listed = four_runs().map(((id, start, _)) => "\{\"id\":\"{id}\",\"started_at\":\"{start}\"\}")
+  Peers.list = "\{\"runs\":[{listed.join(",")}]\}"
+  for (id, _, fields) in four_runs() {
+    if fields != no_readings { Peers.replies[id] = FakeResponse { body: "\{{fields}\}" } }
+  }
+}
+
+test "reassess and plot take the blank off each index" {
+  with_kept_file(four_lines(), () => {
+    expect run_command("reassess --keep kept.jsonl --blank 0.25")
+      == CommandResult { stdout: blank_rows }
+    expect run_command("reassess --keep kept.jsonl --to 2024-03-01 --transient 200s --blank 0.0375")
+      == CommandResult {
+        stdout: "{header}z,2024-03-01T08:00:00.000Z,ok,1.962500,1.000000,10,228,1128,\n",
+      }
+
+    expect plot_run("c", "--blank 0.25") == CommandResult { stdout: "c: 0.904809 s/L2\n" }
+  })
+}
+
+test "a backfill takes the blank off each index, and keeps what the historian served" {
+  with_tool(() => {
+    serve_four_runs()
+    result = run_command(keeping(options: "--blank 0.25"))
+    expect result.exit_code == 0 and read_file("out.csv") == blank_rows
+    expect result.stdout.starts_with("z: 1.750000 s/L2\nc: 0.904809 s/L2\n")
+
+    expect run_command("{command_into("plain.csv")} --keep plain.jsonl").exit_code == 0
+    expect read_file("kept.jsonl") == four_lines() and read_file("plain.jsonl") == four_lines()
+  })
+}
+
+test "every command refuses a run that's below the blank, and its readings are still kept" {
+  reason = "the blank of 1.5 s/L2 is more than the measured index of 1.154809"
+  rows = blank_rows
+    .replace("1.750000", "0.500000")
+    .replace("ok,0.904809,1.000000,12,72,1128,", "refused,,,,,,{reason}")
+  with_tool(() => {
+    serve_four_runs()
+    printed = run_command(keeping(options: "--blank 1.5")).stdout
+    expect printed.contains("\nc: refused: {reason}\n")
+      and printed.ends_with("1 indexed, 3 refused\n")
+    expect read_file("out.csv") == rows and read_file("kept.jsonl") == four_lines()
+    expect run_command("reassess --keep kept.jsonl --blank 1.5") == CommandResult { stdout: rows }
+    expect plot_run("c", "--blank 1.5") == CommandResult { stdout: "c: refused: {reason}\n" }
+  })
+}
+
+test "a blank that's copied from a run's row gives that run an index of zero" {
+  (id, blank) = each(("z", "2.000000"), ("c", "1.154809"))
+  with_kept_file(four_lines(), () => {
+    expect plot_run(id, "--blank {blank}") == CommandResult { stdout: "{id}: 0.000000 s/L2\n" }
+  })
+}
+
+test "a blank of 0 changes nothing" {
+  option = "--blank={each("0", "-0")}"
+  with_kept_file(four_lines(), () => {
+    rows = blank_rows.replace("1.750000", "2.000000").replace("0.904809", "1.154809")
+    expect run_command("reassess --keep kept.jsonl {option}") == CommandResult { stdout: rows }
+    plain = (plot_run("c"), read_file("plot.svg"))
+    expect (plot_run("c", option), read_file("plot.svg")) == plain and not plot_has("lank")
+  })
+}
+
+test "a rerun with another blank leaves the rows that it has" {
+  with_tool(() => {
+    write_file("out.csv", "{header}{row_z}")
+    expect run_command(command("{march} --blank 0.25")).exit_code == 0
+    expect read_file("out.csv") == all_rows.replace("1.500000", "1.250000")
+  })
+}
+
+test "a wrong blank is reported before any file is touched or any query is sent" {
+  blank = each("-0.1", "NaN", "Infinity", "inf", "1e999", "0,25", "")
+  with_tool(() => {
+    arguments =
+      each(keeping(), "reassess --keep kept.jsonl", "plot --keep kept.jsonl --run z --out z.svg")
+    result = run_command("{arguments} --blank={blank}")
+    expect result.exit_code == 2 and result.stderr.contains("--blank") and result.stdout == ""
+    expect ["out.csv", "kept.jsonl", "z.svg", ledger_file()].all(file => read_file(file) is none)
+    expect Peers.arrivals.is_empty()
   })
 }
