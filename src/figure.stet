@@ -2,7 +2,7 @@
 import printf
 import time { Timestamp }
 import ./axis { Axis }
-import ./fouling { Criteria, Index, Run }
+import ./fouling { Blank, Criteria, Index, Run }
 import ./kept_run { KeptRun }
 import ./line_fit { Point }
 import ./readings { Reading }
@@ -23,16 +23,37 @@ pub type Part = transient | region | rest
 pub fn Figure.new(kept: KeptRun, criteria: Criteria, outcome: Outcome) -> Figure {
   title = "Run {kept.run.id}"
   start = "Started {Timestamp.of(kept.run.started_at)}"
+  blank = describe_blank(criteria.blank)
   judgment = [describe_criteria(criteria), describe_outcome(outcome)]
-  :usable(run) = kept.fetched else return Figure { title, caption: [start] + judgment, curve: none }
+  :usable(run) = kept.fetched
+    else return Figure { title, caption: [start + blank] + judgment, curve: none }
 
-  conditions = "{start}, at {run.celsius} °C and {run.kilopascals} kPa"
-  index: Index? = if outcome is :indexed(found) { found } else { none }
+  conditions = "{start}, at {run.celsius} °C and {run.kilopascals} kPa{blank}"
+  index = index_to_draw(run, criteria, outcome)
   Figure {
     title,
     caption: [conditions] + judgment + describe_left_out(run),
     curve: curve_of(marks_of(run, criteria, index), index),
   }
+}
+
+// A run that's below the blank has no index to report, but its region and line are as measured.
+fn index_to_draw(run: Run, criteria: Criteria, outcome: Outcome) -> Index? {
+  match outcome {
+    :indexed(index) => index
+    :refused(reason) if fouling.is_below_blank(reason) => fouling.assess(run, Criteria {
+      ..criteria,
+      blank: 0.0,
+    }) catch _ {
+      panic("it was measured")
+    }
+    :refused(_) => none
+  }
+}
+
+// This goes on the caption's shortest line, since another line would move the curve down the page.
+fn describe_blank(blank: Blank) -> Text {
+  if blank == 0.0 { "" } else { ". Blank subtracted: {blank} s/L²" }
 }
 
 fn describe_criteria(criteria: Criteria) -> Text {

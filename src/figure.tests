@@ -32,6 +32,22 @@ test "the caption has the conditions, the criteria and the result" {
   ]
 }
 
+test "the caption gives a blank, with or without readings" {
+  criteria = Criteria { ..usual, blank: 0.25 }
+  expect figure_of(served(good()), criteria: criteria).caption[..3] == [
+    "Started 2024-03-01T08:00:00Z, at 20 °C and 200 kPa. Blank subtracted: 0.25 s/L²",
+    criteria_line,
+    "Index 1.750000 s/L² (corrected to 20 °C and 200 kPa), R² 1.000000, from 12 points",
+  ]
+  expect figure_of(:unusable("it's gone"), criteria: criteria).caption[0]
+    == "Started 2024-03-01T08:00:00Z. Blank subtracted: 0.25 s/L²"
+}
+
+test "the curve is as measured, even if the blank is more than the index" {
+  items = each(bend(), repeated())
+  expect curve_for(items, Criteria { ..usual, blank: each(0.25, 3.0, 25.0) }) == curve_for(items)
+}
+
 test "a refused run has no region or line, and the reading that its reason names is marked" {
   curve = curve_for(repeated())
   expect curve.line is none and curve.marks.all(mark => mark.part is :rest)

@@ -167,7 +167,11 @@ pub fn Refusal.explain(self, criteria: Criteria) -> Text {
     :too_few_points(count) => "{quality.min_points} readings are needed after the first {criteria.transient}, and it has {count}"
     :no_linear_region => "no region of {quality.min_points} or more points fits a line with R2 of at least {quality.min_r_squared}"
     :falling_line => "t/V falls across the longest linear region, so the index would be negative"
-    :below_blank(measured) =>
-      "the blank of {criteria.blank} s/L2 is more than the measured index of {measured.to_fixed(6)}"
+    :below_blank(measured) => "{below_blank_opening} {criteria.blank} s/L2 is more than the measured index of {measured.to_fixed(6)}"
   }
 }
+
+const below_blank_opening = "the blank of"
+
+// Whether a run that was refused for this reason would have an index without the blank.
+pub fn is_below_blank(reason: Str) -> Bool { reason.starts_with(below_blank_opening) }

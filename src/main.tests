@@ -1299,6 +1299,11 @@ fn serve_four_runs() {
   }
 }
 
+fn plot_without_caption() -> Text {
+  image = read_file("plot.svg") else panic("there's no plot")
+  image.lines().filter(line => not line.contains(`class="caption"`)).join("\n")
+}
+
 test "reassess and plot take the blank off each index" {
   with_kept_file(four_lines(), () => {
     expect run_command("reassess --keep kept.jsonl --blank 0.25")
@@ -1337,6 +1342,20 @@ test "every command refuses a run that's below the blank, and its readings are s
     expect read_file("out.csv") == rows and read_file("kept.jsonl") == four_lines()
     expect run_command("reassess --keep kept.jsonl --blank 1.5") == CommandResult { stdout: rows }
     expect plot_run("c", "--blank 1.5") == CommandResult { stdout: "c: refused: {reason}\n" }
+  })
+}
+
+test "a blank changes a plot's caption, and moves nothing else" {
+  (blank, result) = each(
+    ("0.25", "Index 0.904809 s/L²"),
+    ("0.123456", "Index 1.031353 s/L²"),
+    ("1.5", "Refused: the blank of 1.5 s/L2"),
+  )
+  with_kept_file(four_lines(), () => {
+    expect plot_run("c").exit_code == 0
+    plain = plot_without_caption()
+    expect plot_run("c", "--blank {blank}").exit_code == 0 and plot_without_caption() == plain
+    expect plot_has(result) and plot_has("Blank subtracted: {blank} s/L²")
   })
 }
 
