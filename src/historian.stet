@@ -91,7 +91,7 @@ fn get_page(edit connection: Connection, days: Days, cursor: Str) -> Page
 // A refusal is final, and the historian's readings may be down while its list of runs works. So a
 // run is unusable only after a second bad answer, and only with evidence that readings are being
 // served: readings in the run's own damaged record, or else in another run's. `listed` is oldest
-// first, and `indexed` has the ids of the runs that have an index.
+// first, and `indexed` has the ids of the runs that have an index, before any blank is taken off.
 pub fn fetch_run(
   edit connection: Connection,
   run: ListedRun,

@@ -1395,3 +1395,19 @@ test "a wrong blank is reported before any file is touched or any query is sent"
     expect Peers.arrivals.is_empty()
   })
 }
+
+test "a missing run is still refused if every good run is below the blank" {
+  set_time_limit(120s)
+  with_tool(() => {
+    list_runs(30, [0])
+    options = "{march} --blank 25"
+    if each(false, true) {
+      backfill = start_command(command(options))
+      expect becomes_true(1h, () => backfill.stdout().starts_with("r0: refused: the blank"))
+      backfill.signal(:kill)
+    }
+
+    expect run_command(command(options)).exit_code == 0
+    expect read_file("out.csv")?.count("the historian has no readings for it") == 29
+  })
+}

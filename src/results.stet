@@ -16,7 +16,7 @@ pub data NotResults { line: Int }
 pub unique type Results {
   file: io.Appender,
   pub readonly finished: Set<Text>,
-  pub readonly indexed: Set<Text>,  // the finished runs that have an `ok` row
+  pub readonly indexed: Set<Text>,  // the finished runs that are `ok`, or below the blank
   pub readonly judged: Set<Text>,   // those that have an `ok` or a `refused` row
 }
 
@@ -43,7 +43,7 @@ pub fn Results.open(path: Path) -> Results fails io.Error | NotResults {
   // The copy had no lock for a moment.
   if file.file.read_all() != kept { fail io.error(path, :busy) }
   finished = Set.of(rows.map(each => each.id))
-  indexed = Set.of(rows.filter(each => each.status == "ok").map(each => each.id))
+  indexed = Set.of(rows.filter(each => each.was_indexed()).map(each => each.id))
   judged = Set.of(rows.filter(each => each.status is "ok" | "refused").map(each => each.id))
   Results { file, finished, indexed, judged }
 }
@@ -61,8 +61,8 @@ pub fn Results.record(edit self, run: ListedRun, outcome: Outcome) fails io.Erro
   }
 
   claim every id: Text {
-    @indexed.has(id)
-      == ((old @indexed).has(id) or (succeeds and id == run.id and outcome is :indexed(_)))
+    counts = outcome is :indexed(_) or (outcome is :refused(why) and fouling.is_below_blank(why))
+    @indexed.has(id) == ((old @indexed).has(id) or (succeeds and id == run.id and counts))
   }
 
   claim every id: Text {
@@ -73,7 +73,12 @@ pub fn Results.record(edit self, run: ListedRun, outcome: Outcome) fails io.Erro
   @file.sync()
   @finished.add(run.id)
   @judged.add(run.id)
-  if outcome is :indexed(_) { @indexed.add(run.id) }
+  if outcome.was_indexed() { @indexed.add(run.id) }
+}
+
+// A run that's below the blank had an index until that was taken off.
+fn Outcome.was_indexed(self) -> Bool {
+  self is not :refused(reason) or fouling.is_below_blank(reason)
 }
 
 // Returns the whole lines, and then the last line if a crash may have torn it. The header is saved
@@ -99,7 +104,11 @@ fn may_be_torn(line: [u8]) -> Bool {
   cells.size < column_count or (cells.size == column_count and cells[2] == "refused")
 }
 
-data SavedRow { id: Text, status: Text }
+data SavedRow { id: Text, status: Text, reason: Text }
+
+fn SavedRow.was_indexed(self) -> Bool {
+  @status == "ok" or (@status == "refused" and fouling.is_below_blank(@reason))
+}
 
 fn read_rows(contents: [u8]) -> List<SavedRow> fails NotResults {
   text = contents.utf8_lossy()
@@ -119,7 +128,7 @@ fn read_row(line: Str) -> SavedRow? {
   rows = csv.rows(line, ',') catch _ { return none }
   [cells] = rows else return none
   if cells.size != column_count or line.has(0) { return none }
-  SavedRow { id: csv.unescape_formula(cells[0]), status: cells[2] }
+  SavedRow { id: csv.unescape_formula(cells[0]), status: cells[2], reason: cells[8] }
 }
 
 // What belongs in each of the header's columns, counting from 0.

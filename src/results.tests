@@ -133,7 +133,17 @@ test "only a run with an ok or a refused row counts as judged" {
   expect Results.open("out.csv").judged.keys() == ["indexed", "quoted", "refused"]
 }
 
-test "only a run with an ok row counts as indexed" {
+test "a run that's below the blank counts as indexed, at once and in a rerun" {
+  reason = "the blank of 3 s/L2 is more than the measured index of 2.000000"
+  var results = Results.open("out.csv")
+  results.record(listed("a"), :refused(reason))
+  results.record(listed("b"), :refused("no good"))
+  expect results.indexed.keys() == ["a"]
+  _ = take results
+  expect Results.open("out.csv").indexed.keys() == ["a"]
+}
+
+test "any other run counts as indexed only if it has an ok row" {
   rows = Row.all.map(kind => "{kind.name},{kind.cells}\n").join("")
   io.save("out.csv", "{header}\n{rows}")
   expect Results.open("out.csv").indexed.keys() == ["indexed", "quoted"]
