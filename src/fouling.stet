@@ -58,14 +58,17 @@ pub spec fn corrected_slope(linear: Region, run: Run) -> F64 {
   linear.fit.slope() * (warmth * warmth.sqrt() * (run.kilopascals / 200.0))
 }
 
+pub spec fn is_net(value: F64, difference: F64) -> Bool {
+  value == difference or (value == 0.0 and -0.0000005 <= difference < 0.0)
+}
+
 pub spec fn is_index_of(index: Index, run: Run, criteria: Criteria) -> Bool {
   settled = settled_readings(run, criteria)
   linear = index.region
-  net = corrected_slope(linear, run) - criteria.blank
   is_region_of(linear, run, criteria)
     and identical(index.first, settled[linear.start])
     and identical(index.last, settled[linear.end - 1])
-    and (index.value == net or (index.value == 0.0 and -0.0000005 <= net < 0.0))
+    and is_net(index.value, corrected_slope(linear, run) - criteria.blank)
 }
 
 pub spec fn is_fault_of(refusal: Refusal, run: Run, criteria: Criteria) -> Bool {
@@ -106,6 +109,18 @@ fn correction(celsius: F64, kilopascals: F64) -> F64 {
   warmth * warmth.sqrt() * (kilopascals / reference_kilopascals)
 }
 
+// Returns none if what's left would be negative, to six places.
+fn less_blank(measured: F64, blank: Blank) -> F64? {
+  require measured >= 0.0
+  claim (result is none) == (measured - blank < -0.0000005)
+  claim if result is some(value) { 0.0 <= value <= measured and is_net(value, measured - blank) }
+  claim if blank == 0.0 { result is some(value) and value == measured }
+
+  net = measured - blank
+  if net < -rounds_to_zero { return none }
+  if net < 0.0 { 0.0 } else { net }  // It would be written as -0.000000.
+}
+
 // A reading with no volume has no t/V, so it's left out too.
 fn after_transient(items: [Reading], transient: Duration) -> List<Reading> {
   claim every reading in result { reading.seconds > transient.float_seconds() }
@@ -135,6 +150,14 @@ pub fn assess(run: Run, criteria: Criteria) -> Index fails Refusal {
       and result.region.fit.r_squared() >= criteria.quality.min_r_squared
   }
 
+  // A blank never makes the water look worse, and an engineer who gives none gets what was
+  // measured.
+  claim if succeeds { result.value <= corrected_slope(result.region, run) }
+  claim if criteria.blank == 0.0 {
+    not (fails Refusal(:below_blank(_)))
+      and if succeeds { result.value == corrected_slope(result.region, run) }
+  }
+
   accepted = readings.accept(run.readings) catch bad { fail Refusal.bad_reading(bad) }
   if not is_liquid_water(run.celsius) { fail Refusal.bad_temperature }
   if not is_pressure(run.kilopascals) { fail Refusal.bad_pressure }
@@ -146,11 +169,9 @@ pub fn assess(run: Run, criteria: Criteria) -> Index fails Refusal {
   if not (slope >= 0.0) { fail Refusal.falling_line }
 
   measured = slope * correction(run.celsius, run.kilopascals)
-  net = measured - criteria.blank
-  if net < -rounds_to_zero { fail Refusal.below_blank(measured) }
-
+  prove identical(measured, corrected_slope(linear, run))
   Index {
-    value: if net < 0.0 { 0.0 } else { net },  // It would be written as -0.000000.
+    value: less_blank(measured, criteria.blank) else fail Refusal.below_blank(measured),
     region: linear,
     first: settled[linear.start],
     last: settled[linear.end - 1],
