@@ -24,7 +24,7 @@ def noisy_run():
     return pairs
 
 
-def expected(pairs, celsius, kilopascals, transient, min_points, min_r2):
+def expected(pairs, celsius, kilopascals, transient, min_points, min_r2, blank=0):
     """Returns the numbers in the run's row, or words of the refusal."""
     if any(later[1] <= earlier[1] for earlier, later in zip(pairs, pairs[1:])):
         return "volume that doesn't increase"
@@ -39,8 +39,11 @@ def expected(pairs, celsius, kilopascals, transient, min_points, min_r2):
             slope = statistics.linear_regression(xs, ys).slope
             if slope < 0:
                 return "t/V falls"
+            index = slope * viscosity(20) / viscosity(celsius) * kilopascals / 200 - blank
+            if round(index, 6) < 0:
+                return f"the blank of {blank} s/L2 is more than"
             return {
-                "mfi_s_per_l2": slope * viscosity(20) / viscosity(celsius) * kilopascals / 200,
+                "mfi_s_per_l2": index,
                 "r_squared": r2,
                 "points": size,
                 "first_time_s": region[0][0],
@@ -73,7 +76,8 @@ def compare(options, **criteria):
             kinds.add("ok")
             assert row["status"] == "ok", (row, want)
             assert all(abs(float(row[name]) - want[name]) < 1e-6 for name in want), (row, want)
-    assert len(kinds) == 4, f"these runs don't reach every outcome: {kinds}"
+    outcomes = 5 if "blank" in criteria else 4
+    assert len(kinds) == outcomes, f"these runs don't reach every outcome: {kinds}"
 
 
 runs = {f"run-{n}": (noisy_run(), rng.uniform(2, 35), rng.uniform(150, 250)) for n in range(400)}
@@ -83,3 +87,4 @@ historian = Historian({name: record(*run) for name, run in runs.items()})
 compare("", transient=60, min_points=10, min_r2=0.99)
 compare("--transient 2m --min-points 6 --min-r2 0.999", transient=120, min_points=6, min_r2=0.999)
 compare("--transient 0s --min-points 15 --min-r2 0.9", transient=0, min_points=15, min_r2=0.9)
+compare("--blank 0.75", transient=60, min_points=10, min_r2=0.99, blank=0.75)
