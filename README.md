@@ -21,10 +21,24 @@ folder can't be.
    readings, and fits a least-squares line with R² of at least `--min-r2` (0.99).
 4. Its slope is corrected to 20 °C and 200 kPa, which gives the index in s/L²:
    `slope × ((T + 42.5) / 62.5)^1.5 × P / 200`.
+5. The rig's blank (`--blank`, 0) is subtracted, and what's left is rounded to six places.
 
 The longest region takes in as much of a bend as R² allows. On made-up runs that end in cake
 compression, that raised the index by up to 8% at 0.99, and 3% at 0.999. So ask for as good a fit as
 your instruments can give.
+
+## The rig's blank
+`--blank X` gives the index that your rig shows on clean water, in s/L², already corrected to 20 °C
+and 200 kPa. It's a finite number, 0 or more, and anything else gives exit 2. A backfill, `reassess`
+and `plot` all take it, so give each the same one. It plays no part in choosing the region.
+
+An index is never negative, so a run is refused if the blank would take it below 0.000000:
+
+    c: refused: the blank of 1.5 s/L2 is more than the measured index of 1.154809
+
+An `ok` row doesn't say which blank it had, and a rerun leaves it alone. So to change the blank for
+finished runs, use `reassess`, or backfill into a new file. The kept file is the same whatever the
+blank. A plot's caption gives any blank but 0, and its points and fitted line stay as measured.
 
 ## The results
     run,started_at,status,mfi_s_per_l2,r_squared,points,first_time_s,last_time_s,reason
@@ -52,8 +66,8 @@ a missing or malformed record.
 - A backfill starts by replacing the file with a fresh copy, so its folder needs room for one.
 
 These two commands need only the kept file. They never change it, and work while a backfill is adding
-to it. Both take `--transient`, `--min-points` and `--min-r2`, and exit with 4 if the file is missing
-or damaged.
+to it. Both take `--transient`, `--min-points`, `--min-r2` and `--blank`, and exit with 4 if the file
+is missing or damaged.
 
     out/fouling reassess --keep kept.jsonl --min-r2 0.999 > strict.csv
     out/fouling plot --keep kept.jsonl --run z --out z.svg
@@ -82,10 +96,10 @@ asks again with `&cursor=` and its value.
 A record may have other fields, at any depth, and a NaN or a stray byte in one changes nothing.
 
 A run that it doesn't have gets a 404, a 410 or a record with no readings. That run is refused only
-if another in the date range is being served. The tool tries the latest that has an `ok` row, and
-then up to eight more. If none is served, the historian may be down, so the backfill stops with 3.
-If it isn't down, index a good run first and have the dates take it in, or add a line to skip this
-one.
+if another in the date range is being served. The tool tries the latest that has an `ok` row or
+is below the blank, and then up to eight more. If none is served, the historian may be down, so the
+backfill stops with 3. If it isn't down, index a good run first and have the dates take it in, or add
+a line to skip this one.
 
 Pressure is the drop across the filter, time counts from the run's start, and volume is cumulative.
 
@@ -112,14 +126,18 @@ covered. If they share its limit at the same time, give each its share.
 Proved, about an index:
 - A run gets an index only if its times and volumes strictly increase.
 - An index is never negative. It's the slope of the longest region of t/V against V after the
-  transient that has enough points and a high enough R², corrected by the formula above. The first
-  and last times are those of the readings at that region's two ends.
+  transient that has enough points and a high enough R², corrected by the formula above, less the
+  blank. If that's below zero by no more than 0.0000005, it's 0. The first and last times are those
+  of the readings at that region's two ends.
+- A blank never raises an index or changes its region, and a blank of 0 takes nothing off.
+- A run is refused for the blank only if it has such a region, and its corrected slope is more than
+  0.0000005 below the blank.
 - A run with no such region is refused. When a run is refused for its readings, its conditions or its
   curve, there really is a fault of that kind, and a reading that's named has the fault that's named.
 - These proofs stop at the least-squares fit. Its slope and R² are only tested.
 
 Proved, about a backfill:
-- It goes by the dates, the criteria and the request limit that were read from the command line.
+- It goes by the dates, criteria, blank and request limit that were read from the command line.
 - Each run is recorded with the assessment of what was kept for it, or else of what was just fetched.
   What's fetched is the readings and conditions in the historian's reply, with none dropped, moved or
   changed. If the reply isn't strict JSON, the proof starts once its unused fields have been blanked,
@@ -153,7 +171,8 @@ Proved, about kept runs:
 - A backfill with `--keep` gets to its end only when every listed run that's known to be `ok` or
   `refused` has a line. Finding the lines and rows that are already in the files is only tested.
 - `reassess` makes a row for each run that it read in the date range, oldest first, with the assessment
-  of what was kept for it under the command line's criteria. Joining those rows is only tested.
+  of what was kept for it under the command line's criteria and blank. Joining those rows is only
+  tested.
 - `plot` hands that assessment to both the drawing and the printed line. What they show is only tested.
 - Neither uses the network. `reassess` writes no file, and `plot` only saves its image, after finding
   that it isn't the kept file.
@@ -162,8 +181,10 @@ Checked at run time: the ranges of the options, and that each id is printable.
 
 Only tested:
 - The slope and R², against published values and a reference in Python, which checks every number in
-  a row under three sets of criteria. The temperature correction is compared with published
-  viscosities.
+  a row under three sets of criteria, and with a blank. The temperature correction is compared with
+  published viscosities.
+- That a run that's refused without a blank gets the very same reason with one, and that a blank
+  changes neither the kept file nor a plot's curve.
 - That the rate limiter keeps to those pauses, so that the historian sees no more than its limit
   through throttling, slow networks, kills, reruns and overlapping backfills. This supposes that a
   query never arrives after its 60 s timeout, or after the historian's side has closed the
