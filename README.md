@@ -134,35 +134,39 @@ Proved, about an index:
   0.0000005 below the blank.
 - A run with no such region is refused. When a run is refused for its readings, its conditions or its
   curve, there really is a fault of that kind, and a reading that's named has the fault that's named.
-- These proofs stop at the least-squares fit. Its slope and R² are only tested.
+- These proofs stop at the least-squares fit. Its slope and R² are only tested, and so is which times
+  and volumes count as out of range. The arithmetic is floating point, so a run that's exactly on a
+  boundary may fall on either side of it.
 
 Proved, about a backfill:
 - It goes by the dates, criteria, blank and request limit that were read from the command line.
 - Each run is recorded with the assessment of what was kept for it, or else of what was just fetched.
   What's fetched is the readings and conditions in the historian's reply, with none dropped, moved or
-  changed. If the reply isn't strict JSON, the proof starts once its unused fields have been blanked,
-  which is only tested.
+  changed. If the reply isn't strict JSON, its unused fields are taken out first, and that step is
+  only tested.
 - The cells of a row are that run's id and start, and its status, index, R², number of points, first
   and last times and reason, in that order. The proof stops where they're handed to the CSV writer.
 - It records runs oldest first, and records none that it knows to be finished. A run that it records
   counts as finished only once the row has been added and synced.
 - It exits with 0 only when every run in the date range, on every page that it read, is finished.
   It stops reading at a page that has no next.
-- Throttling and server errors are never taken for an answer. A fetched run is refused as missing or
-  malformed only if its own last answer was that, and if a record of it or of another run was served
-  during the same fetch. A well-formed record with readings is never called either, and one with no
-  readings is never assessed. Telling a damaged record from an empty one or an error page is only
-  tested.
+- A reply with a throttling or server error status is never taken for an answer.
+- A run is refused as missing or malformed only if the last answer for it was one of those, and the
+  historian served some run's record while the tool was fetching it. A well-formed record with
+  readings is never called missing or malformed, and one with no readings is never assessed. Telling
+  a damaged record from an empty one or an error page is only tested.
 - After the tool checks on another run, it always asks for the missing run again, even if that check
   failed, unless the state folder has stopped working.
-- Every query, including a retry, waits for a turn of its own, and is followed by a pause. The HTTP
-  client is set never to send one again by itself. With pauses of that length, one query more than
-  the limit can't fit in a window.
-- Every query is saved as unanswered before it's sent. That's cleared only once a status has come,
-  or the query is known not to have been sent.
-- What's left of a saved wait is never more than it first was, whatever the clock says, and runs
-  down no faster than the clock. A backfill's first delay is what's left, and a gap more if a query
-  was unanswered. Writing all this to the state folder and reading it back are only tested.
+- Every query, including a retry, waits for its turn at the rate limiter. After it, the limiter is told
+  to pause for the usual gap, which is long enough to keep every window within the limit. The HTTP
+  client is set never to send a query again by itself.
+- Every query is saved as unanswered before it's sent. That backfill clears it only once a status has
+  come, or the query is known not to have been sent.
+- A later backfill starts by waiting for what's left of a saved wait, and a gap more if a query was
+  unanswered. What's left runs down no faster than the clock, and is never more than the wait first
+  was. Writing the wait to the state folder and reading it back are only tested.
+- Nothing is proved about waiting as long as the historian asks when it throttles. That's only tested,
+  and REVIEWS.md has a case where the tool doesn't wait.
 
 Proved, about kept runs:
 - A line reads back as the very id, start, conditions and readings, or reason, that it was made from.
@@ -170,12 +174,13 @@ Proved, about kept runs:
   by then. No line is added for a run that's known to have one, and that run is judged without a query.
 - A backfill with `--keep` gets to its end only when every listed run that's known to be `ok` or
   `refused` has a line. Finding the lines and rows that are already in the files is only tested.
-- `reassess` makes a row for each run that it read in the date range, oldest first, with the assessment
-  of what was kept for it under the command line's criteria and blank. Joining those rows is only
-  tested.
-- `plot` hands that assessment to both the drawing and the printed line. What they show is only tested.
-- Neither uses the network. `reassess` writes no file, and `plot` only saves its image, after finding
-  that it isn't the kept file.
+- `reassess` and `plot` assess what was kept for a run by the command line's criteria and blank.
+  Reading the kept file, and finding the run that `--run` names, are only tested.
+- `reassess` makes a row for each run in the date range, oldest first. Joining and printing those rows
+  is only tested.
+- `plot` hands one assessment to both the drawing and the printed line. What they show is only tested.
+- Neither uses the network. `reassess` writes no file. `plot` writes only its image, and checks first
+  that this isn't the kept file. Recognizing that file under another name is only tested.
 
 Checked at run time: the ranges of the options, and that each id is printable.
 
@@ -190,8 +195,7 @@ Only tested:
   query never arrives after its 60 s timeout, or after the historian's side has closed the
   connection.
 - That a second backfill gives way, and which addresses are the same historian.
-- The length of the throttling wait that's saved, noticing a damaged state folder, stopping when it
-  can't be used, and announcing long waits.
+- Noticing a damaged state folder, stopping when it can't be used, and announcing long waits.
 - That no unused field changes a run, whatever it holds.
 - That a backfill gets to its end when the historian works, and which runs it checks on. The proofs
   would let it stop with 3.
