@@ -74,3 +74,79 @@ Each of these was seen. They follow the rules as written, but could hurt a user.
 7. **Should `--keep` overwrite a file that has no kept line?** A file of one line that begins with a
    zero byte, such as a note in big-endian UTF-16 with no mark, is taken for a torn line. It's replaced,
    and the notice doesn't show what it held.
+
+## 2027-01-07, second review, at e526194
+This one looked where the first didn't, and found three more bugs. The first loses good runs for good.
+The other two take an unusual event or input. The code hasn't changed, so the bugs above are still open.
+
+### What was tried
+All of it was on a release build, with a scripted historian on a real socket. Apart from what's listed
+below, it gave the right answers.
+- https with a token: a trusted, an untrusted and a misnamed certificate, a 401, a redirect, and badly
+  pasted tokens. Addresses with a path or a query, and cursors that need escaping.
+- Replies that are chunked, compressed, in UTF-16, after a 103, or later than the timeout. 24 unused
+  fields or comments, at the top of a record and in a reading. 15 ways to write a start.
+- SIGINT, SIGTERM and SIGHUP during a query, a throttling wait and a check on a missing run.
+- 4,383 ids made of quotes, commas and formula signs. A rerun knew every one.
+- 1,322 torn endings of the two files, with and without zeros, and writes that fail part way. A rerun
+  always ended with the same results and kept lines.
+- A reply of exactly 256 MiB with 5 million readings (3 to 5 s), and one a byte longer. 5,000 runs with
+  `--keep`, of which 1,500 were missing (29 s), and then 24 kills as it started up.
+- 240 made-up runs whose volumes were rounded as a meter would, and about 50 odd options and settings.
+
+Nobody has looked at a plot yet, since there was nothing here to draw an SVG with.
+
+### Bugs
+**1. An outage gets every run refused, if its notice is inside the list of readings.**
+- Input: the list has three good runs. While the readings are down, every query for them gets a 200 with
+
+      {"readings":[{"error":"archive offline"}]}
+
+- Right answer: exit 3 and no rows, and three indexes from a rerun after the outage. That's what happens
+  with `{"readings":[null]}` or `{"readings":"unavailable"}`. NOTES.md's rule 6 says that a good run is
+  never refused because the historian was down, and a malformed record is refused only if it "has some
+  reading in it". This reply has no time and no volume, false or true.
+- What it did: it refused all three, with `its record is malformed: readings[0].time_s is needed`, and
+  exited with 0. A rerun after the outage left them refused. With `--keep`, so did a backfill into a new
+  results file, since the refusals had been kept.
+- It does the same if `readings` is `["unavailable"]`, `[{}]` or `[{"time_s":null,"volume_l":null}]`.
+
+**2. Deleting the state folder lets two backfills run at once, at twice the limit.**
+- Input: start a backfill of 40 runs with `--limit 4 --window 8s`. Between two of its queries, delete
+  `fouling` from the state folder, and at once start a second backfill into another file. Someone who
+  takes `another backfill is using this historian` for a stale lock might do just that.
+- Right answer: one of them stops. NOTES.md's rule 4 holds "however they overlap", and README.md says
+  that a backfill which loses that folder "exits with 4 and sends nothing more". The first does so if
+  its next query is due before the second starts.
+- What it did: both carried on, with no warning, until they were killed 22 s later. The historian got 8
+  queries in one window of 8 s.
+
+**3. An address without quotes, in an unused field, gets a good run refused.**
+- Input: a good record that begins like this, with these line breaks.
+
+      {
+      "source": http://plc/1,
+      "temperature_c": 20, "pressure_kpa": 200, "readings": [...]}
+
+- Right answer: its index, as with `"source": plc/1`, or at worst exit 3 and no row. NOTES.md's rule 6
+  says that a good run is never refused "for a field that the tool doesn't use", and such fields "are
+  skipped whatever they hold".
+- What it did: `a: refused: its record is malformed: temperature_c is needed`, and exit 0, though the
+  record has a temperature. In a reading, the same field gave `readings[4].time_s is needed`.
+
+### For the owner to decide
+Each of these was seen.
+1. **Should a meter's rounding be able to set an index?** With volumes to 0.01 L, a 900 s run on nearly
+   clean water can have no linear region but one that the rounding makes. A run with t = V × (100 + 0.1 V),
+   read every 10 s, has a true index of 0.1, and was `ok` with 0.000000 and an R² of 1. A run with
+   t = 33 V, read every second, has a true index of 0, and was `ok` with 0.112958. And 14 of 40 runs with
+   no fouling at all were refused for having no linear region. This matters most when measuring a blank.
+2. **Should a whole reply with no stated length be accepted over https?** It is over http. Over https it
+   is only if the server ends TLS properly, and doesn't just close the connection. Otherwise the backfill
+   stops with 3 after two minutes. A 429 that's sent that way has its Retry-After ignored, as in the first
+   review's bug 1, though all of its body came.
+3. **Should an unused field that's empty or has a decimal comma stop the backfill?** `"x":,` and
+   `"x":1,5,` give exit 3 at that run, while `"x": ,` is skipped. NOTES.md makes an exception only for a
+   stray quote or bracket. This adds to the first review's question 6.
+4. **Should standard output on a full disk give exit 4?** It does for `reassess`. A backfill and `plot`
+   give 101, which README.md doesn't list. The backfill's rows were all written.
