@@ -514,6 +514,53 @@ test "once a run has an index, a working historian is never called down" (
   })
 }
 
+// ## Records with no usable reading
+
+fn with_readings(readings: Str) -> FakeResponse {
+  FakeResponse { body: "\{\"temperature_c\":20,\"pressure_kpa\":200,\"readings\":{readings}\}" }
+}
+
+const null_volumes = `[{"time_s":10,"volume_l":null},{"time_s":20,"volume_l":null}]`
+
+test "an outage that's reported inside the readings leaves no row and no kept line" {
+  reply = each(
+    FakeResponse { body: `{"readings":[{"error":"archive offline"}]}` },
+    with_readings(each(`[{"error":"archive offline"}]`, `["unavailable"]`, `[{}]`)),
+    with_readings(null_volumes.replace("null", each("null", "NaN", `"NaN"`, `"I/O Timeout"`))),
+  )
+  with_tool(() => {
+    list_runs(3, [0, 1, 2])
+    Peers.outage = Outage { first: 0, count: 100, reply }
+    expect run_command(keeping()).exit_code == 3
+    expect read_file("out.csv") == header and read_file("kept.jsonl") == ""
+
+    Peers.outage = none
+    expect run_command(keeping()).exit_code == 0
+    expect statuses() == ["ok", "ok", "ok"] and kept_lines().size == 3
+  })
+}
+
+test "a run with no usable reading is refused for its own fault while others are served" {
+  (volume, reason) = each(
+    ("null", "its record is malformed: readings[0].volume_l is null"),
+    (`"NaN"`, "reading 1 has a time or a volume that is negative or out of range"),
+  )
+  with_tool(() => {
+    list_runs(3, [0, 2])
+    Peers.replies["r1"] = with_readings(null_volumes.replace("null", volume))
+    result = run_command(command())
+    expect result.exit_code == 0 and result.stdout.contains("r1: refused: {reason}\n")
+    expect statuses() == ["ok", "refused", "ok"]
+  })
+}
+
+test "one usable reading is enough to refuse the only run" {
+  reply = with_readings(`[{"time_s":72,"volume_l":1},{"time_s":148,"volume_l":null}]`)
+  with_tool(() => {
+    expect result_for(reply) == "refused,,,,,,its record is malformed: readings[1].volume_l is null"
+  })
+}
+
 // ## Several backfills
 
 test "a second backfill gives way to one that's using the historian, whatever its path" {
