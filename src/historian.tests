@@ -263,6 +263,57 @@ test "a whole reply has the same outcome whether or not it gives its length" (bl
     == fetch_from(concat(["HTTP/1.1 200 OK\r\ncontent-length: {body.size}\r\n\r\n", body]))
 }
 
+// ## What shows that the historian is up
+
+// What a historian may give for a time, a volume or a condition.
+table Value       | json: Str?      | is_finite: Bool {
+  number          | "72"            | true
+  zero            | "0"             | true
+  negative        | "-1.5e3"        | true
+  absent          | none            | false
+  null            | "null"          | false
+  nan             | "NaN"           | false
+  quoted_nan      | `"NaN"`         | false
+  infinity        | "-Infinity"     | false
+  quoted_infinity | `"Infinity"`    | false
+  huge            | "1e999"         | false
+  notice          | `"I/O Timeout"` | false
+  digits          | `"72"`          | false
+  flag            | "false"         | false
+  list            | "[72,1]"        | false
+}
+
+type Item = reading(time: Value, volume: Value) | bare(Value)
+type FewItems = List<Item> where it.size <= 4
+
+// It has an unused field too, so that the others can be absent.
+fn object(fields: [(Str, Str?)]) -> Text {
+  given = fields.filter_map(((name, value)) => "\"{name}\":{try value},")
+  "\{{given.join("")}\"q\":1\}"
+}
+
+fn Item.json(self) -> Text {
+  match self {
+    :reading(time, volume) => object([("time_s", time.json), ("volume_l", volume.json)])
+    :bare(value) => value.json else "\{\}"
+  }
+}
+
+test "a record settles its own run, or vouches for another, just if a reading has two finite numbers" (
+  temperature: Value,
+  items: FewItems,
+) {
+  readings = "[{items.map(item => item.json()).join(",")}]"
+  record =
+    object([("temperature_c", temperature.json), ("pressure_kpa", "200"), ("readings", readings)])
+  is_up = items.any(item => item is :reading(time, volume) and time.is_finite and volume.is_finite)
+  expect (fetch_from("HTTP/1.1 200 OK\r\n\r\n{record}") is not none) == is_up
+
+  script = [(ask_run, 404, ""), (ask_newest, 200, record[..]), (ask_run, 404, "")]
+  expect fetch(script, others: ["newest"])
+    == if is_up { "the historian has no readings for it" } else { may_be_down(1) }
+}
+
 // ## Fields that aren't used
 
 // This has a reading of V liters at V × (70 + 2V) seconds, for each V from 0 to 12.
