@@ -15,7 +15,8 @@
 5. Runs are processed oldest first, and each gets exactly one result, however often the backfill is
    stopped and rerun.
 6. A good run is never recorded as refused just because the historian was busy or down, or for a
-   field that the tool doesn't use. Kept readings are no evidence that the historian is up.
+   field that the tool doesn't use. Only a usable reading, which has finite numbers for both its
+   time and its volume, shows that the historian is up. Kept readings don't.
 7. A kept run's row is byte for byte what a backfill with those criteria and that blank gives from
    the answer that was kept, and its plot shows that same result.
 8. However often it's killed and rerun, a backfill with `--keep` ends with exactly one line for each
@@ -51,17 +52,17 @@
   One that couldn't connect leaves nothing owed, and only a backfill's last query counts. A later
   backfill allows a second more than the timeout, or more on a slow disk, since the query was
   recorded just before it was sent.
-- A run whose record is malformed, but has some reading in it, is refused at the second answer. A
-  NaN, Infinity or -Infinity as a time, volume, temperature or pressure is malformed, and the reason
-  names the field.
+- A run whose record is malformed, but has a usable reading in it, is refused at the second answer. A
+  bare NaN, Infinity or -Infinity as a time, volume, temperature or pressure is malformed, and the
+  reason names the field.
 - A record's unused fields are skipped whatever they hold. If a stray quote or bracket hides where
   one ends, the reply isn't a record at all. The list of runs has to be strict JSON throughout.
-- A run is missing if it gets a 404, a 410, or a record with no readings. It's refused
-  only if another run's record is served between two such answers. The latest listed run in the
-  date range that has an `ok` row, or was refused for being below the blank, is tried first, and then
-  up to eight from across the range, even finished ones. None is tried twice, and one whose query
-  fails is passed over, after the usual tries. If none is served, the backfill stops, and says how
-  many were tried.
+- A run that gets a 404, a 410, or a record with no usable reading is refused only if another run's
+  usable reading is served between two such answers. The latest listed run in the date range that has
+  an `ok` row, or was refused for being below the blank, is tried first, and then up to eight from
+  across the range, even finished ones. None is tried twice in a check, and one whose query fails is
+  passed over, after the usual tries. If none is served, the backfill stops, and says how many were
+  tried. If the run's two answers differ, the check is made once more, and a third gives the reason.
 - An outage that hits just some runs or queries, or gives false readings or only some of them, can't
   be told from the truth, and those runs are judged by what was served.
 - These stop the backfill, and refuse nothing: a malformed list, an id that isn't printable text, a

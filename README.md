@@ -95,11 +95,12 @@ asks again with `&cursor=` and its value.
 
 A record may have other fields, at any depth, and a NaN or a stray byte in one changes nothing.
 
-A run that it doesn't have gets a 404, a 410 or a record with no readings. That run is refused only
-if another in the date range is being served. The tool tries the latest that has an `ok` row or
-is below the blank, and then up to eight more. If none is served, the historian may be down, so the
-backfill stops with 3. If it isn't down, index a good run first and have the dates take it in, or add
-a line to skip this one.
+A run that it doesn't have gets a 404, a 410 or a record with no readings. An outage can look the
+same, or can give a record with no usable reading, which is one with finite numbers for both its time
+and its volume. So such a run is refused only if another in the date range is being served with a
+usable reading. The tool tries the latest that has an `ok` row or is below the blank, and then up to
+eight more. If none is served, the historian may be down, so the backfill stops with 3. If it isn't
+down, index a good run first and have the dates take it in, or add a line to skip this one.
 
 Pressure is the drop across the filter, time counts from the run's start, and volume is cumulative.
 
@@ -151,10 +152,11 @@ Proved, about a backfill:
 - It exits with 0 only when every run in the date range, on every page that it read, is finished.
   It stops reading at a page that has no next.
 - A reply with a throttling or server error status is never taken for an answer.
-- A run is refused as missing or malformed only if the last answer for it was one of those, and the
-  historian served some run's record while the tool was fetching it. A well-formed record with
-  readings is never called missing or malformed, and one with no readings is never assessed. Telling
-  a damaged record from an empty one or an error page is only tested.
+- A fetched run is judged or kept only if the historian served some run's usable reading while the
+  tool was fetching it. Finding such a reading in a malformed record is only tested.
+- A run is refused as missing or malformed only if the last answer for it was one of those. A
+  well-formed record with readings is never called missing or malformed, and one with no readings is
+  never assessed. Telling a damaged record from an empty one or an error page is only tested.
 - After the tool checks on another run, it always asks for the missing run again, even if that check
   failed, unless the state folder has stopped working.
 - Every query, including a retry, waits for its turn at the rate limiter. After it, the limiter is told
@@ -201,8 +203,8 @@ Only tested:
   would let it stop with 3.
 - Reading the command line, the address of each query, and the words of each reason.
 - That an outage of the readings changes no result, wherever it starts and ends, whether it gives a
-  404, a web page or a record with no readings. NOTES.md has the outages that can't be told from a
-  bad run.
+  404, a web page or a record with no usable reading. NOTES.md has the outages that can't be told
+  from a bad run.
 - The header and the CSV quoting, and finding the finished runs in the file, through kills, power
   cuts, disk faults, an editor's line endings and a second backfill.
 - The same for the kept file, telling a torn line from damage, noticing another start for a kept run,

@@ -89,9 +89,10 @@ fn get_page(edit connection: Connection, days: Days, cursor: Str) -> Page
 }
 
 // A refusal is final, and the historian's readings may be down while its list of runs works. So a
-// run is unusable only after a second bad answer, and only with evidence that readings are being
-// served: readings in the run's own damaged record, or else in another run's. `listed` is oldest
-// first, and `indexed` has the ids of the runs that have an index, before any blank is taken off.
+// run is unusable only after a second bad answer, and nothing is returned without evidence that
+// readings are being served: a usable one in the run's own record, or else in another run's.
+// `listed` is oldest first, and `indexed` has the ids of the runs that have an index, before any
+// blank is taken off.
 pub fn fetch_run(
   edit connection: Connection,
   run: ListedRun,
@@ -105,13 +106,14 @@ pub fn fetch_run(
       and identical(served, found)
   }
 
-  // A run is blamed only for its own last answer, and only after some run's record was served.
+  // A run is blamed only for its own last answer.
   claim if succeeds and result is :unusable(_) {
-    last get_run(_, id) returned answer and id == run.id and answer is :damaged(_) | :missing
+    last get_run(_, id) returned answer and id == run.id and answer is :damaged(_, _) | :missing
   }
 
-  claim if succeeds and result is :unusable(_) {
-    any get_run(_, _) returned answer { answer is :whole(_) | :damaged(_) }
+  // An outage that serves no usable reading settles nothing, even if its records are well formed.
+  claim if succeeds {
+    any get_run(_, _) returned answer { answer.has_usable_reading() }
   }
 
   // Nothing that happens to another run stops the backfill at this one, which is always asked
@@ -125,29 +127,37 @@ pub fn fetch_run(
   }
 
   first = get_run(edit connection, run.id)
-  if first is :whole(found) { return :usable(found) }
-  others: List<RunId> = if first is :missing { witnesses(run, listed, indexed) } else { [] }
-  is_serving = serves_any(edit connection, others)
-  match get_run(edit connection, run.id) {
-    :whole(found) => :usable(found)
-    :damaged(fault) => :unusable("its record is malformed: {fault}")
-    :missing if is_serving => :unusable("the historian has no readings for it")
-    :missing => fail Unavailable {
+  if first is :whole(found) and first.has_usable_reading() { return :usable(found) }
+  others: List<RunId> = if first.needs_witness() { witnesses(run, listed, indexed) } else { [] }
+  var is_serving = serves_any(edit connection, others), latest = get_run(edit connection, run.id)
+
+  // An outage that has just begun mustn't supply the reason for a run that has another fault.
+  if is_serving and latest.needs_witness() and not latest.is_like(first) {
+    is_serving = serves_any(edit connection, others)
+    latest = get_run(edit connection, run.id)
+  }
+
+  is_up = is_serving or latest.has_usable_reading()
+  match latest {
+    :whole(found) if is_up => :usable(found)
+    :damaged(fault, _) if is_up => :unusable("its record is malformed: {fault}")
+    :missing if is_up => :unusable("the historian has no readings for it")
+    :not_a_record => fail Unavailable { reason: "its reply isn't a run's record" }
+    else => fail Unavailable {
       reason: "it has no readings for this run, and gave none for any other ({others.size} tried), so it may be down",
     }
-    :not_a_record => fail Unavailable { reason: "its reply isn't a run's record" }
   }
 }
 
 fn serves_any(edit connection: Connection, ids: [RunId]) -> Bool fails NotKept {
   claim if succeeds and result {
-    any get_run(_, _) returned answer { answer is :whole(_) | :damaged(_) }
+    any get_run(_, _) returned answer { answer.has_usable_reading() }
   }
 
   for id in ids {
     // The fault may be that run's alone. If it isn't, the missing run's next query meets it.
     answer = get_run(edit connection, id) catch Unavailable(_) { continue }
-    if answer is :whole(_) | :damaged(_) { return true }
+    if answer.has_usable_reading() { return true }
   }
 
   false
@@ -172,8 +182,29 @@ fn witnesses(run: ListedRun, listed: [ListedRun], indexed: Set<Text>) -> List<Ru
 }
 
 // What the historian said when it was asked for one run. A `damaged` record holds its fault, and
-// has at least one reading. A record with none is `missing`, whatever conditions it gives.
-type Answer = whole(Run) | damaged(Text) | missing | not_a_record
+// has something in its list of readings. One with nothing is `missing`, whatever its conditions.
+type Answer = whole(Run) | damaged(Text, has_usable_reading: Bool) | missing | not_a_record
+
+// Only this shows that the historian is up. In an outage, it may fill the list with other things.
+fn Answer.has_usable_reading(self) -> Bool {
+  match self {
+    :whole(run) => run.readings.any(reading => is_usable(reading.seconds, reading.liters))
+    :damaged(_, has_one) => has_one
+    :missing | :not_a_record => false
+  }
+}
+
+// Whether this may be either the run's own fault or an outage.
+fn Answer.needs_witness(self) -> Bool { self is not :not_a_record and not @has_usable_reading() }
+
+// A whole record may have a NaN, which doesn't equal itself.
+fn Answer.is_like(self, other: Answer) -> Bool {
+  self == other or (self is :whole(_) and other is :whole(_))
+}
+
+fn is_usable(seconds: F64?, liters: F64?) -> Bool {
+  seconds is some(time_s) and time_s.is_finite() and liters is some(volume) and volume.is_finite()
+}
 
 // No reading is dropped, added, moved or changed.
 spec fn is_run_in(record: RunReply, run: Run) -> Bool {
@@ -238,7 +269,9 @@ fn read_answer(body: [u8]) -> Answer {
 fn classify_malformed(body: [u8], error: json.Error) -> Answer {
   reply = loose_json.parse(body) else return :not_a_record
   if reply.at("readings").as_list() is some(items) and items.any(item => item.has_value()) {
-    return :damaged(describe(field_error(body) else error))
+    has_usable_reading =
+      items.any(item => is_usable(item.at("time_s").as_float(), item.at("volume_l").as_float()))
+    return :damaged(describe(field_error(body) else error), has_usable_reading)
   }
 
   is_record = record_fields.any(name => reply.root().get(name) is not none)

@@ -143,13 +143,14 @@ test "a run's conditions and readings are fetched with one query" {
 }
 
 test "a run is unusable if its record is damaged twice, even if it's the only run" {
+  two_readings = good_run.replace("]", `,{"time_s":60,"volume_l":1}]`)
   (body, reason) = each(
     (no_pressure, "its record is malformed: pressure_kpa is needed"),
     (good_run.replace("[", "[null,")[..], "its record is malformed: readings[0]"),
     (`{"readings":[{"time_s":30,"volume_l":0.5}]}`, "its record is malformed: temperature_c"),
-    (good_run.replace("0.5", "null")[..], "its record is malformed: readings[0].volume_l"),
-    (good_run.replace("0.5", "NaN")[..], "its record is malformed: "),
-    (good_run.replace("0.5", "1e999")[..], "its record is malformed: "),
+    (two_readings.replace("0.5", "null")[..], "its record is malformed: readings[0].volume_l"),
+    (two_readings.replace("0.5", "NaN")[..], "its record is malformed: "),
+    (two_readings.replace("0.5", "1e999")[..], "its record is malformed: "),
   )
   expect fetch([(ask_run, 200, body), (ask_run, 200, body)], others: []).starts_with(reason)
 }
@@ -173,6 +174,17 @@ test "a run is unusable if it's missing both before and after another run is ser
     (ask_older, 200, each(good_run, no_pressure)),
     (ask_run, status, body),
   ]) == "the historian has no readings for it"
+}
+
+test "a run whose two answers differ is checked on once more, and goes by its third" {
+  notice = (ask_run, 200, `{"readings":["offline"]}`)
+  missing = (ask_run, 404, "")
+  served = (ask_newest, 200, good_run)
+  (first, second) = each((missing, notice), (notice, missing))
+  expect fetch([first, served, second, served, missing]) == "the historian has no readings for it"
+  expect fetch([first, served, second, served, notice]).starts_with("its record is malformed")
+  expect fetch([first, served, second, (ask_newest, 404, ""), second], others: ["newest"])
+    == may_be_down(1)
 }
 
 test "a missing run isn't blamed if no other run is served" {
@@ -217,11 +229,11 @@ test "a record is known for one even if it isn't strict JSON" {
     concat([`{"temperature_c":19,`, good_run[1..]]),
     concat([good_run.replace("0.5", "-Infinity")]),
   )
-  expect read_answer(body) is :damaged(_)
+  expect read_answer(body) is :damaged(_, _)
 }
 
 test "a record with a NaN is refused, even if the reply doesn't give its length" {
-  reply = (ask_run, 200, good_run.replace("0.5", "NaN")[..])
+  reply = (ask_run, 200, long_run().replace(":400", ":NaN")[..])
   expect fetch([reply, reply], has_length: false).starts_with("its record is malformed")
 }
 

@@ -383,6 +383,7 @@ test "no outage of the readings changes a result, wherever it starts and ends" {
     FakeResponse { body: "<html>down</html>" },
     FakeResponse { body: `{"readings":null}` },
     curve([]),
+    with_readings(null_volumes.replace("null", each("null", `"NaN"`))),
   )
   with_tool(() => {
     Peers.outage = Outage { first: each(0..6), count: each(1, 2, 3, 4, 5, 100), reply }
