@@ -110,6 +110,17 @@ test "throttling that names no time is waited out for a whole window" {
   expect seen.answers == ["ok"] and 30_000 <= seen.arrivals[1] - seen.arrivals[0] < 31_000
 }
 
+test "throttling is waited out though its body breaks off" {
+  (head, wait_ms) = each(
+    ("429 X\r\nRetry-After: 15", 15_000),
+    ("503 X\r\nRetry-After: 15", 15_000),
+    ("429 X", 30_000),
+  )
+  throttled = raw_reply("HTTP/1.1 {head}\r\nContent-Length: 100\r\n\r\nslow")
+  seen = exchange([throttled, reply(200, "ok")], () => ask(generous, 1))
+  expect seen.answers == ["ok"] and wait_ms <= seen.arrivals[1] - seen.arrivals[0] < wait_ms + 1000
+}
+
 test "a reply that's cut short anywhere is asked for again" {
   body = `{"a":[{"b":-1.5e3},true,null,"é\n"]}`
   length = each("", "content-length: {body.size}\r\n")
