@@ -1,6 +1,9 @@
 import client
 import fake_net
+import io
+import sim
 import system { FakeDisk }
+import tasks
 import test_peers { Step, response_steps, with_peers }
 
 with fake_net, Http = client.new_pool(quiet: true)
@@ -119,6 +122,77 @@ test "throttling is waited out though its body breaks off" {
   throttled = raw_reply("HTTP/1.1 {head}\r\nContent-Length: 100\r\n\r\nslow")
   seen = exchange([throttled, reply(200, "ok")], () => ask(generous, 1))
   expect seen.answers == ["ok"] and wait_ms <= seen.arrivals[1] - seen.arrivals[0] < wait_ms + 1000
+}
+
+// How a reply says where its body ends, and what comes of that body.
+table Body  | header: Str                  | start: Str {
+  whole     | "content-length: 4"          | "slow"
+  short     | "content-length: 100"        | "slow"
+  absent    | "content-length: 100"        | ""
+  huge      | "content-length: 999999999"  | "slow"
+  unmarked  | "connection: close"          | "slow"
+  cut_chunk | "transfer-encoding: chunked" | "9\r\nslow"
+  bad_chunk | "transfer-encoding: chunked" | "slow\r\n"
+}
+
+table Throttle | status: Int {
+  too_many     | 429
+  unavailable  | 503
+  timeout      | 408
+  other        | 500
+}
+
+type Ending = close | reset | stall
+type Seconds = Int where 2 <= it <= 600
+
+// Returns what a later backfill would owe if this one were killed after that long.
+fn debt_if_killed(after: Duration) -> Duration {
+  _ = tasks.sleep(after)
+  debt = {
+    io.make_private_folders("killed")
+    io.copy_file("state/owed", "killed/owed")
+    Ledger.open("killed").take_over()
+  } catch _ {
+    panic("the disk works")
+  }
+
+  debt?.length else 0s
+}
+
+test "throttling counts from its headers, for this backfill and the next, whatever its body does" (
+  throttle: Throttle,
+  seconds: Seconds?,
+  body: Body,
+  ending: Ending,
+  has_hint: Bool,
+) {
+  hint = if has_hint { "HTTP/1.1 103 Early Hints\r\n\r\n" } else { "" }
+  retry_after = if seconds is some(n) { "retry-after: {n}\r\n" } else { "" }
+  text = "{hint}HTTP/1.1 {throttle.status} X\r\n{retry_after}{body.header}\r\n\r\n{body.start}"
+  at = Sim.below(text.size)
+  var steps: List<Step> = [test_peers.send(0, text[..at]), test_peers.send(10, text[at..])]
+  match ending {
+    :close => steps.push(Step { after_ms: 10, action: :close })
+    :reset => steps.push(Step { after_ms: 10, action: :reset })
+    :stall => {}
+  }
+
+  owed = if seconds is some(n) {
+    n * 1s
+  } else if throttle is :too_many {
+    generous.window
+  } else {
+    0s
+  }
+
+  seen = exchange([steps, reply(200, "ok")], () => {
+    (answers, debt) = tasks.all(() => ask(generous, 1), () => debt_if_killed(after: 1.5s))
+    expect owed - 1s < debt <= owed
+    answers
+  })
+
+  waited = Duration.from_ms(seen.arrivals[1] - seen.arrivals[0])
+  expect seen.answers == ["ok"] and owed <= waited < owed + 1.1s
 }
 
 test "a reply that's cut short anywhere is asked for again" {
