@@ -118,12 +118,22 @@ fn Connection.send_in_turn(edit self, path: Url) -> web.SendResult fails Unavail
   if @delay.take() is some(delay) { delay.begin(@limit.gap()) }
   rate_limit.wait_for_turn(Turns) catch _ { fail Unavailable { reason: "the wait was canceled" } }
   @ledger.save_query()
-  sent = @api.send(path, web.Request { max_body: max_reply_bytes })
+  sent = send(@api, path) catch failed { failed }
 
   // The historian counts a query when it arrives, which may be at any time until its reply comes.
   // So the gap starts now, and a slow network can't bunch queries together.
   Turns.pause(@limit.gap())
   sent
+}
+
+// With `truncate_body`, an error whose body breaks off keeps its headers. `open` stops that from
+// applying to an answer too, so one that's too large is still turned down unread.
+fn send(api: web.Client, path: Url) -> web.SendResult fails web.SendResult {
+  request = web.Request { max_body: max_reply_bytes, truncate_body: true }
+  var call = web.open(request, query_timeout, opened => api.send(path, opened))
+  var body = List<u8>(), piece = List<u8>()
+  while call.next(edit piece) { body.extend(piece) }
+  :response(web.Response { ..call.response, body })
 }
 
 // Returns the body of the historian's answer, or none if it says that there's no such thing. After
@@ -199,11 +209,13 @@ fn Connection.judge_response(self, response: web.Response) -> Verdict {
   reason = "it replied with status {response.status}"
   asked_wait = response.retry_after(Clock.now())
   match response.status {
+    429 => :passing_fault(reason, asked_wait else @limit.window)
+    408 | 500..=599 => :passing_fault(reason, asked_wait else 0s)
+    _ if response.truncated =>
+      :passing_fault(web.SendResult.truncated(response.status, :ended_early).describe(), 0s)
     200 if may_be_cut_short(response) => :passing_fault("its reply isn't whole JSON", 0s)
     200 => :found(response.body)
     404 | 410 => :missing
-    429 => :passing_fault(reason, asked_wait else @limit.window)
-    408 | 500..=599 => :passing_fault(reason, asked_wait else 0s)
     else => :lasting_fault(reason)
   }
 }

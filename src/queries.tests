@@ -204,6 +204,18 @@ test "a reply that's cut short anywhere is asked for again" {
   expect exchange([cut, raw_reply(head + body)], () => ask(generous, 1)).answers == [body]
 }
 
+test "any other error that's cut short is asked for again" {
+  cut = raw_reply("HTTP/1.1 {each(302, 401, 404, 410)} X\r\ncontent-length: 100\r\n\r\nno")
+  expect exchange([cut, reply(200, "ok")], () => ask(generous, 1)).answers == ["ok"]
+}
+
+test "an answer that trickles in is given 60 s in all" {
+  head = test_peers.send(0, "HTTP/1.1 200 OK\r\ncontent-length: 4\r\n\r\n")
+  (pause_ms, answer) = each((14_000, "xxxx"), (16_000, "again"))
+  slow = [head] + List.filled(4, test_peers.send(pause_ms, "x"))
+  expect exchange([slow, reply(200, "again")], () => ask(generous, 1)).answers == [answer]
+}
+
 test "an outage is given up on after eight tries" {
   seen = exchange([reply(500)], () => ask(generous, 1))
   expect seen.answers == ["unavailable: it replied with status 500, after 8 tries"]
