@@ -11,7 +11,8 @@
    line well enough. A run with no such region is refused, with its reason.
 3. No index is negative, whatever the blank.
 4. The historian never gets more queries in any window than its limit allows, counting retries and
-   all of one user's backfills on one computer, however they overlap, are killed or are rerun.
+   all of one user's backfills on one computer, however they overlap, are killed or are rerun. It
+   gets none during a wait that it asked for in seconds.
 5. Runs are processed oldest first, and each gets exactly one result, however often the backfill is
    stopped and rerun.
 6. A good run is never recorded as refused just because the historian was busy or down, or for a
@@ -44,6 +45,8 @@
 - Throttling is waited out for as long as Retry-After says, up to a day. A 429 without it waits a
   whole window. After eight failed tries, which take over a minute, a query is given up on. That
   stops the backfill, unless it was only asking for another run to check on a missing one.
+- The body of a 408, 429 or 5xx isn't waited for. A reply whose headers are cut short or aren't valid
+  HTTP counts as no reply, whatever its status.
 - A later backfill is held to a Retry-After on a 408, 429 or 5xx, and to the window after a 429
   without one. It isn't held to the tool's own pauses between failed tries.
 - The tool's own pauses between failed tries are announced like any other long wait. An announced

@@ -109,6 +109,7 @@ Only one backfill runs against a historian at a time, from whatever folder, and 
 3 at once. Addresses with the same host and port are the same historian. A killed backfill never
 locks the next one out.
 
+A throttling reply counts as soon as its status and headers have come, whatever becomes of its body.
 A later backfill, into any file, sends nothing until any throttling wait has passed. If a query was
 left unanswered, it waits out that query's 60 s timeout and then the usual gap. Setting the clock
 back never makes a wait longer than it first was, but setting it forward between two backfills
@@ -168,7 +169,7 @@ Proved, about a backfill:
   unanswered. What's left runs down no faster than the clock, and is never more than the wait first
   was. Writing the wait to the state folder and reading it back are only tested.
 - Nothing is proved about waiting as long as the historian asks when it throttles. That's only tested,
-  and REVIEWS.md has a case where the tool doesn't wait.
+  with bodies that are whole, break off or stall, over http and https.
 
 Proved, about kept runs:
 - A line reads back as the very id, start, conditions and readings, or reason, that it was made from.

@@ -5,6 +5,7 @@
 // Works out the modified fouling index of each filtration run that a plant historian has for these
 // days. If the historian needs a bearer token, it's in HISTORIAN_TOKEN.
 import cli
+import client
 import error
 import io
 import net
@@ -22,6 +23,7 @@ import ./queries { Connection, QueryCount, RequestLimit, Turns, Unavailable, Win
 import ./reassess
 import ./region { PointCount, Quality, RSquared }
 import ./results { NotResults, Results }
+import ./throttle_cutoff { ThrottleCutoff }
 
 // Every query waits for its turn under the request limit.
 claim never uses web.Http except [Connection.send_in_turn]
@@ -215,7 +217,7 @@ fn run_plot(options: Options, id: Str) {
 
 fn run(options: Options) {
   match options.command {
-    none => run_backfill(options)
+    none => with Net = ThrottleCutoff(), Http = client.new_pool() { run_backfill(options) }
     some(:reassess) => run_reassess(options)
     some(:plot(chosen)) => run_plot(options, chosen.run.text())
   }

@@ -706,6 +706,25 @@ test "a later backfill, into any file, waits out the throttling of one that was 
   })
 }
 
+test "a rerun waits out throttling whose body was still coming at the kill" {
+  headers: List<(Text, Text)> = [("retry-after", "90")]
+  slow = Behavior {
+    response: :status(each(429, 503)),
+    headers,
+    body: "slow down",
+    send_duration: 50s,
+  }
+
+  with_tool(() => {
+    set_peer_behavior("historian", slow)
+    backfill = start_command(command_into("a.csv"))
+    expect becomes_true(6s, () => backfill.stderr().starts_with("fouling: waiting 90s"))
+    backfill.signal(:kill)
+    set_peer("historian", :ok)
+    expect 89s < time_to_first_query() < 91s
+  })
+}
+
 test "a rerun waits out the timeout of a query that was left unanswered, and then a gap" {
   with_tool(() => {
     leave_unanswered()

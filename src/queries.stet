@@ -9,6 +9,7 @@ import system
 import web
 import ./ledger { Cause, Debt, Ledger, NotKept, query_timeout }
 import ./loose_json
+import ./throttle_cutoff { may_throttle }
 
 pub type QueryCount = Int where it >= 1, "must be at least 1"
 
@@ -210,7 +211,7 @@ fn Connection.judge_response(self, response: web.Response) -> Verdict {
   asked_wait = response.retry_after(Clock.now())
   match response.status {
     429 => :passing_fault(reason, asked_wait else @limit.window)
-    408 | 500..=599 => :passing_fault(reason, asked_wait else 0s)
+    status if may_throttle(status) => :passing_fault(reason, asked_wait else 0s)
     _ if response.truncated =>
       :passing_fault(web.SendResult.truncated(response.status, :ended_early).describe(), 0s)
     200 if may_be_cut_short(response) => :passing_fault("its reply isn't whole JSON", 0s)

@@ -5,8 +5,9 @@ import sim
 import system { FakeDisk }
 import tasks
 import test_peers { Step, response_steps, with_peers }
+import ./throttle_cutoff { ThrottleCutoff }
 
-with fake_net, Http = client.new_pool(quiet: true)
+with fake_net
 with Fs, Disk, FileInfo, FileControl = FakeDisk.new()
 
 const five_a_minute = RequestLimit { queries: 5, window: 1m }
@@ -15,7 +16,12 @@ const generous = RequestLimit { queries: 1000, window: 30s }
 // `answers` has what each call of `get` gave, and `arrivals` has when each query came, in ms.
 data Exchange { answers: List<Text>, arrivals: List<Int> }
 
+// This uses the network as main does.
 fn ask(limit: RequestLimit, count: Size) -> List<Text> {
+  with Net = ThrottleCutoff(), Http = client.new_pool(quiet: true) { get_answers(limit, count) }
+}
+
+fn get_answers(limit: RequestLimit, count: Size) -> List<Text> {
   site = web.site("http://historian:80") catch _ { panic("that's an address") }
   var connection = Connection.new(site, none, limit, Ledger.open("state")) catch _ {
     panic("the disk works, and nothing else is using it")
@@ -239,7 +245,7 @@ test "a reply over 256 MiB stops the backfill, and isn't asked for again" {
 test "a connection that fails is tried again, unless the fault is a lasting one" {
   (cause, answer) = each((web.NotSent.peer_closed, "ok"), (web.NotSent.tls_mismatch, "unavailable"))
   var http = web.FakeHttp { replies: [:not_sent(cause), web.reply(200, "ok")] }
-  with Http = edit http { expect ask(generous, 1)[0].starts_with(answer) }
+  with Http = edit http { expect get_answers(generous, 1)[0].starts_with(answer) }
 }
 
 test "a definite answer isn't asked for again" {
