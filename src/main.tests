@@ -1,4 +1,5 @@
 // These tests run the real main against a fake historian, on a simulated disk, network and clock.
+import io
 import sim
 import tasks
 import server/scenarios {
@@ -841,6 +842,19 @@ test "whenever the ledger stops working, the backfill exits with 4 and sends not
     main_host().edit_disk(disk => disk.denied.push(ledger_file()))
     expect backfill.wait_for_exit(5s) == 4 and Peers.arrivals.size == count
     expect backfill.stderr().contains("can't keep track of the historian's limit")
+  })
+}
+
+test "a backfill whose state folder is deleted gives way to one that makes it again" {
+  with_tool(() => {
+    first = start_command(command_into("a.csv"))
+    wait(6s)
+    main_host().run_function(() => {
+      io.remove_tree("/home/ann/.local/state/fouling") catch _ { panic("the disk works") }
+    })
+
+    expect run_command(command()).exit_code == 0 and read_file("out.csv") == all_rows
+    expect first.exit_code() == 4 and read_file("a.csv") == header and is_within_limit()
   })
 }
 
