@@ -43,6 +43,14 @@ test "nothing is owed to a new historian, or once a debt is cleared" {
   expect next_backfills_debt() is none
 }
 
+test "a ledger whose folder is gone can't change what the next one is owed" {
+  lost = Ledger.open("state")
+  if each(true, false) { io.remove_tree("state") } else { io.rename("state", "trash") }
+  Ledger.open("state").save(throttling)
+  expect lost.save(none) fails NotKept { .. }
+  expect next_backfills_debt()?.cause == :throttled
+}
+
 test "a debt survives a power cut" {
   Ledger.open("state").save(throttling)
   Disk.restart(each(0..4))

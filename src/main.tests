@@ -1,6 +1,7 @@
 // These tests run the real main against a fake historian, on a simulated disk, network and clock.
 import io
 import sim
+import system
 import tasks
 import server/scenarios {
   Behavior, CommandResult, FakeResponse, HostProcess, PeerRequest, PeerResponse, Peers,
@@ -855,6 +856,50 @@ test "a backfill whose state folder is deleted gives way to one that makes it ag
 
     expect run_command(command()).exit_code == 0 and read_file("out.csv") == all_rows
     expect first.exit_code() == 4 and read_file("a.csv") == header and is_within_limit()
+  })
+}
+
+type QueriesSent = Int where 0 <= it <= 7
+type Levels = Int where 1 <= it <= 4
+type Loss = deleted | moved | swapped_for_a_copy
+
+// Takes away a folder that's this many levels above the ledger's file.
+fn lose_state(loss: Loss, levels: Levels) {
+  names = ledger_file().split('/').map(name => copy name)
+  folder = system.any_path(names[..names.size - levels].join("/"))
+  contents = read_file_bytes(ledger_file())
+  main_host().run_function(() => {
+    {
+      if loss is :deleted { io.remove_tree(folder) } else { io.rename(folder, "/home/ann/trash") }
+    } catch _ {
+      panic("the disk works")
+    }
+  })
+
+  if loss is :swapped_for_a_copy { write_file(ledger_file(), contents else []) }
+}
+
+test "however its state folder is lost, a backfill sends nothing more, and the limit holds" (
+  sent: QueriesSent,
+  loss: Loss,
+  levels: Levels,
+  is_followed: Bool,
+) {
+  set_time_limit(120s)
+  with_tool(() => {
+    first = start_command(command_into("a.csv"))
+    expect becomes_true(1m, () => Peers.arrivals.size == sent)
+    wait(200ms + Sim.below(2800) * 1ms)
+    lose_state(loss, levels)
+    second = if is_followed { some(start_command(command())) } else { none }
+
+    expect first.wait_for_exit(5s) == 4 and Peers.arrivals.size == sent
+    expect first.stderr().starts_with("fouling: can't keep track of the historian's limit: ")
+    if second is some(process) {
+      expect process.wait_for_exit(5m) == 0 and read_file("out.csv") == all_rows
+    }
+
+    expect is_within_limit()
   })
 }
 
