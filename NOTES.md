@@ -12,7 +12,8 @@
 3. No index is negative, whatever the blank.
 4. The historian never gets more queries in any window than its limit allows, counting retries and
    all of one user's backfills on one computer, however they overlap, are killed or are rerun. It
-   gets none during a wait that it asked for in seconds.
+   gets none during a wait that it asked for in seconds, unless the folder that recorded the wait
+   was deleted.
 5. Runs are processed oldest first, and each gets exactly one result, however often the backfill is
    stopped and rerun.
 6. A good run is never recorded as refused just because the historian was busy or down, or for a

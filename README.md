@@ -121,6 +121,11 @@ For this the tool keeps a folder, `~/.local/state/fouling/HOST/PORT`. If `XDG_ST
 backfills. The token is never kept. If what's kept there is damaged, the tool supposes that a query
 was just left unanswered. If it can't use that folder, it exits with 4 and sends nothing more.
 
+There's never a stale lock in that folder, so don't delete it. If it's deleted or moved during a
+backfill, that backfill exits with 4 before its next query, even if the folder has been made again.
+A later backfill can't know of a wait that was in the deleted folder, so it may query the historian
+before that wait is over.
+
 Other users, other computers, other programs and other host names for the same historian aren't
 covered. If they share its limit at the same time, give each its share.
 
@@ -198,7 +203,7 @@ Only tested:
   query never arrives after its 60 s timeout, or after the historian's side has closed the
   connection.
 - That a second backfill gives way, and which addresses are the same historian.
-- Noticing a damaged state folder, stopping when it can't be used, and announcing long waits.
+- Noticing a damaged, deleted or replaced state folder, stopping when it can't be used, and announcing long waits.
 - That no unused field changes a run, whatever it holds.
 - That a backfill gets to its end when the historian works, and which runs it checks on. The proofs
   would let it stop with 3.

@@ -31,7 +31,10 @@ data Entry { debt: Debt?, saved_at: Moment }
 Entry is Bytes { is_saved = true }
 
 // While this is open, other backfills are kept away from the historian. A kill closes it too.
-pub unique type Ledger { lock: io.Lock, file: Path }
+// `folder` is the one that's locked, which was at `path` when it was opened.
+pub unique type Ledger { lock: io.Lock, folder: io.Folder, path: Path }
+
+const file_name = "owed"
 
 // Only the host and the port decide the folder, so no path, query or token is kept.
 pub fn folder_for(historian: net.Destination) -> Path fails NotKept {
@@ -55,21 +58,22 @@ fn host_name(host: Str) -> Text {
   if Url.host_kind(host) is some(:v6(high, low)) { "{high.hex(16)}{low.hex(16)}" } else { host }
 }
 
-pub fn Ledger.open(folder: Path) -> Ledger fails InUse | NotKept {
-  claim if succeeds { io.lock returned _ }
+pub fn Ledger.open(path: Path) -> Ledger fails InUse | NotKept {
+  claim if succeeds { io.Folder.lock returned _ }
 
-  io.make_private_folders(folder) catch e { fail NotKept { reason: "{e}" } }
-  lock = io.lock("{folder}/", wait: 0s) catch e {
+  io.make_private_folders(path) catch e { fail NotKept { reason: "{e}" } }
+  folder = io.Folder.open_to_edit(path) catch e { fail NotKept { reason: "{e}" } }
+  lock = folder.lock(wait: 0s) catch e {
     if e.reason is :busy { fail InUse {} }
     fail NotKept { reason: "{e}" }
   }
 
-  Ledger { lock, file: "{folder}/owed" }
+  Ledger { lock, folder, path }
 }
 
 // Returns what's left of the debt that earlier backfills ran up.
 pub fn Ledger.take_over(self) -> Debt? fails NotKept {
-  contents = io.read(@file) catch e {
+  contents = @folder.read(file_name) catch e {
     if e.reason is :missing { return none }
     fail NotKept { reason: "{e}" }
   }
@@ -123,11 +127,25 @@ pub fn Ledger.save_query(self) fails NotKept {
   }
 }
 
-// Replaces the debt with this one, which counts from now.
+// Replaces the debt with this one, which counts from now. Fails if the folder is no longer at its
+// path, since the next backfill would then meet neither the lock nor the debt.
 pub fn Ledger.save(self, debt: Debt?) fails NotKept {
   // If a power cut undoes the clearing of a debt, that only costs a wait.
   contents = encode(Entry { debt, saved_at: Clock.now() })
-  io.save(@file, contents, durable: debt is not none) catch e { fail NotKept { reason: "{e}" } }
+  is_kept = {
+    @folder.save(file_name, contents, durable: debt is not none)
+    @is_in_place()
+  } catch e {
+    fail NotKept { reason: "{e}" }
+  }
+
+  if not is_kept {
+    fail NotKept { reason: "{@folder.name} has been moved or replaced" }
+  }
+}
+
+fn Ledger.is_in_place(self) -> Bool fails io.Error {
+  io.stat(@path) is some(found) and @folder.stat() is some(locked) and found.is_same_file(locked)
 }
 
 fn encode(entry: Entry) -> List<u8> {

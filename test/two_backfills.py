@@ -2,6 +2,7 @@
 # Starts a second backfill from another folder while one is under way, with the system's own locks.
 import csv
 import os
+import shutil
 
 from fake_historian import Historian, record
 
@@ -29,4 +30,18 @@ finish(historian.start_backfill(*options, folder="elsewhere"), "elsewhere/out.cs
 
 times = historian.arrivals
 assert len(times) == 2 * 13, times
+
+# Deleting the state folder lets another backfill start, so the one that had it has to stop.
+slow = ["--limit", "1", "--window", "2s"]
+os.remove("out.csv")
+os.remove("elsewhere/out.csv")
+first = historian.start_backfill(*slow)
+assert first.stdout.readline(), first.stderr.read()
+shutil.rmtree("state/fouling")
+second = historian.start_backfill(*options, folder="elsewhere")
+output, errors = first.communicate()
+assert (first.returncode, output) == (4, "") and "can't keep track" in errors, errors
+finish(second, "elsewhere/out.csv")
+
+assert len(times) == 3 * 13 + 2, times
 assert all(later - earlier > 1 for earlier, later in zip(times, times[3:])), times
