@@ -354,6 +354,11 @@ test "a NaN or a stray byte in an unused field changes nothing" {
   expect is_read_as_long_run(body)
 }
 
+test "an address without quotes in an unused field changes nothing" {
+  before = each(`"temperature_c"`, `"time_s":312`)
+  expect is_read_as_long_run(long_run().replace(before, "\n\"source\": http://plc/1,\n{before}"))
+}
+
 // What a historian may put in a field of its own.
 type Extra =
   | word(Word)
