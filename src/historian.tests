@@ -414,6 +414,88 @@ test "no unused field changes a run, whatever it holds and wherever it is" (
   expect is_read_as_long_run(body)
 }
 
+// An unused field goes first in an object, between two of its fields, or last.
+data Place { number: PlaceNumber, break_before: Bool, break_after: Bool }
+type PlaceNumber = Int where 0 <= it < 43
+
+// Adds an unused field for each of these texts, just as it's written.
+fn with_unquoted(fields: [(Place, Text)]) -> Text {
+  record = long_run()
+  var body = "", number = 0
+  for i, byte in record.bytes {
+    if byte != '}' { body.push_char(Char(byte)) }
+    if byte is '{' | '}' or (byte == ',' and record[i + 1] == '"') {
+      for (place, text) in fields {
+        if place.number != number { continue }
+        before = if place.break_before { "\n" } else { "" }
+        after = if place.break_after { "\n" } else { "" }
+        body.add(
+          if byte == '}' {
+            "{before},\"x\": {text}{after}"
+          } else {
+            "{before}\"x\": {text},{after}"
+          }
+        )
+      }
+
+      number += 1
+    }
+
+    if byte == '}' { body.push('}') }
+  }
+
+  expect number == 43
+  body
+}
+
+const schemes: [Str] = ["http://plc", "opc.tcp://plc:4840", "file:///c", "s3://[::1]"]
+const address_parts: [Str] = ["/1", "//", "/*", "*/", ":", "?a=1,b", "/\{id\}", "[0]", "/é"]
+
+fn drawn_text(starts: [Str], parts: [Str]) -> Text {
+  sim.one_of(starts) + List.filled_by(Sim.below(4), _ => sim.one_of(parts)).join("")
+}
+
+test "no address in an unused field changes a run, however the lines are broken" (
+  places: [Place; 3],
+) {
+  body = with_unquoted(places.map(place => (place, drawn_text(schemes, address_parts))))
+  expect is_read_as_long_run(body)
+}
+
+// None of these is the start of any JSON value, so nothing but the next field says where it ends.
+const unquoted_starts: [Str] = ["a", "http://a", "//a", "/*a", "C:", "[a", "\{a", `5"`, "'a"]
+
+const unquoted_parts: [Str] = [
+  "a",
+  " ",
+  "\n",
+  ":",
+  ",b",
+  "//",
+  "/*",
+  "*/",
+  `"`,
+  "[",
+  "]",
+  "\{",
+  "\}",
+]
+
+test "whatever is left unquoted in unused fields, a good run is read rightly or not at all" (
+  place: Place,
+) {
+  :whole(run) = read_answer(long_run()) else panic("that's a good record")
+  for _ in 0..50 {
+    places = List.filled_by(1 + Sim.below(2), _ => Place {
+      ..place,
+      number: PlaceNumber(min(place.number + Sim.below(5), 42)),
+    })
+
+    body = with_unquoted(places.map(near => (near, drawn_text(unquoted_starts, unquoted_parts))))
+    expect read_answer(body) is :not_a_record or read_answer(body) == :whole(run)
+  }
+}
+
 test "a NaN or an infinity in a field that's used refuses the run, and the field is named" {
   (name, value, path) = each(
     (`"volume_l":`, "5", "readings[5].volume_l"),
