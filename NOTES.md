@@ -59,8 +59,12 @@
 - A run whose record is malformed, but has a usable reading in it, is refused at the second answer. A
   bare NaN, Infinity or -Infinity as a time, volume, temperature or pressure is malformed, and the
   reason names the field.
-- A record's unused fields are skipped whatever they hold. If a stray quote or bracket hides where
-  one ends, the reply isn't a record at all. The list of runs has to be strict JSON throughout.
+- A record's unused fields are skipped whatever they hold. If it's unclear where one ends, the reply
+  isn't a record at all. The list of runs has to be strict JSON throughout.
+- In an unused field, `//` and `/*` start a comment, except in an address such as `http://plc/1`. If
+  that would hide another field's name, the end is unclear, unless the comment just follows a whole
+  JSON value. A comment between fields makes the record malformed, and so does a trailing comma,
+  unless it follows unused text that isn't JSON.
 - A run that gets a 404, a 410, or a record with no usable reading is refused only if another run's
   usable reading is served between two such answers. The latest listed run in the date range that has
   an `ok` row, or was refused for being below the blank, is tried first, and then up to eight from

@@ -93,7 +93,10 @@ asks again with `&cursor=` and its value.
     GET /readings?run=z
     {"temperature_c": 20, "pressure_kpa": 200, "readings": [{"time_s": 42, "volume_l": 1}]}
 
-A record may have other fields, at any depth, and a NaN or a stray byte in one changes nothing.
+A record may have other fields, at any depth. A NaN, a stray byte or an address without quotes, such
+as `http://plc/1`, in one changes nothing. But if a reply isn't strict JSON, it may be unclear where
+such a field ends, as with `"2" filter"`, `1,5`, `//plc/1` or a stray bracket. Then the backfill stops
+with 3 and writes no row for that run, until the historian is mended or you add a line to skip it.
 
 A run that it doesn't have gets a 404, a 410 or a record with no readings. An outage can look the
 same, or can give a record with no usable reading, which is one with finite numbers for both its time
@@ -204,7 +207,7 @@ Only tested:
   connection.
 - That a second backfill gives way, and which addresses are the same historian.
 - Noticing a damaged, deleted or replaced state folder, stopping when it can't be used, and announcing long waits.
-- That no unused field changes a run, whatever it holds.
+- That no unused field changes a run, and that the backfill stops if it's unclear where one ends.
 - That a backfill gets to its end when the historian works, and which runs it checks on. The proofs
   would let it stop with 3.
 - Reading the command line, the address of each query, and the words of each reason.

@@ -243,21 +243,21 @@ fn get_run(edit connection: Connection, id: Str) -> Answer fails Unavailable | N
 fn read_record(body: [u8]) -> RunReply fails json.Error {
   claim if json.decode<RunReply>(body) returns record { succeeds and identical(result, record) }
 
-  json.decode<RunReply>(body) catch _ { json.decode<RunReply>(used_fields(body)) }
+  json.decode<RunReply>(body) catch _ { json.decode<RunReply>(used_fields(body) else body) }
 }
 
 // The names are those in RunReply and ReadingReply.
 const record_fields: [Str] = ["temperature_c", "pressure_kpa", "readings"]
 const reading_fields: [Str] = ["time_s", "volume_l"]
 
-fn used_fields(body: [u8]) -> List<u8> {
+fn used_fields(body: [u8]) -> List<u8>? {
   loose_json.blank_unused(body, (name, depth) => {
     if depth == 1 { record_fields.has(name) } else { reading_fields.has(name) }
   })
 }
 
 fn read_answer(body: [u8]) -> Answer {
-  reply = read_record(body) catch e { return classify_malformed(used_fields(body), e) }
+  reply = read_record(body) catch e { return classify_malformed(body, e) }
   if reply.readings.is_empty() { return :missing }
   :whole(Run {
     celsius: reply.temperature_c,
@@ -267,11 +267,12 @@ fn read_answer(body: [u8]) -> Answer {
 }
 
 fn classify_malformed(body: [u8], error: json.Error) -> Answer {
-  reply = loose_json.parse(body) else return :not_a_record
+  used = used_fields(body) else return :not_a_record
+  reply = loose_json.parse(used) else return :not_a_record
   if reply.at("readings").as_list() is some(items) and items.any(item => item.has_value()) {
     has_usable_reading =
       items.any(item => is_usable(item.at("time_s").as_float(), item.at("volume_l").as_float()))
-    return :damaged(describe(field_error(body) else error), has_usable_reading)
+    return :damaged(describe(field_error(used) else error), has_usable_reading)
   }
 
   is_record = record_fields.any(name => reply.root().get(name) is not none)

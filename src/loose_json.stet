@@ -10,14 +10,16 @@ pub fn parse(body: [u8]) -> json.Doc? {
 }
 
 // Whether all of a reply came, whatever its fields hold.
-pub fn is_whole(body: [u8]) -> Bool { parse(blank_unused(body, (_, _) => false)) is not none }
+pub fn is_whole(body: [u8]) -> Bool {
+  parse(blank_unused(body, (_, _) => false) else body) is not none
+}
 
 const blank_field = `"":0`
 
 // Replaces each unused field with a blank one, so that nothing in it can upset a strict reader.
 // Everything else stays as it is, and where it is. `is_used` is given a field's name and its depth,
-// which is 1 in the outermost object.
-pub fn blank_unused(body: [u8], is_used: fn(Str, Int) -> Bool) -> List<u8> {
+// which is 1 in the outermost object. Returns none if it's unclear where an unused field ends.
+pub fn blank_unused(body: [u8], is_used: fn(Str, Int) -> Bool) -> List<u8>? {
   var blanked = copy body, depth = 0, at = next_token(body, 0)
   while at < body.size {
     var next = next_token(body, token_end(body, at))
@@ -26,7 +28,7 @@ pub fn blank_unused(body: [u8], is_used: fn(Str, Int) -> Bool) -> List<u8> {
     if body[at] == '"' and body.get(next) == ':' {
       name = json.unquote(body[at..token_end(body, at)].utf8_lossy())
       if not (name is some(text) and is_used(text, depth)) {
-        next = value_end(body, next + 1) else break
+        next = try field_end(body, next + 1)
         blanked[at..next].copy_from(blank_field.pad_end(next - at))
       }
     }
@@ -37,30 +39,86 @@ pub fn blank_unused(body: [u8], is_used: fn(Str, Int) -> Bool) -> List<u8> {
   blanked
 }
 
-// Returns the position of the comma or bracket that ends the value which starts here. It's none if
-// the value is empty or cut short, or if its quotes or brackets are out of place, since a guess
-// could then swallow fields that are used.
+// Returns the position of the comma or bracket that ends the field whose value starts here.
+fn field_end(body: [u8], start: Size) -> Size? {
+  end = try value_end(body, start)
+  if body[end] != ',' { return end }
+
+  // Text that isn't JSON may go on past a comma, if a field's name isn't what comes next.
+  next = next_token(body, end + 1)
+  has_comment = body[end..next].has('/')
+  if (has_comment or body.get(next) == '}') and not is_json(body[start..end]) {
+    return if has_comment { none } else { next }
+  }
+
+  end
+}
+
+// Only an `object` starts with a name in quotes. `braces` are any others, as in {1,2}.
+table Bracket | closer: u8 {
+  list        | ']'
+  object      | '}'
+  braces      | '}'
+}
+
+// Returns the position of the first comma or bracket after the value which starts here. It's none
+// if the value is empty or cut short, or if a quote, a bracket, a name or a comment is out of
+// place, since a guess could then swallow fields that are used.
 fn value_end(body: [u8], start: Size) -> Size? {
-  var closers = List<u8>(), previous: u8 = ':', at = next_token(body, start)
-  while at < body.size {
-    token = body[at]
-    if closers.is_empty() and token is ',' | '}' | ']' {
+  var open = List<Bracket>(), previous: u8 = ':', end = start
+  loop {
+    at = next_token(body, end)
+    token = try body.get(at)
+    is_end = open.is_empty() and token is ',' | '}' | ']'
+
+    // A comment is surely one only if it's all that follows some JSON.
+    if may_hide_field(body[end..at], open.last()?.closer else ',')
+        and not (is_end and is_json(body[start..end])) {
+      return none
+    }
+
+    if is_end {
       return if at > start { at } else { none }
     }
 
     if token is '"' | '{' | '[' and previous is not ':' | ',' | '{' | '[' { return none }
     match token {
-      '{' => closers.push('}')
-      '[' => closers.push(']')
-      '}' | ']' => if closers.pop() != token { return none }
+      '{' => open.push(if body.get(next_token(body, at + 1)) == '"' { :object } else { :braces })
+      '[' => open.push(:list)
+      '}' | ']' => if open.pop()?.closer != token { return none }
+      ':' => if previous == '"' and open.last() != :object { return none }
       else => {}
     }
 
-    previous = token
-    at = next_token(body, token_end(body, at))
+    is_address =
+      body[at..].starts_with("://") and (body[at - 1].is_letter() or body[at - 1].is_digit())
+    end = if is_address { address_end(body, at) } else { token_end(body, at) }
+    previous = if is_address { '/' } else { token }
+  }
+}
+
+fn is_json(text: [u8]) -> Bool { json.find_error(text, false) is none }
+
+// Whether what looks like a comment would get past `closer` to a field's name, if it were only
+// text.
+fn may_hide_field(comment: [u8], closer: u8) -> Bool {
+  comment.cut(closer).1?.cut('"').1?.has(':') == true
+}
+
+// An address has no comments. It may have brackets of its own, and commas between its words.
+fn address_end(body: [u8], start: Size) -> Size {
+  var depth = 0
+  for at in start..body.size {
+    match body[at] {
+      '{' | '[' => depth += 1
+      '}' | ']' if depth > 0 => depth -= 1
+      ',' if body.get(at + 1) is some('a'..='z' | 'A'..='Z' | '0'..='9') => {}
+      0..=' ' | '"' | ',' | '}' | ']' => return at
+      else => {}
+    }
   }
 
-  none
+  body.size
 }
 
 // Skips spaces, stray bytes and comments.

@@ -564,6 +564,19 @@ test "one usable reading is enough to refuse the only run" {
   })
 }
 
+// ## Unused fields
+
+test "an address without quotes is skipped, and a field whose end is unclear stops the backfill" {
+  (source, exit_code, rows) =
+    each(("http://plc/1", 0, row_z), ("plc/1", 0, row_z), ("//plc/1", 3, ""))
+  good = record(2, 200, List.filled_by(12, i => i)).body
+  with_tool(() => {
+    Peers.replies["z"] = FakeResponse { body: "\{\n\"source\": {source},\n{good[1..]}" }
+    expect run_command(command(march.replace("03-31", "03-01"))).exit_code == exit_code
+    expect read_file("out.csv") == header + rows
+  })
+}
+
 // ## Several backfills
 
 test "a second backfill gives way to one that's using the historian, whatever its path" {
