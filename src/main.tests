@@ -1238,6 +1238,34 @@ test "a torn last line is dropped with a notice, and its run is fetched again" {
   })
 }
 
+test "a byte-order mark on an empty first line is passed over" {
+  empty_line = "\u{feff}{each("\r\n", " \t\n")}"
+  with_kept_file(empty_line + four_lines().replace("\n", "\r\n"), () => {
+    rows = blank_rows.replace("1.750000", "2.000000").replace("0.904809", "1.154809")
+    expect run_command("reassess --keep kept.jsonl") == CommandResult { stdout: rows }
+    expect plot_run("c") == CommandResult { stdout: "c: 1.154809 s/L2\n" }
+  })
+}
+
+test "damage after a byte-order mark is reported with its own line" {
+  with_kept_file("\u{feff}\nnot a run\n{line_z()}", () => {
+    expect run_command("reassess --keep kept.jsonl") == CommandResult {
+      exit_code: 4,
+      stderr: "fouling: can't use the kept file: it's damaged at line 2\n",
+    }
+  })
+}
+
+test "a backfill adds to a kept file that has only a byte-order mark" {
+  with_tool(() => {
+    list_runs(2, [0, 1])
+    write_file("kept.jsonl", "\u{feff}")
+    expect run_command("reassess --keep kept.jsonl") == CommandResult { stdout: header }
+    expect run_command(keeping()).exit_code == 0 and statuses() == ["ok", "ok"]
+    expect run_command("reassess --keep kept.jsonl").stdout == read_file("out.csv")
+  })
+}
+
 test "a kept file that can't be used is reported before any query" {
   damaged = "{line_z()}notes\n{line_m()}"
   (file, reason) = each(
