@@ -114,6 +114,35 @@ test "a damaged file is left as it is" {
   expect io.read_text("kept") == contents
 }
 
+type Piece = run_a | run_b | line_ending | windows_ending | spaces | torn | zeros | notes
+type Pieces = List<Piece> where it.size <= 5
+
+fn Piece.text(self) -> Text {
+  match self {
+    :run_a => line_a
+    :run_b => line_for("b")
+    :line_ending => "\n"
+    :windows_ending => "\r\n"
+    :spaces => " \t"
+    :torn => line_a[..40]
+    :zeros => "\0\0"
+    :notes => "notes"
+  }
+}
+
+// Returns what's read from this file, and then what it holds once a run has been added.
+fn read_and_add(contents: Str) -> (Text, Text) {
+  found = "{ids_in(contents)}" catch e { "{e}" }
+  keep("c") catch _ {}
+  (found, io.read_text("kept"))
+}
+
+test "any file is read and added to just the same with a byte-order mark" (pieces: Pieces) {
+  contents = pieces.map(piece => piece.text()).join("")
+  (found, added_to) = read_and_add(contents)
+  expect read_and_add("\u{feff}{contents}") == (found, "\u{feff}{added_to}")
+}
+
 test "a line that was left after a failed sync is on the disk once the file is opened" {
   keep("a")
 
