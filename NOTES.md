@@ -86,8 +86,8 @@
 - A host's case, the spelling of an IPv6 address and whether a default port is written don't make
   another historian. An XDG_STATE_HOME that's a relative path is ignored.
 - A kept file's last line is torn if it's the start of a JSON object with no line ending, or if zero
-  bytes break into it. One that's whole but for its line ending is kept. Blank lines, CR LF and a
-  byte-order mark are passed over.
+  bytes break into it. One that's whole but for its line ending is kept. Blank lines and CR LF are
+  passed over. A file that starts with a byte-order mark is read as it is without it, and keeps it.
 - A kept line that has an unknown field, an empty list of readings, or fields of both forms is damage.
 - A backfill gives no row to a kept run that the historian no longer lists, though `reassess` does.
 - A run that has an `ok` row, but that the historian has since lost, is kept as a refused line, on the

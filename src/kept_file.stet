@@ -107,11 +107,16 @@ data Contents {
   torn_line: Int? = none,  // its number
 }
 
+// Some editors put this at the start of a file. It's no part of the first line.
+const byte_order_mark = "\u{feff}"
+
 fn read_contents(file: io.File) -> Contents fails io.Error | Unusable {
   if file.stat().kind is not :file { fail file.error(:not_file) }
 
-  var contents = Contents {}, number = 0
-  each_line(file, (line, is_last) => {
+  has_mark = file.read_exact(0, byte_order_mark.size) == byte_order_mark.bytes
+  start = if has_mark { byte_order_mark.size } else { 0 }
+  var contents = Contents { size: start }, number = 0
+  each_line(file, start, (line, is_last) => {
     number += 1
     if kept_run.decode(line) is some(kept) {
       id = kept.run.id
@@ -133,8 +138,8 @@ fn read_contents(file: io.File) -> Contents fails io.Error | Unusable {
 
 // Passes on each line with its ending, and whether it's the last. All of a line comes from one
 // read, since a backfill whose write fails takes it back, and the next may put another line there.
-fn each_line<E>(file: io.File, handle: fn([u8], Bool) fails E) {
-  var buffer = List.filled(1 << 18, u8(0)), at = 0
+fn each_line<E>(file: io.File, from: Size, handle: fn([u8], Bool) fails E) {
+  var buffer = List.filled(1 << 18, u8(0)), at = from
   loop {
     size = file.read_at(at, edit buffer)
     var start = 0
