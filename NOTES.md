@@ -1,9 +1,7 @@
 # Notes
 
 ## Open questions about the spec
-- **What should a run get if the blank is more than its index?** Subtracting would give a negative
-  index, which SPEC.md forbids. So it's refused, and the reason gives both numbers. Writing 0 instead
-  would pass a mistyped blank off as clean water.
+None.
 
 ## Rules that must always hold
 1. A run's readings are used only if both its times and its volumes strictly increase.
@@ -33,7 +31,8 @@
 - If the longest region falls, the run is refused. The tool doesn't fall back on a shorter one.
 - An index has six decimal places, so one below 0.0000005 s/L² is written as 0.000000.
 - A run whose index less the blank rounds to zero gets 0.000000, even from just below. So a blank
-  that's copied from a run's row doesn't refuse that run.
+  that's copied from a run's row doesn't refuse that run, unless its index was exactly halfway
+  between two sixth places. A run that's further below the blank is refused.
 - A run that's refused for being below the blank still has its region and line in its plot.
 - A level line counts as a perfect fit, and has an index of 0.
 - A reading with no volume isn't plotted.
@@ -48,6 +47,8 @@
   stops the backfill, unless it was only asking for another run to check on a missing one.
 - The body of a 408, 429 or 5xx isn't waited for. A reply whose headers are cut short or aren't valid
   HTTP counts as no reply, whatever its status.
+- A Retry-After that's a date goes by this computer's clock.
+- Over https, a 200 with no stated length is asked for again unless the server ends TLS properly.
 - A later backfill is held to a Retry-After on a 408, 429 or 5xx, and to the window after a 429
   without one. It isn't held to the tool's own pauses between failed tries.
 - The tool's own pauses between failed tries are announced like any other long wait. An announced
@@ -76,6 +77,7 @@
 - These stop the backfill, and refuse nothing: a malformed list, an id that isn't printable text, a
   redirect, a refused token, a reply over 256 MiB, and a second answer for a run that isn't a record
   at all, such as a web page, an error in JSON, or JSON that's cut short.
+- If standard output can't be written, `reassess` exits with 4, and a backfill or `plot` with 101.
 - A rerun with an earlier `--from` adds the older runs at the end of the file.
 - A last row that a crash may have torn is dropped, and is printed on standard error. That's one
   with zero bytes in it, or one with no line ending that lacks some cells or is a refusal. A file

@@ -27,6 +27,12 @@ The longest region takes in as much of a bend as R² allows. On made-up runs tha
 compression, that raised the index by up to 8% at 0.99, and 3% at 0.999. So ask for as good a fit as
 your instruments can give.
 
+Two things can give an `ok` row a wrong index, so plot any run that surprises you.
+- **One far-off reading can set an index,** since it makes almost any fit look good. A last reading of
+  999999 s and 999 L, from a failed logger, turned an index of 2 into 0.917698, with an R² of 0.997.
+- **So can a meter's rounding, on nearly clean water.** With volumes to 0.01 L, a true 0.1 gave
+  0.000000, and a true 0 gave 0.112958. This matters most when you measure a blank.
+
 ## The rig's blank
 `--blank X` gives the index that your rig shows on clean water, in s/L², already corrected to 20 °C
 and 200 kPa. It's a finite number, 0 or more, and anything else gives exit 2. A backfill, `reassess`
@@ -47,6 +53,9 @@ blank. A plot's caption gives any blank but 0, and its points and fitted line st
 
 A run that has a row is skipped, even if the options have changed. To redo one, delete its row. To
 get past one that the historian can never serve, add a line for it, such as `z,,skipped,,,,,,`.
+
+**Each historian needs a results file of its own.** Rows go by id alone, so another historian's run
+with the same id would be skipped without a word.
 
 ## Keeping the readings
 With `--keep FILE`, a backfill adds a line of JSON to that file for each run that it fetches, before

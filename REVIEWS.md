@@ -1,4 +1,6 @@
 # Reviews
+The owner has been through both of these. Five of the bugs have been fixed. The one about a copied
+blank, and all the questions, are settled as built.
 
 ## 2027-01-07, at 0401c53
 Three bugs were found. The first can overload the historian, and the other two are small.
