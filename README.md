@@ -171,7 +171,7 @@ Proved, about a backfill:
   It stops reading at a page that has no next.
 - A reply with a throttling or server error status is never taken for an answer.
 - A fetched run is judged or kept only if the historian served some run's usable reading while the
-  tool was fetching it. Finding such a reading in a malformed record is only tested.
+  tool was fetching it. Telling which readings are usable is only tested.
 - A run is refused as missing or malformed only if the last answer for it was one of those. A
   well-formed record with readings is never called missing or malformed, and one with no readings is
   never assessed. Telling a damaged record from an empty one or an error page is only tested.

@@ -207,6 +207,12 @@ fn Connection.judge(self, take sent: web.SendResult) -> Verdict {
 }
 
 fn Connection.judge_response(self, response: web.Response) -> Verdict {
+  claim if result is :found(body) { response.status == 200 and body == response.body }
+  claim if result is :missing { response.status is 404 | 410 }
+
+  // The client may hand over part of a reply, and that never passes for an answer.
+  claim if response.truncated { result is :passing_fault(_, _) }
+
   reason = "it replied with status {response.status}"
   asked_wait = response.retry_after(Clock.now())
   match response.status {
