@@ -900,9 +900,11 @@ test "however its state folder is lost, a backfill sends nothing more, and the l
 ) {
   set_time_limit(120s)
   with_tool(() => {
+    started = Clock.monotonic()
     first = start_command(command_into("a.csv"))
     expect becomes_true(1m, () => Peers.arrivals.size == sent)
-    wait(200ms + Sim.below(2800) * 1ms)
+    between_queries = (Peers.arrivals.last() else started) + 200ms + Sim.below(2800) * 1ms
+    wait(max(between_queries - Clock.monotonic(), 0s))
     lose_state(loss, levels)
     second = if is_followed { some(start_command(command())) } else { none }
 
