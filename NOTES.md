@@ -63,9 +63,11 @@ None.
 - A record's unused fields are skipped whatever they hold. If it's unclear where one ends, the reply
   isn't a record at all. The list of runs has to be strict JSON throughout.
 - In an unused field, `//` and `/*` start a comment, except in an address such as `http://plc/1`. If
-  that would hide another field's name, the end is unclear, unless the comment just follows a whole
-  JSON value. A comment between fields makes the record malformed, and so does a trailing comma,
-  unless it follows unused text that isn't JSON.
+  that would hide another field's name, the end is unclear, unless the comment is in or after a value
+  that's JSON without it. Stray brackets in two fields that pair up to look like a nested object or
+  list can't be told from one, and what's between them is skipped.
+- A comment between fields makes a record malformed, and so does a trailing comma. But after unused
+  text that isn't JSON, such a comment makes its end unclear, and such a comma is part of it.
 - A run that gets a 404, a 410, or a record with no usable reading is refused only if another run's
   usable reading is served between two such answers. The latest listed run in the date range that has
   an `ok` row, or was refused for being below the blank, is tried first, and then up to eight from

@@ -106,6 +106,7 @@ A record may have other fields, at any depth. A NaN, a stray byte or an address 
 as `http://plc/1`, in one changes nothing. But if a reply isn't strict JSON, it may be unclear where
 such a field ends, as with `"2" filter"`, `1,5`, `//plc/1` or a stray bracket. Then the backfill stops
 with 3 and writes no row for that run, until the historian is mended or you add a line to skip it.
+NOTES.md has the rare text that passes for a comment or a nested value, and can hide a used field.
 
 A run that it doesn't have gets a 404, a 410 or a record with no readings. An outage can look the
 same, or can give a record with no usable reading, which is one with finite numbers for both its time

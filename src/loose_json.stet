@@ -42,16 +42,14 @@ pub fn blank_unused(body: [u8], is_used: fn(Str, Int) -> Bool) -> List<u8>? {
 // Returns the position of the comma or bracket that ends the field whose value starts here.
 fn field_end(body: [u8], start: Size) -> Size? {
   end = try value_end(body, start)
-  if body[end] != ',' { return end }
+  var next = end
+  while body.get(next) is some(',' | '{' | '}' | '[' | ']') { next = next_token(body, next + 1) }
 
-  // Text that isn't JSON may go on past a comma, if a field's name isn't what comes next.
-  next = next_token(body, end + 1)
-  has_comment = body[end..next].has('/')
-  if (has_comment or body.get(next) == '}') and not is_json(body[start..end]) {
-    return if has_comment { none } else { next }
-  }
-
-  end
+  // Text that isn't JSON may go on past a comma or a bracket, if no name comes straight after.
+  if body[end..next].has('/') and not is_json(body[start..end]) { return none }
+  after = next_token(body, end + 1)
+  is_trailing = body[end] == ',' and body.get(after) == '}'
+  if is_trailing and not is_json(body[start..end]) { after } else { end }
 }
 
 // Only an `object` starts with a name in quotes. `braces` are any others, as in {1,2}.
@@ -65,25 +63,30 @@ table Bracket | closer: u8 {
 // if the value is empty or cut short, or if a quote, a bracket, a name or a comment is out of
 // place, since a guess could then swallow fields that are used.
 fn value_end(body: [u8], start: Size) -> Size? {
-  var open = List<Bracket>(), previous: u8 = ':', end = start
+  var open = List<Bracket>(), previous: u8 = ':', end = start, must_parse = false
   loop {
     at = next_token(body, end)
     token = try body.get(at)
-    is_end = open.is_empty() and token is ',' | '}' | ']'
 
-    // A comment is surely one only if it's all that follows some JSON.
-    if may_hide_field(body[end..at], open.last()?.closer else ',')
-        and not (is_end and is_json(body[start..end])) {
-      return none
+    // What looks like a comment may be text. One that would hide a field is trusted only in a value
+    // that's JSON without it, and not where it could be all of the value or close a bracket.
+    gap = body[end..at]
+    if may_hide_field(gap) {
+      if end == start
+          or (open.last() is some(bracket) and may_hide_field(gap.cut(bracket.closer).1 else [])) {
+        return none
+      }
+
+      must_parse = true
     }
 
-    if is_end {
-      return if at > start { at } else { none }
+    if open.is_empty() and token is ',' | '}' | ']' {
+      return if at == start or (must_parse and parse(body[start..at]) is none) { none } else { at }
     }
 
     if token is '"' | '{' | '[' and previous is not ':' | ',' | '{' | '[' { return none }
     match token {
-      '{' => open.push(if body.get(next_token(body, at + 1)) == '"' { :object } else { :braces })
+      '{' => open.push(if is_name_at(body, next_token(body, at + 1)) { :object } else { :braces })
       '[' => open.push(:list)
       '}' | ']' => if open.pop()?.closer != token { return none }
       ':' => if previous == '"' and open.last() != :object { return none }
@@ -99,10 +102,11 @@ fn value_end(body: [u8], start: Size) -> Size? {
 
 fn is_json(text: [u8]) -> Bool { json.find_error(text, false) is none }
 
-// Whether what looks like a comment would get past `closer` to a field's name, if it were only
-// text.
-fn may_hide_field(comment: [u8], closer: u8) -> Bool {
-  comment.cut(closer).1?.cut('"').1?.has(':') == true
+// Whether this has a comma, and then what may be a field's name.
+fn may_hide_field(text: [u8]) -> Bool { text.cut(',').1?.cut('"').1?.has(':') == true }
+
+fn is_name_at(body: [u8], at: Size) -> Bool {
+  body.get(at) == '"' and body.get(next_token(body, token_end(body, at))) == ':'
 }
 
 // An address has no comments. It may have brackets of its own, and commas between its words.

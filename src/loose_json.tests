@@ -18,6 +18,9 @@ test "a field whose end can't be told is never guessed at, so that it swallows n
     `{"":,"a":1}`,
     `{"x":[1,2`,
     `{"x":C: "a":1}`,
+    `{"x":[b]}//,"a":1}`,
+    `{"x":{"b","a":1,"y":c}}`,
+    "\{\"x\":[b//,\"a\":1,\"y\":c\n]\}",
     `{"x": "a":1}`,
     `{"x":[b,"a":1,"y":c]}`,
     `{"x":{b,"a":1,"y":c}}`,
