@@ -1,5 +1,13 @@
+import ./backfill
+import ./historian { Fetched }
 import ./region
-import ./samples { bend, figure_of, good, reading, repeated, served, usual }
+import ./samples { bend, good, listed_run, reading, repeated, run_of, usual }
+
+pub fn served(items: [Reading]) -> Fetched { :usable(run_of(items)) }
+
+pub fn figure_of(fetched: Fetched, id: Text = "z", criteria: Criteria = usual) -> Figure {
+  Figure(KeptRun { run: listed_run(id), fetched }, criteria, backfill.outcome_of(fetched, criteria))
+}
 
 const criteria_line = "Criteria: a transient of 60s, at least 10 points, and R² of at least 0.99"
 
@@ -22,7 +30,7 @@ test "a reading at the very end of the transient is in it" {
 }
 
 test "the caption has the conditions, the criteria and the result" {
-  figure = figure_of(:usable(Run { celsius: 10.0, kilopascals: 150.0, readings: good() }), "w")
+  figure = figure_of(:usable(run_of(good(), 10.0, 150.0)), "w")
   expect figure.title == "Run w"
   expect figure.caption == [
     "Started 2024-03-01T08:00:00Z, at 10 °C and 150 kPa",
@@ -95,8 +103,7 @@ test "the region that's drawn is the one that the index came from" (rises: List<
 
   quality = region.Quality { min_points: 3, min_r_squared: 0.98 }
   criteria = Criteria { transient: Int(wait) * 1s, quality }
-  :usable(run) = served(items) else panic("it's usable")
-  index = fouling.assess(run, criteria) catch _ { return }
+  index = fouling.assess(run_of(items), criteria) catch _ { return }
   curve = curve_for(items, criteria)
   later = curve.marks.filter(mark => mark.part is not :transient)
   for i, mark in later {

@@ -1,14 +1,15 @@
-const usual = Criteria { transient: 60s, quality: Quality { min_points: 10, min_r_squared: 0.99 } }
+import ./samples { run_of, usual }
 
 // A run at the reference conditions, with a reading for each liter. `height` gives t/V.
-fn run_of(liters: Size, height: fn(F64) -> F64) -> Run {
-  items =
-    List.filled_by(liters + 1, i => Reading { seconds: F64(i) * height(F64(i)), liters: F64(i) })
-  Run { celsius: 20.0, kilopascals: 200.0, readings: items }
+fn run_along(liters: Size, height: fn(F64) -> F64) -> Run {
+  run_of(List.filled_by(liters + 1, i => Reading {
+    seconds: F64(i) * height(F64(i)),
+    liters: F64(i),
+  }))
 }
 
 // This is the law of cake filtration, with an index of 2.5.
-fn cake_run(liters: Size = 20) -> Run { run_of(liters, v => 40.0 + 2.5 * v) }
+fn cake_run(liters: Size = 20) -> Run { run_along(liters, v => 40.0 + 2.5 * v) }
 
 test "the index is the slope of t/V against V" {
   index = assess(cake_run(), usual)
@@ -28,31 +29,31 @@ test "the temperature correction is within 2% of water's published viscosities" 
 }
 
 test "the transient is left out even if it's the longer line" {
-  run = run_of(32, v => if v <= 20.0 { 1.0 + 0.1 * v } else { 5.0 * v - 97.0 })
+  run = run_along(32, v => if v <= 20.0 { 1.0 + 0.1 * v } else { 5.0 * v - 97.0 })
   expect run.readings[20].seconds == 60.0
   index = assess(run, usual)
   expect index.value.to_fixed(6) == "5.000000" and index.first.liters == 21.0
 }
 
 test "the cake's compression at the end of a run is left out" {
-  index = assess(run_of(25, v => if v <= 20.0 { 40.0 + 2.5 * v } else { v * v }), usual)
+  index = assess(run_along(25, v => if v <= 20.0 { 40.0 + 2.5 * v } else { v * v }), usual)
   expect index.value.to_fixed(6) == "2.500000" and index.last.liters == 20.0
 }
 
 test "a slow start that outlasts the transient is left out" {
-  index = assess(run_of(20, v => if v <= 4.0 { 100.0 } else { 200.0 + 2.5 * v }), usual)
+  index = assess(run_along(20, v => if v <= 4.0 { 100.0 } else { 200.0 + 2.5 * v }), usual)
   expect index.value.to_fixed(6) == "2.500000" and index.first.liters == 5.0
 }
 
 test "a late first reading with no volume isn't plotted" {
-  var run = run_of(12, v => 100.0 + 2.5 * v)
+  var run = run_along(12, v => 100.0 + 2.5 * v)
   run.readings[0].seconds = 70.0
   expect assess(run, usual).first.liters == 1.0
 }
 
 test "water that doesn't foul the filter has an index of zero" {
   items = List.filled_by(30, i => Reading { seconds: F64(i) * 30.0, liters: F64(i) * 0.7 })
-  expect assess(Run { ..cake_run(), readings: items }, usual).value.to_fixed(3) == "0.000"
+  expect assess(run_of(items), usual).value.to_fixed(3) == "0.000"
 }
 
 test "a run is refused if its readings don't increase, even in the transient" {
@@ -78,11 +79,11 @@ test "a run is refused if it has too few points after the transient" {
 }
 
 test "a run is refused if it has no linear region" {
-  expect assess(run_of(20, v => 100.0 + 2.0 * v.floor_mod(2.0)), usual) fails :no_linear_region
+  expect assess(run_along(20, v => 100.0 + 2.0 * v.floor_mod(2.0)), usual) fails :no_linear_region
 }
 
 test "a run is refused if its longest line falls, though a shorter one rises" {
-  run = run_of(32, v => if v <= 20.0 { 100.0 - v } else { 200.0 + v })
+  run = run_along(32, v => if v <= 20.0 { 100.0 - v } else { 200.0 + v })
   expect assess(run, usual) fails :falling_line
 }
 
@@ -119,7 +120,7 @@ test "an index that the blank brings to zero, to six places, has no minus sign" 
 }
 
 test "a level run is refused just when the blank would show in the sixth place" {
-  level = run_of(20, _ => 100.0)
+  level = run_along(20, _ => 100.0)
   (hidden, shown) = (0.0000005, F64.from_bits(0.0000005.bits() + 1))
   expect hidden.to_fixed(6) == "0.000000" and shown.to_fixed(6) == "0.000001"
   expect assess(level, less(hidden)).value.to_fixed(6) == "0.000000"
@@ -133,7 +134,7 @@ test "the blank changes no region and no other refusal" (rises: List<i8>, eighth
     items.push(Reading { seconds: F64(i) * height, liters: F64(i) })
   }
 
-  run = Run { celsius: 12.0, kilopascals: 180.0, readings: items }
+  run = run_of(items, 12.0, 180.0)
   plain = Criteria { ..usual, quality: Quality { min_points: 3, min_r_squared: 0.98 } }
   criteria = Criteria { ..plain, blank: F64(eighths % 32) / 8.0 }
   measured = assess(run, plain) catch refusal {

@@ -6,6 +6,7 @@ import test_peers { with_peers }
 import web
 import ./ledger { Ledger, NotKept }
 import ./queries { RequestLimit, Turns }
+import ./samples { good_record, listed_run }
 
 with fake_net, Http = client.new_pool(quiet: true), Turns = limit.limiter()
 with Fs, Disk, FileInfo, FileControl = FakeDisk.new()
@@ -17,7 +18,7 @@ const march = Days {
   last: Date { year: 2024, month: 3, day: 31 },
 }
 
-const good_run =
+const short_record =
   `{"temperature_c":18.5,"pressure_kpa":207,"readings":[{"time_s":30,"volume_l":0.5}]}`
 
 const no_pressure = `{"temperature_c":20,"readings":[{"time_s":30,"volume_l":0.5}]}`
@@ -116,10 +117,6 @@ fn may_be_down(tried: Int) -> Text {
   "unavailable: it has no readings for this run, and gave none for any other ({tried} tried), so it may be down"
 }
 
-fn listed_run(id: Text) -> ListedRun {
-  ListedRun { id: RunId(id), started_at: march.first.start_of_day() }
-}
-
 // Fetches one run, from a list in which `others` come after it.
 fn fetch(
   script: [(Str, Int, Str)],
@@ -139,14 +136,14 @@ fn fetch(
 }
 
 test "a run's conditions and readings are fetched with one query" {
-  expect fetch([(ask_run, 200, good_run)]) == "18.5 207 [(30, 0.5)]"
+  expect fetch([(ask_run, 200, short_record)]) == "18.5 207 [(30, 0.5)]"
 }
 
 test "a run is unusable if its record is damaged twice, even if it's the only run" {
-  two_readings = good_run.replace("]", `,{"time_s":60,"volume_l":1}]`)
+  two_readings = short_record.replace("]", `,{"time_s":60,"volume_l":1}]`)
   (body, reason) = each(
     (no_pressure, "its record is malformed: pressure_kpa is needed"),
-    (good_run.replace("[", "[null,")[..], "its record is malformed: readings[0]"),
+    (short_record.replace("[", "[null,")[..], "its record is malformed: readings[0]"),
     (`{"readings":[{"time_s":30,"volume_l":0.5}]}`, "its record is malformed: temperature_c"),
     (two_readings.replace("0.5", "null")[..], "its record is malformed: readings[0].volume_l"),
     (two_readings.replace("0.5", "NaN")[..], "its record is malformed: "),
@@ -156,7 +153,7 @@ test "a run is unusable if its record is damaged twice, even if it's the only ru
 }
 
 // These are the ways in which a historian may say that it has nothing for a run.
-const no_readings: [(Int, Str)] = [
+const missing_replies: [(Int, Str)] = [
   (404, ""),
   (410, ""),
   (200, `{"readings":[]}`),
@@ -167,11 +164,11 @@ const no_readings: [(Int, Str)] = [
 ]
 
 test "a run is unusable if it's missing both before and after another run is served" {
-  (status, body) = each(no_readings)
+  (status, body) = each(missing_replies)
   expect fetch([
     (ask_run, status, body),
     (ask_newest, status, body),
-    (ask_older, 200, each(good_run, no_pressure)),
+    (ask_older, 200, each(short_record, no_pressure)),
     (ask_run, status, body),
   ]) == "the historian has no readings for it"
 }
@@ -179,7 +176,7 @@ test "a run is unusable if it's missing both before and after another run is ser
 test "a run whose two answers differ is checked on once more, and goes by its third" {
   notice = (ask_run, 200, `{"readings":["offline"]}`)
   missing = (ask_run, 404, "")
-  served = (ask_newest, 200, good_run)
+  served = (ask_newest, 200, short_record)
   (first, second) = each((missing, notice), (notice, missing))
   expect fetch([first, served, second, served, missing]) == "the historian has no readings for it"
   expect fetch([first, served, second, served, notice]).starts_with("its record is malformed")
@@ -188,7 +185,7 @@ test "a run whose two answers differ is checked on once more, and goes by its th
 }
 
 test "a missing run isn't blamed if no other run is served" {
-  (status, body) = each(no_readings)
+  (status, body) = each(missing_replies)
   expect fetch([
     (ask_run, status, body),
     (ask_newest, status, body),
@@ -209,31 +206,34 @@ test "a reply with no readings in it settles nothing, whatever else it has" {
 
 test "a run that's served at the second try is usable" {
   first = each("<html>", no_pressure)
-  expect fetch([(ask_run, 200, first), (ask_run, 200, good_run)]) == "18.5 207 [(30, 0.5)]"
-  expect fetch([(ask_run, 404, "<html>"), (ask_newest, 200, good_run), (ask_run, 200, good_run)])
-    == "18.5 207 [(30, 0.5)]"
+  expect fetch([(ask_run, 200, first), (ask_run, 200, short_record)]) == "18.5 207 [(30, 0.5)]"
+  expect fetch([
+    (ask_run, 404, "<html>"),
+    (ask_newest, 200, short_record),
+    (ask_run, 200, short_record),
+  ]) == "18.5 207 [(30, 0.5)]"
 }
 
 test "a reply that isn't a record never counts against the run, even while others are served" {
-  page = each("<html>down</html>", "", "null", "[]", `{}`, `{"error":"down"}`, good_run[..40])
+  page = each("<html>down</html>", "", "null", "[]", `{}`, `{"error":"down"}`, short_record[..40])
   expect fetch([(ask_run, 200, page), (ask_run, 200, page)])
     == "unavailable: its reply isn't a run's record"
-  expect fetch([(ask_run, 404, ""), (ask_newest, 200, good_run), (ask_run, 200, page)])
+  expect fetch([(ask_run, 404, ""), (ask_newest, 200, short_record), (ask_run, 200, page)])
     == "unavailable: its reply isn't a run's record"
 }
 
 test "a record is known for one even if it isn't strict JSON" {
   body = each(
-    concat([`{"temperature_c":"20`, [0xb0], `",`, good_run[22..]]),
-    concat([good_run.replace("]", ",]")]),
-    concat([`{"temperature_c":19,`, good_run[1..]]),
-    concat([good_run.replace("0.5", "-Infinity")]),
+    concat([`{"temperature_c":"20`, [0xb0], `",`, short_record[22..]]),
+    concat([short_record.replace("]", ",]")]),
+    concat([`{"temperature_c":19,`, short_record[1..]]),
+    concat([short_record.replace("0.5", "-Infinity")]),
   )
   expect read_answer(body) is :damaged(_, _)
 }
 
 test "a record with a NaN is refused, even if the reply doesn't give its length" {
-  reply = (ask_run, 200, long_run().replace(":400", ":NaN")[..])
+  reply = (ask_run, 200, good_record.replace(":400", ":NaN")[..])
   expect fetch([reply, reply], has_length: false).starts_with("its record is malformed")
 }
 
@@ -269,8 +269,8 @@ fn Blemish.content(self) -> List<u8> {
 }
 
 test "a whole reply has the same outcome whether or not it gives its length" (blemish: Blemish) {
-  at = Sim.below(good_run.size + 1)
-  body = concat([good_run[..at], blemish.content(), good_run[at..]])
+  at = Sim.below(short_record.size + 1)
+  body = concat([short_record[..at], blemish.content(), short_record[at..]])
   expect fetch_from(concat(["HTTP/1.1 200 OK\r\n\r\n", body]))
     == fetch_from(concat(["HTTP/1.1 200 OK\r\ncontent-length: {body.size}\r\n\r\n", body]))
 }
@@ -316,23 +316,17 @@ test "a record settles its own run, or vouches for another, just if a reading ha
   items: FewItems,
 ) {
   readings = "[{items.map(item => item.json()).join(",")}]"
-  record =
+  body =
     object([("temperature_c", temperature.json), ("pressure_kpa", "200"), ("readings", readings)])
   is_up = items.any(item => item is :reading(time, volume) and time.is_finite and volume.is_finite)
-  expect (fetch_from("HTTP/1.1 200 OK\r\n\r\n{record}") is not none) == is_up
+  expect (fetch_from("HTTP/1.1 200 OK\r\n\r\n{body}") is not none) == is_up
 
-  script = [(ask_run, 404, ""), (ask_newest, 200, record[..]), (ask_run, 404, "")]
+  script = [(ask_run, 404, ""), (ask_newest, 200, body[..]), (ask_run, 404, "")]
   expect fetch(script, others: ["newest"])
     == if is_up { "the historian has no readings for it" } else { may_be_down(1) }
 }
 
 // ## Fields that aren't used
-
-// This has a reading of V liters at V × (70 + 2V) seconds, for each V from 0 to 12.
-fn long_run() -> Text {
-  readings = List.filled_by(13, v => "\{\"time_s\":{v * (70 + 2 * v)},\"volume_l\":{v}\}")
-  "\{\"temperature_c\":20,\"pressure_kpa\":200,\"readings\":[{readings.join(",")}]\}"
-}
 
 // The reply may give its length or not.
 fn fetch_body(body: [u8]) -> Fetched? {
@@ -340,23 +334,23 @@ fn fetch_body(body: [u8]) -> Fetched? {
   fetch_from(concat(["HTTP/1.1 200 OK\r\n{length}\r\n", body]))
 }
 
-fn is_read_as_long_run(body: [u8]) -> Bool {
-  :whole(run) = read_answer(long_run()) else panic("that's a good record")
+fn is_read_as_good(body: [u8]) -> Bool {
+  :whole(run) = read_answer(good_record) else panic("that's a good record")
   fetch_body(body) == :usable(run)
 }
 
 test "a NaN or a stray byte in an unused field changes nothing" {
   body = each(
-    concat([`{"turbidity_ntu": NaN,`, long_run()[1..]]),
-    concat([long_run().replace(`"volume_l":5`, `"volume_l":5,"q": -Infinity`)]),
-    concat([`{"note":"20 `, [0xb0], `C",`, long_run()[1..]]),
+    concat([`{"turbidity_ntu": NaN,`, good_record[1..]]),
+    concat([good_record.replace(`"volume_l":5`, `"volume_l":5,"q": -Infinity`)]),
+    concat([`{"note":"20 `, [0xb0], `C",`, good_record[1..]]),
   )
-  expect is_read_as_long_run(body)
+  expect is_read_as_good(body)
 }
 
 test "an address without quotes in an unused field changes nothing" {
   before = each(`"temperature_c"`, `"time_s":312`)
-  expect is_read_as_long_run(long_run().replace(before, "\n\"source\": http://plc/1,\n{before}"))
+  expect is_read_as_good(good_record.replace(before, "\n\"source\": http://plc/1,\n{before}"))
 }
 
 // What a historian may put in a field of its own.
@@ -403,15 +397,14 @@ test "no unused field changes a run, whatever it holds and wherever it is" (
   extra: Extra,
 ) {
   field = concat([quoted(concat(["x", name])), " : ", extra.json()])
-  record = long_run()
-  at = sim.one_of(List.filled_by(record.size, i => i).filter(i => record[i] is '{' | '}'))
-  body = if record[at] == '{' {
-    concat([record[..=at], field, ",", record[at + 1..]])
+  at = sim.one_of(List.filled_by(good_record.size, i => i).filter(i => good_record[i] is '{' | '}'))
+  body = if good_record[at] == '{' {
+    concat([good_record[..=at], field, ",", good_record[at + 1..]])
   } else {
-    concat([record[..at], ",", field, record[at..]])
+    concat([good_record[..at], ",", field, good_record[at..]])
   }
 
-  expect is_read_as_long_run(body)
+  expect is_read_as_good(body)
 }
 
 // An unused field goes first in an object, between two of its fields, or last.
@@ -420,11 +413,10 @@ type PlaceNumber = Int where 0 <= it < 43
 
 // Adds an unused field for each of these texts, just as it's written.
 fn with_unquoted(fields: [(Place, Text)]) -> Text {
-  record = long_run()
   var body = "", number = 0
-  for i, byte in record.bytes {
+  for i, byte in good_record.bytes {
     if byte != '}' { body.push_char(Char(byte)) }
-    if byte is '{' | '}' or (byte == ',' and record[i + 1] == '"') {
+    if byte is '{' | '}' or (byte == ',' and good_record[i + 1] == '"') {
       for (place, text) in fields {
         if place.number != number { continue }
         before = if place.break_before { "\n" } else { "" }
@@ -459,7 +451,7 @@ test "no address in an unused field changes a run, however the lines are broken"
   places: [Place; 3],
 ) {
   body = with_unquoted(places.map(place => (place, drawn_text(schemes, address_parts))))
-  expect is_read_as_long_run(body)
+  expect is_read_as_good(body)
 }
 
 // None of these is the start of any JSON value, so nothing but the next field says where it ends.
@@ -484,7 +476,7 @@ const unquoted_parts: [Str] = [
 test "whatever is left unquoted in unused fields, a good run is read rightly or not at all" (
   place: Place,
 ) {
-  :whole(run) = read_answer(long_run()) else panic("that's a good record")
+  :whole(run) = read_answer(good_record) else panic("that's a good record")
   for _ in 0..50 {
     places = List.filled_by(1 + Sim.below(2), _ => Place {
       ..place,
@@ -503,7 +495,7 @@ test "a NaN or an infinity in a field that's used refuses the run, and the field
     (`"temperature_c":`, "20", "temperature_c"),
     (`"pressure_kpa":`, "200", "pressure_kpa"),
   )
-  body = long_run().replace(name + value, name + each("NaN", "Infinity", "-Infinity"))
+  body = good_record.replace(name + value, name + each("NaN", "Infinity", "-Infinity"))
   expect fetch_body(`{"turbidity_ntu":NaN,` + body[1..])
     == :unusable("its record is malformed: {path} must be a finite number")
 }

@@ -1,14 +1,14 @@
 import system { FakeDisk }
-import time
 import ./historian { RunId }
+import ./samples { kept_line, listed_run, refused_for }
 
 with Fs, Disk, FileInfo, FileControl = FakeDisk.new()
 
 // This has a wide character, escapes and every part of a number, to be cut in the middle of.
-const line_a = `{"id":"a°\"","started_at":"2024-03-01T08:00:00Z","temperature_c":-1.5e-7,"pressure_kpa":"NaN","readings":[{"time_s":72,"volume_l":1e+30}]}`
+const odd_line = `{"id":"a°\"","started_at":"2024-03-01T08:00:00Z","temperature_c":-1.5e-7,"pressure_kpa":"NaN","readings":[{"time_s":72,"volume_l":1e+30}]}`
 
 fn line_for(id: Str, reason: Str = "no good") -> Text {
-  "\{\"id\":\"{id}\",\"started_at\":\"2024-03-02T08:00:00Z\",\"refused\":\"{reason}\"\}\n"
+  kept_line(id, "2024-03-02T08:00:00Z", refused_for(reason))
 }
 
 fn ids_in(contents: [u8]) -> List<Text> {
@@ -17,7 +17,8 @@ fn ids_in(contents: [u8]) -> List<Text> {
 }
 
 test "every line is read, however an editor saved the file" {
-  contents = "{each("", "\u{feff}")}{line_for("b")}{each("", "\n")}{line_a}{each("", "\n", "\n\n")}"
+  contents =
+    "{each("", "\u{feff}")}{line_for("b")}{each("", "\n")}{odd_line}{each("", "\n", "\n\n")}"
   expect ids_in(contents.replace("\n", each("\n", "\r\n"))) == ["b", "a°\""]
   expect ids_in("").is_empty()
 }
@@ -30,10 +31,10 @@ test "lines are read whole, wherever a read ends" {
   expect ids_in(line_for("b") + long + line_for("c")) == ["b", "a", "c"]
 }
 
-// What a crash may leave of `line_a`.
+// What a crash may leave of `odd_line`.
 fn torn_line() -> List<u8> {
-  whole = concat([line_a, "\n"])
-  at = each(1..line_a.size)
+  whole = concat([odd_line, "\n"])
+  at = each(1..odd_line.size)
   match each("cut", "zeros at the end", "zeros at the start", "a zero") {
     "cut" => whole[..at]
     "zeros at the end" => whole[..=at] + List.filled(whole.size - at - 1, u8(0))
@@ -54,13 +55,13 @@ fn damaged_file() -> (Text, Text) {
     ("my\0notes"[..], 1),
     (`{"theme":"dark"}`[..], 1),
     ("[1, 2"[..], 1),
-    ("{b}notes\n{line_a}\n"[..], 2),
-    ("{b}\n{line_a[..40]}\n"[..], 3),
-    ("{line_a[..40]}\0\n{b}"[..], 1),
-    ("{line_a}{b.trim_end()}"[..], 1),
-    ("{b}{line_a.replace("72", "7x")}"[..], 2),
-    ("{b}{line_a}\n{b}"[..], 0),
-    ("{b}{line_a}\n{b.trim_end()}"[..], 0),
+    ("{b}notes\n{odd_line}\n"[..], 2),
+    ("{b}\n{odd_line[..40]}\n"[..], 3),
+    ("{odd_line[..40]}\0\n{b}"[..], 1),
+    ("{odd_line}{b.trim_end()}"[..], 1),
+    ("{b}{odd_line.replace("72", "7x")}"[..], 2),
+    ("{b}{odd_line}\n{b}"[..], 0),
+    ("{b}{odd_line}\n{b.trim_end()}"[..], 0),
   )
   (contents, if number == 0 { "line 3 repeats run b" } else { "it's damaged at line {number}" })
 }
@@ -77,14 +78,12 @@ test "a file that's missing, or is a folder, can't be read" {
 
 // ## Adding to the file
 
-fn listed(id: RunId, day: Int = 2) -> ListedRun {
-  ListedRun { id, started_at: time.parse("2024-03-0{day}T08:00:00Z") else panic("that's a time") }
-}
+fn listed_on(day: Int, id: Text) -> ListedRun { listed_run(id, "2024-03-0{day}T08:00:00Z") }
 
 fn keep(id: RunId) {
   var file = KeptFile.open("kept", "out.csv")
   if not file.runs.has(id) {
-    file.add(KeptRun { run: listed(id), fetched: :unusable("no good") })
+    file.add(KeptRun { run: listed_on(2, id), fetched: :unusable("no good") })
   }
 }
 
@@ -102,9 +101,9 @@ test "a last line that's torn anywhere is dropped before the next is added" {
 }
 
 test "a last line that lacks only its ending is kept" {
-  io.save("kept", line_a)
+  io.save("kept", odd_line)
   keep("c")
-  expect io.read_text("kept") == "{line_a}\n{line_for("c")}"
+  expect io.read_text("kept") == "{odd_line}\n{line_for("c")}"
 }
 
 test "a damaged file is left as it is" {
@@ -119,12 +118,12 @@ type Pieces = List<Piece> where it.size <= 5
 
 fn Piece.text(self) -> Text {
   match self {
-    :run_a => line_a
+    :run_a => odd_line
     :run_b => line_for("b")
     :line_ending => "\n"
     :windows_ending => "\r\n"
     :spaces => " \t"
-    :torn => line_a[..40]
+    :torn => odd_line[..40]
     :zeros => "\0\0"
     :notes => "notes"
   }
@@ -168,6 +167,6 @@ test "a second backfill is kept out, and a reader isn't" {
 test "a kept run has to be listed first with the start that it was kept with" {
   keep("a")
   file = KeptFile.open("kept", "out.csv")
-  file.check_starts([listed("b", 1), listed("a"), listed("a", 3)])
-  expect file.check_starts([listed("b", 1), listed("a", each(1, 3))]) fails Unusable { .. }
+  file.check_starts([listed_on(1, "b"), listed_on(2, "a"), listed_on(3, "a")])
+  expect file.check_starts([listed_on(1, "b"), listed_on(each(1, 3), "a")]) fails Unusable { .. }
 }

@@ -1,15 +1,12 @@
+import ./samples { listed_run, reading, run_of }
+
 const good = `{"id":"z","started_at":"2024-03-01T08:00:00Z","temperature_c":20,"pressure_kpa":200,"readings":[{"time_s":72,"volume_l":1}]}`
 
 const missing =
   `{"id":"m","started_at":"2024-03-02T08:00:00Z","refused":"the historian has no readings for it"}`
 
-fn listed(id: RunId, start: Str) -> ListedRun {
-  ListedRun { id, started_at: time.parse(start) else panic("that's a time") }
-}
-
 fn one_reading(seconds: F64, liters: F64) -> KeptRun {
-  found = Run { celsius: 20.0, kilopascals: 200.0, readings: [Reading { seconds, liters }] }
-  KeptRun { run: listed("z", "2024-03-01T08:00:00Z"), fetched: :usable(found) }
+  KeptRun { run: listed_run("z"), fetched: :usable(run_of([reading(seconds, liters)])) }
 }
 
 test "a run is kept in one of two forms" {
@@ -17,7 +14,7 @@ test "a run is kept in one of two forms" {
     (one_reading(72.0, 1.0), good),
     (
       KeptRun {
-        run: listed("m", "2024-03-02T08:00:00Z"),
+        run: listed_run("m", "2024-03-02T08:00:00Z"),
         fetched: :unusable("the historian has no readings for it"),
       },
       missing,
@@ -36,7 +33,7 @@ test "every number is kept exactly" (bits: u64) {
 
 test "any id, start and reason read back from one line" (id: RunId, reason: Text) {
   start = each("0000-01-01T00:00:00Z", "1969-12-31T23:59:59.000001Z", "9999-12-31T23:59:59.999999Z")
-  kept = KeptRun { run: listed(id, start), fetched: :unusable(reason) }
+  kept = KeptRun { run: listed_run(id, start), fetched: :unusable(reason) }
   line = kept.encode()
   expect decode(line) == kept and not line.has('\n') and not line.has(0)
 }

@@ -1,19 +1,18 @@
 import system { FakeDisk }
-import ./fouling { Criteria, Run }
+import ./fouling { Criteria }
 import ./historian { RunId }
 import ./readings { Reading }
 import ./region { Quality }
+import ./samples { listed_run, run_of }
 
 with Fs, Disk, FileInfo, FileControl = FakeDisk.new()
 
-const row_a = "a,1970-01-01T00:00:00.000Z,refused,,,,,,no good\n"
-const row_b = "b,1970-01-01T00:00:00.000Z,refused,,,,,,no good\n"
-
-fn listed(id: RunId) -> ListedRun { ListedRun { id, started_at: Moment.epoch() } }
+const refused_a = "a,2024-03-01T08:00:00.000Z,refused,,,,,,no good\n"
+const refused_b = "b,2024-03-01T08:00:00.000Z,refused,,,,,,no good\n"
 
 fn refuse(id: RunId, reason: Str = "no good") {
   var results = Results.open("out.csv")
-  results.record(listed(id), :refused(reason))
+  results.record(listed_run(id), :refused(reason))
 }
 
 fn finished_ids() -> List<Text> { Results.open("out.csv").finished.keys() }
@@ -21,15 +20,15 @@ fn finished_ids() -> List<Text> { Results.open("out.csv").finished.keys() }
 test "an index is written with the region that it came from" {
   items = [1.0, 2.0, 3.0].map(v => Reading { seconds: v * (40.0 + 2.5 * v), liters: v })
   criteria = Criteria { transient: 0s, quality: Quality { min_points: 3, min_r_squared: 0.99 } }
-  index = fouling.assess(Run { celsius: 20.0, kilopascals: 100.0, readings: items }, criteria)
-  expect row(listed("a"), :indexed(index))
-    == "a,1970-01-01T00:00:00.000Z,ok,1.250000,1.000000,3,42.5,142.5,\n"
+  index = fouling.assess(run_of(items, kilopascals: 100.0), criteria)
+  expect row(listed_run("a"), :indexed(index))
+    == "a,2024-03-01T08:00:00.000Z,ok,1.250000,1.000000,3,42.5,142.5,\n"
 }
 
 test "rows are added below one header, and are known when the file is opened again" {
   refuse("a")
   refuse("b")
-  expect io.read_text("out.csv") == "{header}\n{row_a}{row_b}"
+  expect io.read_text("out.csv") == "{header}\n{refused_a}{refused_b}"
   expect finished_ids() == ["a", "b"]
 }
 
@@ -46,15 +45,15 @@ test "an id that a spreadsheet would misread reads back" {
 }
 
 test "a last row that's cut off anywhere is dropped" {
-  io.save("out.csv", "{header}\n{row_a[..each(0..row_a.size)]}")
+  io.save("out.csv", "{header}\n{refused_a[..each(0..refused_a.size)]}")
   refuse("b")
-  expect io.read_text("out.csv") == "{header}\n{row_b}"
+  expect io.read_text("out.csv") == "{header}\n{refused_b}"
 }
 
 test "a last row with zeros in it is dropped" {
-  io.save("out.csv", "{header}\n{row_a}\0\0\0{row_b[3..]}")
+  io.save("out.csv", "{header}\n{refused_a}\0\0\0{refused_b[3..]}")
   expect finished_ids() == ["a"]
-  expect io.read_text("out.csv") == "{header}\n{row_a}"
+  expect io.read_text("out.csv") == "{header}\n{refused_a}"
 }
 
 test "a row that was left after a failed sync doesn't take later rows with it" {
@@ -62,7 +61,7 @@ test "a row that was left after a failed sync doesn't take later rows with it" {
 
   // A failed sync loses whole blocks, so this row is long enough to start a new one.
   file = io.open_to_write("out.csv")
-  file.add(row(listed("b"), :refused("x".repeat(5000))))
+  file.add(row(listed_run("b"), :refused("x".repeat(5000))))
   Disk.failing_syncs = 1
   expect file.sync() fails io.Error { .. }
   _ = take file
@@ -73,15 +72,15 @@ test "a row that was left after a failed sync doesn't take later rows with it" {
 }
 
 test "a file that an editor has saved is still read" {
-  io.save("out.csv", "\u{feff}{header}\n{row_a}\n".replace("\n", "\r\n"))
+  io.save("out.csv", "\u{feff}{header}\n{refused_a}\n".replace("\n", "\r\n"))
   expect finished_ids() == ["a"]
 }
 
 // The kinds of row that a file may have, after the run's id.
 table Row   | cells: Str {
-  indexed   | "1970-01-01T00:00:00.000Z,ok,1.250000,1.000000,3,42.5,142.5,"
-  quoted    | `"1970-01-01T00:00:00.000Z","ok","1.250000","1.000000","3","42.5","142.5",""`
-  refused   | "1970-01-01T00:00:00.000Z,refused,,,,,,no good"
+  indexed   | "2024-03-01T08:00:00.000Z,ok,1.250000,1.000000,3,42.5,142.5,"
+  quoted    | `"2024-03-01T08:00:00.000Z","ok","1.250000","1.000000","3","42.5","142.5",""`
+  refused   | "2024-03-01T08:00:00.000Z,refused,,,,,,no good"
   skipped   | ",skipped,,,,,,"
   with_note | `,skipped,,,,,,"bad meter, see the log"`
 }
@@ -95,7 +94,7 @@ test "no row is lost, however an editor ends the lines" (rows: List<Row>, is_end
   // Nothing but its line ending shows that a refusal has all of its reason.
   may_be_torn = not is_ended and rows.last() is some(:refused)
   kept = if may_be_torn { lines[..lines.size - 1] } else { lines[..] }
-  expect io.read_text("out.csv").replace("\r\n", "\n") == "{kept.join("\n")}\n{row_b}"
+  expect io.read_text("out.csv").replace("\r\n", "\n") == "{kept.join("\n")}\n{refused_b}"
 }
 
 test "no row that the tool writes is kept with a part cut off" {
@@ -111,11 +110,11 @@ test "any other file is left as it is" {
     ("my notes", 1),
     ("run,started_at", 1),
     ("name,phone\nann,5", 1),
-    ("{header}\n{row_a}b,ok\n"[..], 3),
-    ("{header}\n\"{row_a}"[..], 2),
+    ("{header}\n{refused_a}b,ok\n"[..], 3),
+    ("{header}\n\"{refused_a}"[..], 2),
     ("{header}\na,,skipped,,,,,,bad meter, see the log"[..], 2),
     ("{header}\na,,skipped,,,,,,\rb,,skipped,,,,,,\r"[..], 2),
-    ("{header}\n\0{row_a}{row_b}"[..], 2),
+    ("{header}\n\0{refused_a}{refused_b}"[..], 2),
   )
   io.save("out.csv", contents)
   expect finished_ids() fails NotResults { line: expected_line }
@@ -136,8 +135,8 @@ test "only a run with an ok or a refused row counts as judged" {
 test "a run that's below the blank counts as indexed, at once and in a rerun" {
   reason = "the blank of 3 s/L2 is more than the measured index of 2.000000"
   var results = Results.open("out.csv")
-  results.record(listed("a"), :refused(reason))
-  results.record(listed("b"), :refused("no good"))
+  results.record(listed_run("a"), :refused(reason))
+  results.record(listed_run("b"), :refused("no good"))
   expect results.indexed.keys() == ["a"]
   _ = take results
   expect Results.open("out.csv").indexed.keys() == ["a"]

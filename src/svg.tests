@@ -1,5 +1,6 @@
+import ./figure { figure_of, served }
 import ./historian { RunId }
-import ./samples { bend, figure_of, good, reading, repeated, served }
+import ./samples { bend, good, reading, repeated }
 
 fn between(text: Str, before: Str, after: Str) -> Str {
   (_, some(rest)) = text.cut_text(before) else panic("it isn't there")
