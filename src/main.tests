@@ -9,35 +9,15 @@ import server/scenarios {
   read_file, read_file_bytes, run_command, set_peer, set_peer_behavior, start_command, wait,
   write_file,
 }
+import ./samples { bend, good, good_record, kept_line, reading, record, record_with, with_heights }
+import ./scenes/four_runs {
+  all_lines, all_rows, first_page, header, line_a, line_c, line_z, no_readings, record_b, record_c,
+  record_for, row_a, row_b, row_c, row_z, second_page, skipped,
+}
 
 with scenarios
 
 // ## The fake historian
-
-// It lists its runs out of order, over two pages, and one of them twice.
-const first_page = `
-  {"next": "2", "runs": [
-    {"id": "c", "started_at": "2024-03-20T08:00:00Z"},
-    {"id": "b", "started_at": "2024-03-10T08:00:00Z"}]}
-  `
-const second_page = `
-  {"runs": [
-    {"id": "b", "started_at": "2024-03-10T08:00:00Z"},
-    {"id": "z", "started_at": "2024-03-01T08:00:00Z"},
-    {"id": "a", "started_at": "2024-03-10T08:00:00Z"}]}
-  `
-
-// A run that follows the law of cake filtration, with a reading at each of these volumes.
-fn record(slope: Int, kilopascals: Int, liters: [Int]) -> FakeResponse {
-  curve(liters.map(v => (v, 40 + slope * v)), kilopascals: kilopascals)
-}
-
-// A run that has these points, each of which is V and t/V.
-fn curve(points: [(Int, Int)], celsius: Int = 20, kilopascals: Int = 200) -> FakeResponse {
-  readings = points.map(((v, height)) => "\{\"time_s\":{v * height},\"volume_l\":{v}\}").join(",")
-  body = "\{\"temperature_c\":{celsius},\"pressure_kpa\":{kilopascals},\"readings\":[{readings}]\}"
-  FakeResponse { body }
-}
 
 shared type FakeHistorian {
   arrivals: List<MonotonicTime> = [],
@@ -80,30 +60,16 @@ FakeHistorian is Peers {
     }
 
     if @replies.get(id) is some(reply) { return reply }
-
-    twelve = List.filled_by(12, i => i)
-    match id {
-      "z" => record(2, 200, twelve)
-      "b" => record(2, 200, [1, 2, 2])
-      "c" => record(3, 100, twelve)
-      else => FakeResponse { status: 404 }
-    }
+    body = record_for(id) else return FakeResponse { status: 404 }
+    FakeResponse { body }
   }
 }
 
 with Peers = FakeHistorian {}
 
+fn serve(id: Str, body: Str) { Peers.replies[id] = FakeResponse { body } }
+
 // ## Running the tool
-
-const header =
-  "run,started_at,status,mfi_s_per_l2,r_squared,points,first_time_s,last_time_s,reason\n"
-
-const row_z = "z,2024-03-01T08:00:00.000Z,ok,2.000000,1.000000,10,88,682,\n"
-const row_a = "a,2024-03-10T08:00:00.000Z,refused,,,,,,the historian has no readings for it\n"
-const row_b = "b,2024-03-10T08:00:00.000Z,refused,,,,,,reading 3 has a time that doesn't increase\n"
-const row_c = "c,2024-03-20T08:00:00.000Z,ok,1.500000,1.000000,10,92,803,\n"
-const skipped_z = "z,,skipped,,,,,,\n"  // With this, z isn't the first to be tried for a.
-const all_rows = "{header}{row_z}{row_a}{row_b}{row_c}"
 
 const march = "--from 2024-03-01 --to 2024-03-31 --limit 3 --window 10s"
 const usual_gap = 10s / 3
@@ -133,7 +99,7 @@ test "each run gets one result, oldest first, within the request limit" {
         z: 2.000000 s/L2
         a: refused: the historian has no readings for it
         b: refused: reading 3 has a time that doesn't increase
-        c: 1.500000 s/L2
+        c: 1.154809 s/L2
         done: 2 indexed, 2 refused
 
         """,
@@ -154,7 +120,7 @@ test "a rerun fetches only the runs that have no result" {
 
 test "a run that the engineer has marked as skipped isn't asked for" {
   with_tool(() => {
-    kept = "{header}z,,skipped,,,,,,\n"
+    kept = header + skipped("z")
     write_file("out.csv", kept)
     expect run_command(command()).exit_code == 0 and not Peers.fetched.has("z")
     expect read_file("out.csv") == "{kept}{row_a}{row_b}{row_c}"
@@ -162,7 +128,7 @@ test "a run that the engineer has marked as skipped isn't asked for" {
 }
 
 test "a last row that an editor saved with no line ending is kept" {
-  last = each("z,,skipped,,,,,,", row_z.trim_suffix("\n"))
+  last = each(skipped("z"), row_z).trim_suffix("\n")
   with_tool(() => {
     write_file("out.csv", "{header}{last}")
     expect run_command(command(march.replace("03-01", "03-20"))).exit_code == 0
@@ -191,7 +157,7 @@ test "a finished run can show that a new one is missing" {
 test "a skipped run that can't be served doesn't hold up a missing one" {
   with_tool(() => {
     Peers.replies["c"] = FakeResponse { status: each(403, 500) }
-    kept = "{header}c,,skipped,,,,,,\n{each(row_z, skipped_z)}"
+    kept = header + skipped("c") + each(row_z, skipped("z"))
     write_file("out.csv", kept)
     expect run_command(command()).exit_code == 0
     expect read_file("out.csv") == "{kept}{row_a}{row_b}" and is_within_limit()
@@ -265,15 +231,13 @@ test "the engineer chooses what counts as a linear region" {
       "refused,,,,,,\"11 readings are needed after the first 60s, and it has 10\"",
     ),
   )
-  with_tool(() => {
-    expect run_command(command("{march} {options}")).exit_code == 0
-    expect read_file("out.csv")?.lines().get(1) == "z,2024-03-01T08:00:00.000Z,{result}"
-  })
+  early = record([reading(0.0, 0.0)] + with_heights(List.filled_by(11, i => 42 + 2 * i)))
+  with_tool(() => { expect result_for(early, options) == result })
 }
 
 // Returns what the tool writes for this record, from the status on.
-fn result_for(reply: FakeResponse, options: Str = "") -> Text {
-  Peers.replies["z"] = reply
+fn result_for(body: Str, options: Str = "") -> Text {
+  serve("z", body)
   write_file("out.csv", header)
   expect run_command(command("{march.replace("03-31", "03-01")} {options}")).exit_code == 0
   rows = read_file("out.csv") else panic("there are no results")
@@ -282,8 +246,7 @@ fn result_for(reply: FakeResponse, options: Str = "") -> Text {
 
 // The slopes and the values of R² are from Python's statistics module.
 test "--min-r2 decides the region, and the row has that region's own R²" {
-  heights = [100, 111, 119, 131, 140, 149, 161, 170, 179, 191, 215, 260]
-  bent = curve(List.filled_by(heights.size, i => (i + 1, heights[i])))
+  bent = record(with_heights([100, 111, 119, 131, 140, 149, 161, 170, 179, 191, 215, 260]))
   (options, result) = each(
     ("--min-r2 0.9", "ok,12.384615,0.933763,12,100,3120,"),
     ("--min-r2 0.98", "ok,10.672727,0.987473,11,100,2365,"),
@@ -297,18 +260,23 @@ test "--min-r2 decides the region, and the row has that region's own R²" {
 }
 
 test "a refusal's row says what's wrong with the run" {
-  line = List.filled_by(12, i => (i + 1, 100 + i))
-  (reply, reason) = each(
-    (curve([(-1, 100)]), "reading 1 has a time or a volume that is negative or out of range"),
-    (curve([(1, 100), (1, 101)]), "reading 2 has a volume that doesn't increase"),
-    (curve(line, celsius: 101), "the temperature isn't from 0 to 100 C"),
-    (curve(line, kilopascals: 0), `"the pressure is zero, negative or out of range"`),
+  (body, reason) = each(
     (
-      curve(line.map(((v, height)) => (v, 300 - height))),
+      record([reading(-100.0, -1.0)]),
+      "reading 1 has a time or a volume that is negative or out of range",
+    ),
+    (
+      record([reading(100.0, 1.0), reading(101.0, 1.0)]),
+      "reading 2 has a volume that doesn't increase",
+    ),
+    (record(good(), celsius: 101.0), "the temperature isn't from 0 to 100 C"),
+    (record(good(), kilopascals: 0.0), `"the pressure is zero, negative or out of range"`),
+    (
+      record(with_heights(List.filled_by(12, i => 200 - i))),
       `"t/V falls across the longest linear region, so the index would be negative"`,
     ),
   )
-  with_tool(() => { expect result_for(reply) == "refused,,,,,,{reason}" })
+  with_tool(() => { expect result_for(body) == "refused,,,,,,{reason}" })
 }
 
 test "the window is a minute unless the engineer gives one" {
@@ -384,8 +352,8 @@ test "no outage of the readings changes a result, wherever it starts and ends" {
     FakeResponse { status: 404 },
     FakeResponse { body: "<html>down</html>" },
     FakeResponse { body: `{"readings":null}` },
-    curve([]),
-    with_readings(null_volumes.replace("null", each("null", `"NaN"`))),
+    FakeResponse { body: record([]) },
+    FakeResponse { body: record_with_volumes(each("null", `"NaN"`)) },
   )
   with_tool(() => {
     Peers.outage = Outage { first: each(0..6), count: each(1, 2, 3, 4, 5, 100), reply }
@@ -404,7 +372,7 @@ test "whatever a later run is answered with, the runs before it get their result
   set_time_limit(120s)
   with_tool(() => {
     Peers.replies["c"] = FakeResponse { status: each(status, 0) }  // With 0, there's no reply.
-    kept = header + each(row_z, skipped_z)
+    kept = header + each(row_z, skipped("z"))
     write_file("out.csv", kept)
     _ = run_command(command())
     rows = read_file("out.csv") else panic("there are no results")
@@ -454,14 +422,13 @@ test "a row that another backfill adds while the file is being opened isn't repe
 
 // ## Many missing runs
 
-// Lists runs r0, r1 and so on, a minute apart. Those that aren't good get a 404.
-fn list_runs(count: Size, good: [Int]) {
+// Lists runs r0, r1 and so on, a minute apart. Those that are served are good, and the rest get
+// a 404.
+fn list_runs(count: Size, served: [Int]) {
   start = Date { year: 2024, month: 3, day: 1 }.start_of_day()
   runs = List.filled_by(count, i => "\{\"id\":\"r{i}\",\"started_at\":\"{start + i * 1m}\"\}")
   Peers.list = "\{\"runs\":[{runs.reversed().join(",")}]\}"
-  for i in good {
-    Peers.replies["r{i}"] = record(2, 200, List.filled_by(13, v => v))
-  }
+  for i in served { serve("r{i}", good_record) }
 }
 
 fn statuses() -> List<Text> {
@@ -506,34 +473,33 @@ test "once a run has an index, a working historian is never called down" (
 ) {
   set_time_limit(120s)
   with_tool(() => {
-    good = [Int(indexed)] + others.map(number => Int(number))
-    list_runs(30, good)
+    served = [Int(indexed)] + others.map(number => Int(number))
+    list_runs(30, served)
     write_file("out.csv", header + row_z.replace("z,", "r{indexed},"))
     expect run_command(command()).exit_code == 0
 
     rest = List.filled_by(30, i => i).filter(i => i != indexed)
-    expected: List<Text> = rest.map(i => if good.has(i) { "ok" } else { "refused" })
+    expected: List<Text> = rest.map(i => if served.has(i) { "ok" } else { "refused" })
     expect statuses()[1..] == expected
   })
 }
 
 // ## Records with no usable reading
 
-fn with_readings(readings: Str) -> FakeResponse {
-  FakeResponse { body: "\{\"temperature_c\":20,\"pressure_kpa\":200,\"readings\":{readings}\}" }
+// A record whose two readings both have this for their volume.
+fn record_with_volumes(volume: Str) -> Text {
+  record_with(`[{"time_s":10,"volume_l":?},{"time_s":20,"volume_l":?}]`.replace("?", volume))
 }
 
-const null_volumes = `[{"time_s":10,"volume_l":null},{"time_s":20,"volume_l":null}]`
-
 test "an outage that's reported inside the readings leaves no row and no kept line" {
-  reply = each(
-    FakeResponse { body: `{"readings":[{"error":"archive offline"}]}` },
-    with_readings(each(`[{"error":"archive offline"}]`, `["unavailable"]`, `[{}]`)),
-    with_readings(null_volumes.replace("null", each("null", "NaN", `"NaN"`, `"I/O Timeout"`))),
+  body: Text = each(
+    `{"readings":[{"error":"archive offline"}]}`,
+    record_with(each(`[{"error":"archive offline"}]`, `["unavailable"]`, `[{}]`)),
+    record_with_volumes(each("null", "NaN", `"NaN"`, `"I/O Timeout"`)),
   )
   with_tool(() => {
     list_runs(3, [0, 1, 2])
-    Peers.outage = Outage { first: 0, count: 100, reply }
+    Peers.outage = Outage { first: 0, count: 100, reply: FakeResponse { body } }
     expect run_command(keeping()).exit_code == 3
     expect read_file("out.csv") == header and read_file("kept.jsonl") == ""
 
@@ -550,7 +516,7 @@ test "a run with no usable reading is refused for its own fault while others are
   )
   with_tool(() => {
     list_runs(3, [0, 2])
-    Peers.replies["r1"] = with_readings(null_volumes.replace("null", volume))
+    serve("r1", record_with_volumes(volume))
     result = run_command(command())
     expect result.exit_code == 0 and result.stdout.contains("r1: refused: {reason}\n")
     expect statuses() == ["ok", "refused", "ok"]
@@ -558,9 +524,9 @@ test "a run with no usable reading is refused for its own fault while others are
 }
 
 test "one usable reading is enough to refuse the only run" {
-  reply = with_readings(`[{"time_s":72,"volume_l":1},{"time_s":148,"volume_l":null}]`)
+  body = record_with(`[{"time_s":72,"volume_l":1},{"time_s":148,"volume_l":null}]`)
   with_tool(() => {
-    expect result_for(reply) == "refused,,,,,,its record is malformed: readings[1].volume_l is null"
+    expect result_for(body) == "refused,,,,,,its record is malformed: readings[1].volume_l is null"
   })
 }
 
@@ -569,9 +535,8 @@ test "one usable reading is enough to refuse the only run" {
 test "an address without quotes is skipped, and a field whose end is unclear stops the backfill" {
   (source, exit_code, rows) =
     each(("http://plc/1", 0, row_z), ("plc/1", 0, row_z), ("//plc/1", 3, ""))
-  good = record(2, 200, List.filled_by(12, i => i)).body
   with_tool(() => {
-    Peers.replies["z"] = FakeResponse { body: "\{\n\"source\": {source},\n{good[1..]}" }
+    serve("z", "\{\n\"source\": {source},\n{good_record[1..]}")
     expect run_command(command(march.replace("03-31", "03-01"))).exit_code == exit_code
     expect read_file("out.csv") == header + rows
   })
@@ -955,7 +920,7 @@ test "a later backfill announces what it's waiting for" {
 test "the wait after giving up on another run is announced too" {
   with_tool(() => {
     Peers.replies["c"] = FakeResponse { status: 429, headers: [("retry-after", "90")] }
-    write_file("out.csv", "{header}{skipped_z}c,,skipped,,,,,,\n")
+    write_file("out.csv", header + skipped("z") + skipped("c"))
     result = run_command(command())
     expect result.exit_code == 0 and result.stderr.count("waiting 90s") == 8
   })
@@ -970,42 +935,15 @@ test "a long usual gap isn't announced" {
 
 // ## Judging kept runs again
 
-// A run with a reading at each of these times and volumes.
-fn conditions_and_readings(pairs: [(Int, Int)], celsius: Int = 20, kilopascals: Int = 200) -> Text {
-  readings = pairs.map(((t, v)) => "\{\"time_s\":{t},\"volume_l\":{v}\}").join(",")
-  "\"temperature_c\":{celsius},\"pressure_kpa\":{kilopascals},\"readings\":[{readings}]"
-}
-
-// Its index is 2, from 12 points.
-fn good_pairs() -> List<(Int, Int)> { List.filled_by(13, v => (v * (70 + 2 * v), v)) }
-
-fn kept_line(id: Str, start: Str, fields: Str = conditions_and_readings(good_pairs())) -> Text {
-  "\{\"id\":\"{id}\",\"started_at\":\"{start}\",{fields}\}\n"
-}
-
-const no_readings = `"refused":"the historian has no readings for it"`
-
-fn line_z() -> Text { kept_line("z", "2024-03-01T08:00:00Z") }
-fn line_m() -> Text { kept_line("m", "2024-03-06T00:00:00Z", no_readings) }
-
-// These are out of order.
-fn six_lines() -> Text {
-  bend = List.filled_by(12, i => (i + 1) * (53 + 3 * i)) + [1261, 1736, 2505, 3616]
-  var repeated = good_pairs()
-  repeated[2].0 = 72
-  [
-    kept_line("w", "2024-03-05T23:59:59Z", conditions_and_readings(good_pairs(), 10, 150)),
-    line_z(),
-    line_m(),
-    kept_line(
-      "bend",
-      "2024-03-02T08:00:00Z",
-      conditions_and_readings(List.filled_by(16, i => (bend[i], i + 1))),
-    ),
-    kept_line("b", "2024-03-02T08:00:00Z", conditions_and_readings(repeated)),
-    kept_line("=1,2", "2024-02-29T12:00:00Z", conditions_and_readings(good_pairs()[..6])),
-  ].join("")
-}
+// These are out of order. Two started together, and two on either side of a midnight.
+const six_lines = [
+  kept_line("w", "2024-03-05T23:59:59Z", record_c),
+  line_z,
+  kept_line("m", "2024-03-06T00:00:00Z", no_readings),
+  kept_line("bend", "2024-03-02T08:00:00Z", record(bend())),
+  kept_line("bad", "2024-03-02T08:00:00Z", record_b),
+  kept_line("=1,2", "2024-02-29T12:00:00Z", record(good()[..6])),
+].join("")
 
 // There's no historian and no state folder.
 fn with_kept_file(contents: Str, scene: fn()) {
@@ -1017,12 +955,12 @@ fn with_kept_file(contents: Str, scene: fn()) {
 }
 
 test "reassess prints a row for each kept run, oldest first" {
-  with_kept_file(six_lines(), () => {
+  with_kept_file(six_lines, () => {
     expect run_command("reassess --keep kept.jsonl") == CommandResult {
       stdout: header + """
         "'=1,2","2024-02-29T12:00:00.000Z","refused","","","","","","10 readings are needed after the first 60s, and it has 5"
         z,2024-03-01T08:00:00.000Z,ok,2.000000,1.000000,12,72,1128,
-        b,2024-03-02T08:00:00.000Z,refused,,,,,,reading 3 has a time that doesn't increase
+        bad,2024-03-02T08:00:00.000Z,refused,,,,,,reading 3 has a time that doesn't increase
         bend,2024-03-02T08:00:00.000Z,ok,3.000000,1.000000,11,112,1032,
         w,2024-03-05T23:59:59.000Z,ok,1.154809,1.000000,12,72,1128,
         m,2024-03-06T00:00:00.000Z,refused,,,,,,the historian has no readings for it
@@ -1034,10 +972,10 @@ test "reassess prints a row for each kept run, oldest first" {
 
 test "reassess goes by the engineer's days and criteria" {
   options = "--from 2024-03-02 --to 2024-03-05 --transient 200s --min-points 9 --min-r2 0.7"
-  with_kept_file(six_lines(), () => {
+  with_kept_file(six_lines, () => {
     expect run_command("reassess --keep kept.jsonl {options}") == CommandResult {
       stdout: header + """
-        b,2024-03-02T08:00:00.000Z,refused,,,,,,reading 3 has a time that doesn't increase
+        bad,2024-03-02T08:00:00.000Z,refused,,,,,,reading 3 has a time that doesn't increase
         bend,2024-03-02T08:00:00.000Z,ok,6.972028,0.700599,12,248,2505,
         w,2024-03-05T23:59:59.000Z,ok,1.154809,1.000000,10,228,1128,
 
@@ -1052,17 +990,15 @@ test "reassess takes either day without the other" {
     ("--to 2024-03-01", `run "'=1 z`),
     ("--to 2020-01-01", "run"),
   )
-  with_kept_file(six_lines(), () => {
+  with_kept_file(six_lines, () => {
     rows = run_command("reassess --keep kept.jsonl {option}").stdout
     expect rows.lines().map(row => row.cut(',').0).join(" ") == ids
   })
 }
 
 test "reassess passes over a torn last line" {
-  with_kept_file(line_z() + six_lines()[..150], () => {
-    expect run_command("reassess --keep kept.jsonl") == CommandResult {
-      stdout: "{header}z,2024-03-01T08:00:00.000Z,ok,2.000000,1.000000,12,72,1128,\n",
-    }
+  with_kept_file(line_z + line_c[..150], () => {
+    expect run_command("reassess --keep kept.jsonl") == CommandResult { stdout: header + row_z }
   })
 }
 
@@ -1071,10 +1007,10 @@ test "a kept file that's missing or damaged gives no output" {
     ("kept.jsonl", "line 3 repeats run z"),
     ("absent.jsonl", `"absent.jsonl": no such file or folder`),
   )
-  with_kept_file(line_z() + line_m() + line_z(), () => {
-    expect run_command("{each("reassess", "plot --run m --out m.svg")} --keep {file}")
+  with_kept_file(line_z + line_a + line_z, () => {
+    expect run_command("{each("reassess", "plot --run a --out a.svg")} --keep {file}")
       == CommandResult { exit_code: 4, stderr: "fouling: can't use the kept file: {reason}\n" }
-    expect read_file("absent.jsonl") is none and read_file("m.svg") is none
+    expect read_file("absent.jsonl") is none and read_file("a.svg") is none
   })
 }
 
@@ -1095,7 +1031,7 @@ test "each command asks for the options that it needs, and refuses the others'" 
     ("reassess --keep kept.jsonl --limit 3", "reassess doesn't take --limit"),
     ("reassess --keep kept.jsonl --from 2024-03-02 --to 2024-03-01", "--from is after --to"),
   )
-  with_kept_file(line_z(), () => {
+  with_kept_file(line_z, () => {
     expect run_command(arguments)
       == CommandResult { exit_code: 2, stderr: "fouling: {message} (see --help)\n" }
   })
@@ -1112,45 +1048,30 @@ fn kept_lines() -> List<Text> {
   contents.lines().map(line => copy line)
 }
 
-// What's kept of the four usual runs.
-fn all_lines() -> Text {
-  twelve = List.filled_by(12, i => i)
-  fields = [record(2, 200, twelve), record(2, 200, [1, 2, 2]), record(3, 100, twelve)].map(
-    reply => copy reply.body.trim_prefix("\{").trim_suffix("\}")
-  )
-  kept_line("z", "2024-03-01T08:00:00Z", fields[0])
-    + kept_line("a", "2024-03-10T08:00:00Z", no_readings)
-    + kept_line("b", "2024-03-10T08:00:00Z", fields[1])
-    + kept_line("c", "2024-03-20T08:00:00Z", fields[2])
-}
-
 test "keeping changes no result, no message and no query" {
   with_tool(() => {
     plain = run_command(command_into("plain.csv"))
     fetched = replace(edit Peers.fetched, [])
     expect run_command(keeping()) == plain and Peers.fetched == fetched
-    expect read_file("out.csv") == all_rows and read_file("kept.jsonl") == all_lines()
+    expect read_file("out.csv") == all_rows and read_file("kept.jsonl") == all_lines
   })
 }
 
 test "runs of every kind are judged from their lines as they were from the historian" {
-  good = conditions_and_readings(good_pairs())
-  tenths = List.filled_by(13, v => "\{\"time_s\":{v * (70 + 2 * v)},\"volume_l\":{F64(v) * 0.1}\}")
+  tenths = good().map(item => reading(item.seconds, item.liters * 0.1))
   records = [
-    good,
-    good.replace(":148,", ":72,"),
-    good.replace(`"volume_l":5`, `"volume_l":NaN`),
-    "\"temperature_c\":20.1,\"pressure_kpa\":200,\"readings\":[{tenths.join(",")}]",
+    good_record,
+    record_b,
+    good_record.replace(`"volume_l":5`, `"volume_l":NaN`),
+    record(tenths, celsius: 20.1),
   ]
   with_tool(() => {
     list_runs(5, [])
-    for i, fields in records {
-      Peers.replies["r{i}"] = FakeResponse { body: "\{{fields}\}" }
-    }
+    for i, body in records { serve("r{i}", body) }
 
     expect run_command(keeping()).exit_code == 0
     expect kept_lines().map(line => line.contains(`"refused"`)) == [false, false, true, false, true]
-    expect kept_lines()[3].contains(records[3]) and records[3].contains("0.30000000000000004")
+    expect kept_lines()[3].contains(records[3][1..]) and records[3].contains("0.30000000000000004")
     expect read_file("out.csv") == run_command("reassess --keep kept.jsonl").stdout
 
     count = Peers.arrivals.size
@@ -1162,9 +1083,8 @@ test "runs of every kind are judged from their lines as they were from the histo
 }
 
 test "a reading that's \"NaN\" in quotes is judged from its line as it was from the historian" {
-  fields = conditions_and_readings(good_pairs()).replace(`"volume_l":5`, `"volume_l":"NaN"`)
   with_tool(() => {
-    Peers.replies["z"] = FakeResponse { body: "\{{fields}\}" }
+    serve("z", good_record.replace(`"volume_l":5`, `"volume_l":"NaN"`))
     expect run_command(keeping()).exit_code == 0
     expect read_file("out.csv") == run_command("reassess --keep kept.jsonl").stdout
   })
@@ -1173,7 +1093,7 @@ test "a reading that's \"NaN\" in quotes is judged from its line as it was from 
 test "runs that have rows are fetched and kept, unless they were skipped" {
   with_tool(() => {
     list_runs(4, [0, 1, 2, 3])
-    write_file("out.csv", "{header}r3,,skipped,,,,,,\n")
+    write_file("out.csv", header + skipped("r3"))
     expect run_command(command()).exit_code == 0
     rows = read_file("out.csv")
 
@@ -1198,7 +1118,7 @@ test "a run that has a row is kept in its turn, among those that have none" {
 
       """
     expect read_file("out.csv") == "{header}{row_c}{row_a}{row_z}{row_b}"
-    expect read_file("kept.jsonl") == all_lines()
+    expect read_file("kept.jsonl") == all_lines
   })
 }
 
@@ -1218,7 +1138,7 @@ test "kept readings are no evidence that the historian is up" {
 
 test "nothing is added if the list gives a kept run another start" {
   line = kept_line("c", each("2024-03-20T08:00:00.000001Z", "2023-03-20T08:00:00Z"))
-  rows = header + each("", row_c, "c,,skipped,,,,,,\n")
+  rows = header + each("", row_c, skipped("c"))
   with_tool(() => {
     write_file("kept.jsonl", line)
     write_file("out.csv", rows)
@@ -1232,25 +1152,24 @@ test "nothing is added if the list gives a kept run another start" {
 
 test "a torn last line is dropped with a notice, and its run is fetched again" {
   with_tool(() => {
-    write_file("kept.jsonl", all_lines()[..all_lines().size - 30])
+    write_file("kept.jsonl", all_lines[..all_lines.size - 30])
     result = run_command(keeping())
     expect result.stderr == "fouling: dropping an unfinished last line of the kept file: line 4\n"
     expect result.exit_code == 0 and Peers.fetched == ["c"]
-    expect read_file("kept.jsonl") == all_lines() and read_file("out.csv") == all_rows
+    expect read_file("kept.jsonl") == all_lines and read_file("out.csv") == all_rows
   })
 }
 
 test "a byte-order mark on an empty first line is passed over" {
   empty_line = "\u{feff}{each("\r\n", " \t\n")}"
-  with_kept_file(empty_line + four_lines().replace("\n", "\r\n"), () => {
-    rows = blank_rows.replace("1.750000", "2.000000").replace("0.904809", "1.154809")
-    expect run_command("reassess --keep kept.jsonl") == CommandResult { stdout: rows }
+  with_kept_file(empty_line + all_lines.replace("\n", "\r\n"), () => {
+    expect run_command("reassess --keep kept.jsonl") == CommandResult { stdout: all_rows }
     expect plot_run("c") == CommandResult { stdout: "c: 1.154809 s/L2\n" }
   })
 }
 
 test "damage after a byte-order mark is reported with its own line" {
-  with_kept_file("\u{feff}\nnot a run\n{line_z()}", () => {
+  with_kept_file("\u{feff}\nnot a run\n{line_z}", () => {
     expect run_command("reassess --keep kept.jsonl") == CommandResult {
       exit_code: 4,
       stderr: "fouling: can't use the kept file: it's damaged at line 2\n",
@@ -1269,7 +1188,7 @@ test "a backfill adds to a kept file that has only a byte-order mark" {
 }
 
 test "a kept file that can't be used is reported before any query" {
-  damaged = "{line_z()}notes\n{line_m()}"
+  damaged = "{line_z}notes\n{line_a}"
   (file, reason) = each(
     ("kept.jsonl", "it's damaged at line 2"),
     ("absent/kept.jsonl", `"absent/kept.jsonl": no such file or folder`),
@@ -1300,7 +1219,7 @@ test "whatever fails, no row comes before its line, and a rerun ends with one li
       if rows.contains(row) and not old_rows.contains(row) { expect kept.has(row.cut(',').0) }
     }
 
-    expect run_command(keeping()).exit_code == 0 and read_file("kept.jsonl") == all_lines()
+    expect run_command(keeping()).exit_code == 0 and read_file("kept.jsonl") == all_lines
     expect read_file("out.csv")?.lines().sorted() == all_rows.lines().sorted()
     expect is_within_limit()
   })
@@ -1320,7 +1239,7 @@ test "however often it's killed, a backfill ends with one line for each run" (ki
     }
 
     expect run_command(keeping()).exit_code == 0 and is_within_limit()
-    expect read_file("kept.jsonl") == all_lines() and read_file("out.csv") == all_rows
+    expect read_file("kept.jsonl") == all_lines and read_file("out.csv") == all_rows
   })
 }
 
@@ -1331,7 +1250,7 @@ test "of two backfills that keep in one file, one gives way" {
     outcomes = simulate(only: [], () => tasks.map_index(2, i => run_command(commands[i])))
     expect outcomes.map(outcome => outcome.exit_code).sorted() == [0, 4]
     expect outcomes.any(outcome => outcome.stderr.contains("kept file: another backfill is using"))
-    expect read_file("kept.jsonl") == all_lines()
+    expect read_file("kept.jsonl") == all_lines
   })
 }
 
@@ -1345,7 +1264,7 @@ test "a line that another backfill adds while the file is being opened isn't rep
       () => run_command(keeping()),
       _ => {
         if not Peers.arrivals.is_empty() { return false }
-        write_file("kept.jsonl", all_lines().lines()[0] + "\n")
+        write_file("kept.jsonl", line_z)
         true
       },
     )
@@ -1353,14 +1272,14 @@ test "a line that another backfill adds while the file is being opened isn't rep
     // So no operation before the first query was left out.
     if operation == 130 { expect has_added != true }
     expect outcome.exit_code is 0 | 4
-    expect run_command(keeping()).exit_code == 0 and read_file("kept.jsonl") == all_lines()
+    expect run_command(keeping()).exit_code == 0 and read_file("kept.jsonl") == all_lines
   })
 }
 
 test "reassess and plot work at any moment of a backfill, and don't get in its way" {
   set_time_limit(120s)
   with_tool(() => {
-    write_file("kept.jsonl", all_lines()[..30])
+    write_file("kept.jsonl", all_lines[..30])
     set_disk_fault(:slow(100ms))
     backfill = start_command(keeping())
     var sizes = Set<Int>()
@@ -1372,7 +1291,7 @@ test "reassess and plot work at any moment of a backfill, and don't get in its w
       wait(50ms)
     }
 
-    expect backfill.exit_code() == 0 and read_file("kept.jsonl") == all_lines() and sizes.size == 5
+    expect backfill.exit_code() == 0 and read_file("kept.jsonl") == all_lines and sizes.size == 5
   })
 }
 
@@ -1385,7 +1304,7 @@ fn plot_run(id: Str, options: Str = "") -> CommandResult {
 fn plot_has(text: Str) -> Bool { read_file("plot.svg")?.contains(text) == true }
 
 test "plot prints a run's result, and writes or replaces its image" {
-  with_kept_file(six_lines() + line_z()[..each(0, 150)], () => {
+  with_kept_file(six_lines + line_z[..each(0, 150)], () => {
     expect plot_run("bend") == CommandResult { stdout: "bend: 3.000000 s/L2\n" }
     expect plot_has("Run bend") and plot_has("Index 3.000000 s/L²")
 
@@ -1397,7 +1316,7 @@ test "plot prints a run's result, and writes or replaces its image" {
 
 test "plot prints the line that a backfill prints, under any criteria" {
   options =
-    each("", "--transient 5m --min-points 5", "--min-points 11 --min-r2 0.5", "--blank 1.75")
+    each("", "--transient 5m --min-points 5", "--min-points 13 --min-r2 0.5", "--blank 1.75")
   with_tool(() => {
     printed = run_command(keeping(options: options)).stdout
     plotted = ["z", "a", "b", "c"].map(id => plot_run(id, options).stdout).join("")
@@ -1420,7 +1339,7 @@ test "plot writes and prints nothing for an unknown run or an image that it can'
     ("--run z --out plot.svg.png", 2, "--out must end in .svg"),
     ("--run z --out absent/plot.svg", 4, "can't save the plot: \"absent/plot.svg\""),
   )
-  with_kept_file(line_z(), () => {
+  with_kept_file(line_z, () => {
     result = run_command("plot --keep kept.jsonl {options}")
     expect result.exit_code == exit_code and result.stderr.contains(message) and result.stdout == ""
     expect count_files_containing("<svg") == 0
@@ -1429,44 +1348,19 @@ test "plot writes and prints nothing for an unknown run or an image that it can'
 
 test "plot doesn't replace a kept file whose name ends in .svg" {
   with_kept_file("", () => {
-    write_file("kept.svg", line_z())
+    write_file("kept.svg", line_z)
     result = run_command("plot --keep kept.svg --run z --out ./kept.svg")
     expect result.exit_code == 2 and result.stderr.contains("--out is the kept file")
-    expect read_file("kept.svg") == line_z()
+    expect read_file("kept.svg") == line_z
   })
 }
 
 // ## The rig's blank
 
-const blank_rows = header + """
-  z,2024-03-01T08:00:00.000Z,ok,1.750000,1.000000,12,72,1128,
-  c,2024-03-02T08:00:00.000Z,ok,0.904809,1.000000,12,72,1128,
-  b,2024-03-03T08:00:00.000Z,refused,,,,,,reading 3 has a time that doesn't increase
-  m,2024-03-04T08:00:00.000Z,refused,,,,,,the historian has no readings for it
-
-  """
-
-// Each run's id, start and record. With no blank, z's index is 2 and c's is 1.154809.
-fn four_runs() -> List<(Text, Text, Text)> {
-  [
-    ("z", "2024-03-01T08:00:00Z", conditions_and_readings(good_pairs())),
-    ("c", "2024-03-02T08:00:00Z", conditions_and_readings(good_pairs(), 10, 150)),
-    ("b", "2024-03-03T08:00:00Z", conditions_and_readings([(72, 1), (148, 2), (148, 3)])),
-    ("m", "2024-03-04T08:00:00Z", no_readings),
-  ]
-}
-
-fn four_lines() -> Text {
-  four_runs().map(((id, start, fields)) => kept_line(id, start, fields)).join("")
-}
-
-fn serve_four_runs() {
-  listed = four_runs().map(((id, start, _)) => "\{\"id\":\"{id}\",\"started_at\":\"{start}\"\}")
-  Peers.list = "\{\"runs\":[{listed.join(",")}]\}"
-  for (id, _, fields) in four_runs() {
-    if fields != no_readings { Peers.replies[id] = FakeResponse { body: "\{{fields}\}" } }
-  }
-}
+// The rows of z and c with a blank of 0.25.
+const net_z = "z,2024-03-01T08:00:00.000Z,ok,1.750000,1.000000,12,72,1128,\n"
+const net_c = "c,2024-03-20T08:00:00.000Z,ok,0.904809,1.000000,12,72,1128,\n"
+const net_rows = "{header}{net_z}{row_a}{row_b}{net_c}"
 
 fn plot_without_caption() -> Text {
   image = read_file("plot.svg") else panic("there's no plot")
@@ -1474,9 +1368,9 @@ fn plot_without_caption() -> Text {
 }
 
 test "reassess and plot take the blank off each index" {
-  with_kept_file(four_lines(), () => {
+  with_kept_file(all_lines, () => {
     expect run_command("reassess --keep kept.jsonl --blank 0.25")
-      == CommandResult { stdout: blank_rows }
+      == CommandResult { stdout: net_rows }
     expect run_command("reassess --keep kept.jsonl --to 2024-03-01 --transient 200s --blank 0.0375")
       == CommandResult {
         stdout: "{header}z,2024-03-01T08:00:00.000Z,ok,1.962500,1.000000,10,228,1128,\n",
@@ -1488,27 +1382,28 @@ test "reassess and plot take the blank off each index" {
 
 test "a backfill takes the blank off each index, and keeps what the historian served" {
   with_tool(() => {
-    serve_four_runs()
     result = run_command(keeping(options: "--blank 0.25"))
-    expect result.exit_code == 0 and read_file("out.csv") == blank_rows
-    expect result.stdout.starts_with("z: 1.750000 s/L2\nc: 0.904809 s/L2\n")
+    expect result.exit_code == 0 and read_file("out.csv") == net_rows
+    expect result.stdout.starts_with("z: 1.750000 s/L2\n")
+    expect result.stdout.contains("\nc: 0.904809 s/L2\n")
 
     expect run_command("{command_into("plain.csv")} --keep plain.jsonl").exit_code == 0
-    expect read_file("kept.jsonl") == four_lines() and read_file("plain.jsonl") == four_lines()
+    expect read_file("kept.jsonl") == all_lines and read_file("plain.jsonl") == all_lines
   })
 }
 
 test "every command refuses a run that's below the blank, and its readings are still kept" {
   reason = "the blank of 1.5 s/L2 is more than the measured index of 1.154809"
-  rows = blank_rows
-    .replace("1.750000", "0.500000")
-    .replace("ok,0.904809,1.000000,12,72,1128,", "refused,,,,,,{reason}")
+  rows = header
+    + "z,2024-03-01T08:00:00.000Z,ok,0.500000,1.000000,12,72,1128,\n"
+    + row_a
+    + row_b
+    + "c,2024-03-20T08:00:00.000Z,refused,,,,,,{reason}\n"
   with_tool(() => {
-    serve_four_runs()
     printed = run_command(keeping(options: "--blank 1.5")).stdout
     expect printed.contains("\nc: refused: {reason}\n")
       and printed.ends_with("1 indexed, 3 refused\n")
-    expect read_file("out.csv") == rows and read_file("kept.jsonl") == four_lines()
+    expect read_file("out.csv") == rows and read_file("kept.jsonl") == all_lines
     expect run_command("reassess --keep kept.jsonl --blank 1.5") == CommandResult { stdout: rows }
     expect plot_run("c", "--blank 1.5") == CommandResult { stdout: "c: refused: {reason}\n" }
   })
@@ -1520,7 +1415,7 @@ test "a blank changes a plot's caption, and moves nothing else" {
     ("0.123456", "Index 1.031353 s/L²"),
     ("1.5", "Refused: the blank of 1.5 s/L2"),
   )
-  with_kept_file(four_lines(), () => {
+  with_kept_file(all_lines, () => {
     expect plot_run("c").exit_code == 0
     plain = plot_without_caption()
     expect plot_run("c", "--blank {blank}").exit_code == 0 and plot_without_caption() == plain
@@ -1530,16 +1425,15 @@ test "a blank changes a plot's caption, and moves nothing else" {
 
 test "a blank that's copied from a run's row gives that run an index of zero" {
   (id, blank) = each(("z", "2.000000"), ("c", "1.154809"))
-  with_kept_file(four_lines(), () => {
+  with_kept_file(all_lines, () => {
     expect plot_run(id, "--blank {blank}") == CommandResult { stdout: "{id}: 0.000000 s/L2\n" }
   })
 }
 
 test "a blank of 0 changes nothing" {
   option = "--blank={each("0", "-0")}"
-  with_kept_file(four_lines(), () => {
-    rows = blank_rows.replace("1.750000", "2.000000").replace("0.904809", "1.154809")
-    expect run_command("reassess --keep kept.jsonl {option}") == CommandResult { stdout: rows }
+  with_kept_file(all_lines, () => {
+    expect run_command("reassess --keep kept.jsonl {option}") == CommandResult { stdout: all_rows }
     plain = (plot_run("c"), read_file("plot.svg"))
     expect (plot_run("c", option), read_file("plot.svg")) == plain and not plot_has("lank")
   })
@@ -1549,7 +1443,7 @@ test "a rerun with another blank leaves the rows that it has" {
   with_tool(() => {
     write_file("out.csv", "{header}{row_z}")
     expect run_command(command("{march} --blank 0.25")).exit_code == 0
-    expect read_file("out.csv") == all_rows.replace("1.500000", "1.250000")
+    expect read_file("out.csv") == "{header}{row_z}{row_a}{row_b}{net_c}"
   })
 }
 
