@@ -4,93 +4,38 @@ import sim
 import system
 import tasks
 import server/scenarios {
-  Behavior, CommandResult, FakeResponse, HostProcess, PeerRequest, PeerResponse, Peers,
-  count_files_containing, main_host, set_disk_fault, becomes_true, move_clock, peer_address,
-  read_file, read_file_bytes, run_command, set_peer, set_peer_behavior, start_command, wait,
-  write_file,
+  Behavior, CommandResult, FakeResponse, HostProcess, PeerResponse, Peers, becomes_true,
+  count_files_containing, main_host, move_clock, peer_address, read_file, read_file_bytes,
+  run_command, set_disk_fault, set_peer, set_peer_behavior, start_command, wait, write_file,
 }
 import ./samples { bend, good, good_record, kept_line, reading, record, record_with, with_heights }
+import ./scenes/fake_historian { FakeHistorian, Outage, is_within_limit, list_runs, serve }
 import ./scenes/four_runs {
-  all_lines, all_rows, first_page, header, line_a, line_c, line_z, no_readings, record_b, record_c,
-  record_for, row_a, row_b, row_c, row_z, second_page, skipped,
+  all_lines, all_rows, header, line_a, line_c, line_z, no_readings, record_b, record_c, row_a,
+  row_b, row_c, row_z, skipped,
+}
+import ./scenes/tool {
+  command, command_into, keeping, kept_lines, ledger_file, march, plot_has, plot_run, result_for,
+  statuses, usual_gap,
 }
 
-with scenarios
+with scenarios, Peers = FakeHistorian {}
 
-// ## The fake historian
-
-shared type FakeHistorian {
-  arrivals: List<MonotonicTime> = [],
-  fetched: List<Text> = [],
-  token: Text? = none,
-  replies: Map<Text, FakeResponse> = Map(),  // for these runs, in place of the usual ones
-  list: Text? = none,                        // in place of the two usual pages
-  outage: Outage? = none,
-  is_silent: Bool = false,
-  retry_after: Duration? = none,  // If it's set, the next query is throttled for this long.
-  throttled_until: MonotonicTime = MonotonicTime.distant_past(),
-}
-
-// These queries for readings, counting from 0, get this reply.
-data Outage { first: Int, count: Int, reply: FakeResponse }
-
-FakeHistorian is Peers {
-  fn respond(edit self, request: PeerRequest) -> FakeResponse {
-    @arrivals.push(Clock.monotonic())  // `request.at` is by the date, which may jump.
-    @token = request.header("authorization")
-    expect Clock.monotonic() >= @throttled_until
-    if @is_silent { return FakeResponse { delay_ms: 600_000 } }
-    if @retry_after.take() is some(length) {
-      @throttled_until = Clock.monotonic() + length
-      return FakeResponse { status: 429, headers: [("retry-after", "{length.seconds()}")] }
-    }
-
-    if request.route.last() == "runs" {
-      if @list is some(body) { return FakeResponse { body } }
-      return FakeResponse {
-        body: if request.query.has("cursor") { second_page } else { first_page },
-      }
-    }
-
-    id = request.query.get("run") else return FakeResponse { status: 400 }
-    number = @fetched.size
-    @fetched.push(id)
-    if @outage is some(outage) and outage.first <= number < outage.first + outage.count {
-      return outage.reply
-    }
-
-    if @replies.get(id) is some(reply) { return reply }
-    body = record_for(id) else return FakeResponse { status: 404 }
-    FakeResponse { body }
-  }
-}
-
-with Peers = FakeHistorian {}
-
-fn serve(id: Str, body: Str) { Peers.replies[id] = FakeResponse { body } }
-
-// ## Running the tool
-
-const march = "--from 2024-03-01 --to 2024-03-31 --limit 3 --window 10s"
-const usual_gap = 10s / 3
-
-fn with_tool(settings: [Str] = [], scene: fn()) {
+// Plays a scene on a machine that has a historian to reach and a home folder.
+pub fn with_tool(settings: [Str] = [], scene: fn()) {
   _ = peer_address("historian")  // This creates the peer.
   home: [Str] = ["HOME=/home/ann"]
   scenarios.run(main, autostart: false, settings: home + settings, scene)
 }
 
-fn command(options: Str = march) -> Text {
-  "--historian {peer_address("historian")} --out out.csv {options}"
+// Plays a scene on a machine that has only this kept file, which the scene mustn't change.
+pub fn with_kept_file(contents: Str, scene: fn()) {
+  scenarios.run(main, autostart: false, () => {
+    write_file("kept.jsonl", contents)
+    scene()
+    expect read_file("kept.jsonl") == contents
+  })
 }
-
-fn command_into(file: Str) -> Text { command().replace("out.csv", file) }
-
-fn is_within_limit() -> Bool {
-  Peers.arrivals.all(start => Peers.arrivals.count(at => start <= at <= start + 10s) <= 3)
-}
-
-// ## Tests
 
 test "each run gets one result, oldest first, within the request limit" {
   with_tool(() => {
@@ -233,15 +178,6 @@ test "the engineer chooses what counts as a linear region" {
   )
   early = record([reading(0.0, 0.0)] + with_heights(List.filled_by(11, i => 42 + 2 * i)))
   with_tool(() => { expect result_for(early, options) == result })
-}
-
-// Returns what the tool writes for this record, from the status on.
-fn result_for(body: Str, options: Str = "") -> Text {
-  serve("z", body)
-  write_file("out.csv", header)
-  expect run_command(command("{march.replace("03-31", "03-01")} {options}")).exit_code == 0
-  rows = read_file("out.csv") else panic("there are no results")
-  rows.trim_prefix("{header}z,2024-03-01T08:00:00.000Z,").trim_suffix("\n")
 }
 
 // The slopes and the values of R² are from Python's statistics module.
@@ -421,20 +357,6 @@ test "a row that another backfill adds while the file is being opened isn't repe
 }
 
 // ## Many missing runs
-
-// Lists runs r0, r1 and so on, a minute apart. Those that are served are good, and the rest get
-// a 404.
-fn list_runs(count: Size, served: [Int]) {
-  start = Date { year: 2024, month: 3, day: 1 }.start_of_day()
-  runs = List.filled_by(count, i => "\{\"id\":\"r{i}\",\"started_at\":\"{start + i * 1m}\"\}")
-  Peers.list = "\{\"runs\":[{runs.reversed().join(",")}]\}"
-  for i in served { serve("r{i}", good_record) }
-}
-
-fn statuses() -> List<Text> {
-  rows = read_file("out.csv") else panic("there are no results")
-  rows.lines()[1..].map(row => copy (row.split(',').get(2) else panic("a row is short")))
-}
 
 fn stop_after_rows(count: Int) {
   backfill = start_command(command())
@@ -723,11 +645,6 @@ fn time_to_first_query() -> Duration {
 
 fn starts_promptly() -> Bool { time_to_first_query() < usual_gap + 1.2s }
 
-fn ledger_file() -> Text {
-  port = peer_address("historian").cut_last(':').1 else panic("it has a port")
-  "/home/ann/.local/state/fouling/127.0.0.1/{port}/owed"
-}
-
 test "with nothing owed, a backfill starts after a gap and a second" {
   with_tool(() => {
     match each("first", "finished", "unanswered", "throttled", "down", "failing") {
@@ -945,15 +862,6 @@ const six_lines = [
   kept_line("=1,2", "2024-02-29T12:00:00Z", record(good()[..6])),
 ].join("")
 
-// There's no historian and no state folder.
-fn with_kept_file(contents: Str, scene: fn()) {
-  scenarios.run(main, autostart: false, () => {
-    write_file("kept.jsonl", contents)
-    scene()
-    expect read_file("kept.jsonl") == contents
-  })
-}
-
 test "reassess prints a row for each kept run, oldest first" {
   with_kept_file(six_lines, () => {
     expect run_command("reassess --keep kept.jsonl") == CommandResult {
@@ -1038,15 +946,6 @@ test "each command asks for the options that it needs, and refuses the others'" 
 }
 
 // ## Keeping runs
-
-fn keeping(file: Str = "out.csv", options: Str = "") -> Text {
-  "{command_into(file)} --keep kept.jsonl {options}"
-}
-
-fn kept_lines() -> List<Text> {
-  contents = read_file("kept.jsonl") else panic("there's no kept file")
-  contents.lines().map(line => copy line)
-}
 
 test "keeping changes no result, no message and no query" {
   with_tool(() => {
@@ -1296,12 +1195,6 @@ test "reassess and plot work at any moment of a backfill, and don't get in its w
 }
 
 // ## Plotting
-
-fn plot_run(id: Str, options: Str = "") -> CommandResult {
-  run_command("plot --keep kept.jsonl --run {id} --out plot.svg {options}")
-}
-
-fn plot_has(text: Str) -> Bool { read_file("plot.svg")?.contains(text) == true }
 
 test "plot prints a run's result, and writes or replaces its image" {
   with_kept_file(six_lines + line_z[..each(0, 150)], () => {
