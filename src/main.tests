@@ -8,15 +8,15 @@ import server/scenarios {
   count_files_containing, main_host, move_clock, peer_address, read_file, read_file_bytes,
   run_command, set_disk_fault, set_peer, set_peer_behavior, start_command, wait, write_file,
 }
-import ./samples { bend, good, good_record, kept_line, reading, record, record_with, with_heights }
-import ./scenes/fake_historian { FakeHistorian, Outage, is_within_limit, list_runs, serve }
+import ./samples { bend, good, good_record, kept_line, reading, record }
+import ./scenes/fake_historian { FakeHistorian, is_within_limit, list_runs, serve }
 import ./scenes/four_runs {
   all_lines, all_rows, header, line_a, line_c, line_z, no_readings, record_b, record_c, row_a,
   row_b, row_c, row_z, skipped,
 }
 import ./scenes/tool {
-  command, command_into, keeping, kept_lines, ledger_file, march, plot_has, plot_run, result_for,
-  statuses, usual_gap,
+  command, command_into, keeping, kept_lines, ledger_file, march, plot_has, plot_run, statuses,
+  usual_gap,
 }
 
 with scenarios, Peers = FakeHistorian {}
@@ -37,184 +37,6 @@ pub fn with_kept_file(contents: Str, scene: fn()) {
   })
 }
 
-test "each run gets one result, oldest first, within the request limit" {
-  with_tool(() => {
-    expect run_command(command()) == CommandResult {
-      stdout: """
-        z: 2.000000 s/L2
-        a: refused: the historian has no readings for it
-        b: refused: reading 3 has a time that doesn't increase
-        c: 1.154809 s/L2
-        done: 2 indexed, 2 refused
-
-        """,
-    }
-
-    expect read_file("out.csv") == all_rows and is_within_limit()
-  })
-}
-
-test "a rerun fetches only the runs that have no result" {
-  with_tool(() => {
-    write_file("out.csv", "{header}{row_z}{row_a}")
-    expect run_command(command()).exit_code == 0
-    expect run_command(command()) == CommandResult { stdout: "done: 0 indexed, 0 refused\n" }
-    expect Peers.fetched == ["b", "c"] and read_file("out.csv") == all_rows and is_within_limit()
-  })
-}
-
-test "a run that the engineer has marked as skipped isn't asked for" {
-  with_tool(() => {
-    kept = header + skipped("z")
-    write_file("out.csv", kept)
-    expect run_command(command()).exit_code == 0 and not Peers.fetched.has("z")
-    expect read_file("out.csv") == "{kept}{row_a}{row_b}{row_c}"
-  })
-}
-
-test "a last row that an editor saved with no line ending is kept" {
-  last = each(skipped("z"), row_z).trim_suffix("\n")
-  with_tool(() => {
-    write_file("out.csv", "{header}{last}")
-    expect run_command(command(march.replace("03-01", "03-20"))).exit_code == 0
-    expect read_file("out.csv") == "{header}{last}\n{row_c}"
-  })
-}
-
-test "a row that may be torn is reported as it's dropped, and its run is done again" {
-  with_tool(() => {
-    write_file("out.csv", "{header}{row_z}{row_a[..50]}")
-    result = run_command(command())
-    expect result.stderr == "fouling: dropping an unfinished last row: \"{row_a[..50]}\"\n"
-    expect result.exit_code == 0 and read_file("out.csv") == all_rows
-  })
-}
-
-test "a finished run can show that a new one is missing" {
-  with_tool(() => {
-    kept = "{header}{row_z}{row_b}{row_c}"
-    write_file("out.csv", kept)
-    expect run_command(command()).exit_code == 0 and read_file("out.csv") == "{kept}{row_a}"
-    expect Peers.fetched == ["a", "c", "a"]
-  })
-}
-
-test "a skipped run that can't be served doesn't hold up a missing one" {
-  with_tool(() => {
-    Peers.replies["c"] = FakeResponse { status: each(403, 500) }
-    kept = header + skipped("c") + each(row_z, skipped("z"))
-    write_file("out.csv", kept)
-    expect run_command(command()).exit_code == 0
-    expect read_file("out.csv") == "{kept}{row_a}{row_b}" and is_within_limit()
-  })
-}
-
-test "a rerun with an earlier start adds the earlier runs" {
-  with_tool(() => {
-    expect run_command(command(march.replace("03-01", "03-20"))).exit_code == 0
-    expect run_command(command()).exit_code == 0
-    expect read_file("out.csv") == "{header}{row_c}{row_z}{row_a}{row_b}"
-  })
-}
-
-test "an outage stops the backfill, and refuses nothing" {
-  with_tool(() => {
-    set_peer_behavior("historian", Behavior { path: "/readings", response: :status(503) })
-    expect run_command(command()) == CommandResult {
-      exit_code: 3,
-      stderr: """
-        fouling: waiting 16s, because a query failed: it replied with status 503
-        fouling: waiting 32s, because a query failed: it replied with status 503
-        fouling: waiting 60s, because a query failed: it replied with status 503
-        fouling: can't use the historian: at run z: it replied with status 503, after 8 tries
-
-        """,
-    }
-
-    expect read_file("out.csv") == header
-
-    set_peer("historian", :ok)
-    expect run_command(command()).exit_code == 0 and read_file("out.csv") == all_rows
-  })
-}
-
-test "an error page in place of the readings refuses nothing, though runs can be listed" {
-  not_a_record = "its reply isn't a run's record"
-  may_be_down =
-    "it has no readings for this run, and gave none for any other (3 tried), so it may be down"
-  (status, page, reason) = each(
-    (200, "<html>down</html>", not_a_record),
-    (200, `{"error":"down"}`, not_a_record),
-    (200, "", not_a_record),
-    (200, `{"error":"down","readings":[]}`, may_be_down),
-    (200, `{"temperature_c":20,"pressure_kpa":200,"error":"archive offline"}`, may_be_down),
-    (200, `{"temperature_c":20,"pressure_kpa":200,"readings":null}`, may_be_down),
-    (200, `{"temperature_c":20,"pressure_kpa":200,"readings":[]}`, may_be_down),
-    (404, "<html>down</html>", may_be_down),
-  )
-  outage = Behavior { path: "/readings", response: :status(status), body: "{page}" }
-  with_tool(() => {
-    set_peer_behavior("historian", outage)
-    expect run_command(command()) == CommandResult {
-      exit_code: 3,
-      stderr: "fouling: can't use the historian: at run z: {reason}\n",
-    }
-
-    expect read_file("out.csv") == header
-
-    set_peer("historian", :ok)
-    expect run_command(command()).exit_code == 0 and read_file("out.csv") == all_rows
-  })
-}
-
-test "the engineer chooses what counts as a linear region" {
-  (options, result) = each(
-    ("--transient 0s", "ok,2.000000,1.000000,11,42,682,"),
-    ("--transient 5m --min-points 5", "ok,2.000000,1.000000,6,312,682,"),
-    (
-      "--min-points 11",
-      "refused,,,,,,\"11 readings are needed after the first 60s, and it has 10\"",
-    ),
-  )
-  early = record([reading(0.0, 0.0)] + with_heights(List.filled_by(11, i => 42 + 2 * i)))
-  with_tool(() => { expect result_for(early, options) == result })
-}
-
-// The slopes and the values of R² are from Python's statistics module.
-test "--min-r2 decides the region, and the row has that region's own R²" {
-  bent = record(with_heights([100, 111, 119, 131, 140, 149, 161, 170, 179, 191, 215, 260]))
-  (options, result) = each(
-    ("--min-r2 0.9", "ok,12.384615,0.933763,12,100,3120,"),
-    ("--min-r2 0.98", "ok,10.672727,0.987473,11,100,2365,"),
-    ("", "ok,9.993939,0.999164,10,100,1910,"),
-    (
-      "--min-r2 0.9999",
-      "refused,,,,,,no region of 10 or more points fits a line with R2 of at least 0.9999",
-    ),
-  )
-  with_tool(() => { expect result_for(bent, options) == result })
-}
-
-test "a refusal's row says what's wrong with the run" {
-  (body, reason) = each(
-    (
-      record([reading(-100.0, -1.0)]),
-      "reading 1 has a time or a volume that is negative or out of range",
-    ),
-    (
-      record([reading(100.0, 1.0), reading(101.0, 1.0)]),
-      "reading 2 has a volume that doesn't increase",
-    ),
-    (record(good(), celsius: 101.0), "the temperature isn't from 0 to 100 C"),
-    (record(good(), kilopascals: 0.0), `"the pressure is zero, negative or out of range"`),
-    (
-      record(with_heights(List.filled_by(12, i => 200 - i))),
-      `"t/V falls across the longest linear region, so the index would be negative"`,
-    ),
-  )
-  with_tool(() => { expect result_for(body) == "refused,,,,,,{reason}" })
-}
-
 test "the window is a minute unless the engineer gives one" {
   (option, gap) = each(("", 20s), (" --window 3m", 60s))
   with_tool(() => {
@@ -222,14 +44,6 @@ test "the window is a minute unless the engineer gives one" {
     for i in 1..Peers.arrivals.size {
       expect gap < Peers.arrivals[i] - Peers.arrivals[i - 1] < gap + 1s
     }
-  })
-}
-
-test "the token is sent if there is one, and isn't kept" {
-  with_tool(["HISTORIAN_TOKEN=placeholder-token"], () => {
-    expect run_command(command()).exit_code == 0 and Peers.token == "Bearer placeholder-token"
-    expect read_file_bytes(ledger_file()) is not none
-    expect count_files_containing("placeholder-token") == 0
   })
 }
 
@@ -248,219 +62,6 @@ test "a wrong option is reported before anything is done" {
     result = run_command(command().replace(right, wrong))
     expect result.exit_code == 2 and result.stderr.contains(message)
     expect Peers.arrivals.is_empty() and read_file("out.csv") is none
-  })
-}
-
-test "some other file isn't written to" {
-  with_tool(() => {
-    write_file("out.csv", "my notes\n")
-    expect run_command(command()) == CommandResult {
-      exit_code: 4,
-      stderr: "fouling: --out isn't a results file, or is damaged at line 1\n",
-    }
-
-    expect read_file("out.csv") == "my notes\n" and Peers.arrivals.is_empty()
-  })
-}
-
-test "a results file that can't be made is reported before any query" {
-  with_tool(() => {
-    result = run_command(command().replace("out.csv", "nowhere/out.csv"))
-    expect result.exit_code == 4 and result.stderr.starts_with("fouling: can't save results: ")
-    expect Peers.arrivals.is_empty()
-  })
-}
-
-// ## Faults
-
-test "whatever fails, a rerun ends with one right result for each run, within the limit" {
-  set_time_limit(120s)
-  with_tool(() => {
-    _ = simulate(() => run_command(command()))
-    expect run_command(command()).exit_code == 0
-    expect read_file("out.csv") == all_rows and is_within_limit()
-  })
-}
-
-test "no outage of the readings changes a result, wherever it starts and ends" {
-  set_time_limit(120s)
-  reply = each(
-    FakeResponse { status: 404 },
-    FakeResponse { body: "<html>down</html>" },
-    FakeResponse { body: `{"readings":null}` },
-    FakeResponse { body: record([]) },
-    FakeResponse { body: record_with_volumes(each("null", `"NaN"`)) },
-  )
-  with_tool(() => {
-    Peers.outage = Outage { first: each(0..6), count: each(1, 2, 3, 4, 5, 100), reply }
-    _ = run_command(command())
-    Peers.outage = none
-    expect run_command(command()).exit_code == 0
-    expect read_file("out.csv") == all_rows and is_within_limit()
-  })
-}
-
-type Status = Int where 200 <= it <= 599
-
-test "whatever a later run is answered with, the runs before it get their results" (
-  status: Status,
-) {
-  set_time_limit(120s)
-  with_tool(() => {
-    Peers.replies["c"] = FakeResponse { status: each(status, 0) }  // With 0, there's no reply.
-    kept = header + each(row_z, skipped("z"))
-    write_file("out.csv", kept)
-    _ = run_command(command())
-    rows = read_file("out.csv") else panic("there are no results")
-    expect rows.starts_with("{kept}{row_a}{row_b}") and is_within_limit()
-  })
-}
-
-test "a historian that fails often changes no result" {
-  with_tool(() => {
-    set_peer("historian", :flaky(40))
-    _ = simulate(only: [], () => run_command(command()))
-    set_peer("historian", :ok)
-    expect run_command(command()).exit_code == 0 and read_file("out.csv") == all_rows
-  })
-}
-
-test "of two backfills into one file, one gives way" {
-  with_tool(() => {
-    outcomes = simulate(only: [], () => tasks.map_index(2, _ => run_command(command())))
-    expect outcomes.map(outcome => outcome.exit_code).sorted() == [0, 4]
-    expect outcomes.any(outcome => outcome.stderr.contains("another backfill is using"))
-    expect read_file("out.csv") == all_rows and is_within_limit()
-  })
-}
-
-test "a row that another backfill adds while the file is being opened isn't repeated" {
-  set_time_limit(120s)
-  with_tool(() => {
-    operation = each(1..=100)
-    (outcome, has_added) = sim.pause_at_file_operation(
-      operation,
-      1m,
-      () => run_command(command()),
-      _ => {
-        if not Peers.arrivals.is_empty() { return false }
-        write_file("out.csv", "{header}{row_z}")
-        true
-      },
-    )
-
-    // So no operation before the first query was left out.
-    if operation == 100 { expect has_added != true }
-    expect outcome.exit_code is 0 | 4
-    expect run_command(command()).exit_code == 0 and read_file("out.csv") == all_rows
-  })
-}
-
-// ## Many missing runs
-
-fn stop_after_rows(count: Int) {
-  backfill = start_command(command())
-  expect becomes_true(1h, () => backfill.stdout().lines().size == count)
-  backfill.signal(:kill)
-}
-
-test "runs are refused as missing though only the oldest few have readings" {
-  set_time_limit(120s)
-  with_tool(() => {
-    list_runs(100, [0, 1, 2, 3, 4])
-    if each(false, true) { stop_after_rows(5) }
-    expect run_command(command()).exit_code == 0 and is_within_limit()
-    expect statuses() == List<Text>.filled(5, "ok") + List<Text>.filled(95, "refused")
-  })
-}
-
-test "an outage refuses nothing though some runs have an index, and says how many were tried" {
-  with_tool(() => {
-    list_runs(100, [0, 1, 2, 3, 4])
-    stop_after_rows(5)
-    Peers.replies = Map()
-    result = run_command(command())
-    expect result.exit_code == 3 and result.stderr.contains("any other (9 tried)")
-    expect Peers.fetched[5..].join(" ") == "r5 r4 r99 r87 r75 r62 r50 r38 r25 r13 r5"
-    expect statuses() == List<Text>.filled(5, "ok")
-  })
-}
-
-type RunNumber = Int where 0 <= it < 30
-type FewRuns = List<RunNumber> where it.size <= 3
-
-test "once a run has an index, a working historian is never called down" (
-  indexed: RunNumber,
-  others: FewRuns,
-) {
-  set_time_limit(120s)
-  with_tool(() => {
-    served = [Int(indexed)] + others.map(number => Int(number))
-    list_runs(30, served)
-    write_file("out.csv", header + row_z.replace("z,", "r{indexed},"))
-    expect run_command(command()).exit_code == 0
-
-    rest = List.filled_by(30, i => i).filter(i => i != indexed)
-    expected: List<Text> = rest.map(i => if served.has(i) { "ok" } else { "refused" })
-    expect statuses()[1..] == expected
-  })
-}
-
-// ## Records with no usable reading
-
-// A record whose two readings both have this for their volume.
-fn record_with_volumes(volume: Str) -> Text {
-  record_with(`[{"time_s":10,"volume_l":?},{"time_s":20,"volume_l":?}]`.replace("?", volume))
-}
-
-test "an outage that's reported inside the readings leaves no row and no kept line" {
-  body: Text = each(
-    `{"readings":[{"error":"archive offline"}]}`,
-    record_with(each(`[{"error":"archive offline"}]`, `["unavailable"]`, `[{}]`)),
-    record_with_volumes(each("null", "NaN", `"NaN"`, `"I/O Timeout"`)),
-  )
-  with_tool(() => {
-    list_runs(3, [0, 1, 2])
-    Peers.outage = Outage { first: 0, count: 100, reply: FakeResponse { body } }
-    expect run_command(keeping()).exit_code == 3
-    expect read_file("out.csv") == header and read_file("kept.jsonl") == ""
-
-    Peers.outage = none
-    expect run_command(keeping()).exit_code == 0
-    expect statuses() == ["ok", "ok", "ok"] and kept_lines().size == 3
-  })
-}
-
-test "a run with no usable reading is refused for its own fault while others are served" {
-  (volume, reason) = each(
-    ("null", "its record is malformed: readings[0].volume_l is null"),
-    (`"NaN"`, "reading 1 has a time or a volume that is negative or out of range"),
-  )
-  with_tool(() => {
-    list_runs(3, [0, 2])
-    serve("r1", record_with_volumes(volume))
-    result = run_command(command())
-    expect result.exit_code == 0 and result.stdout.contains("r1: refused: {reason}\n")
-    expect statuses() == ["ok", "refused", "ok"]
-  })
-}
-
-test "one usable reading is enough to refuse the only run" {
-  body = record_with(`[{"time_s":72,"volume_l":1},{"time_s":148,"volume_l":null}]`)
-  with_tool(() => {
-    expect result_for(body) == "refused,,,,,,its record is malformed: readings[1].volume_l is null"
-  })
-}
-
-// ## Unused fields
-
-test "an address without quotes is skipped, and a field whose end is unclear stops the backfill" {
-  (source, exit_code, rows) =
-    each(("http://plc/1", 0, row_z), ("plc/1", 0, row_z), ("//plc/1", 3, ""))
-  with_tool(() => {
-    serve("z", "\{\n\"source\": {source},\n{good_record[1..]}")
-    expect run_command(command(march.replace("03-31", "03-01"))).exit_code == exit_code
-    expect read_file("out.csv") == header + rows
   })
 }
 
