@@ -1,12 +1,9 @@
 // These tests run the real main against a fake historian, on a simulated disk, network and clock.
-import io
 import sim
-import system
 import tasks
 import server/scenarios {
-  Behavior, CommandResult, FakeResponse, HostProcess, PeerResponse, Peers, becomes_true,
-  count_files_containing, main_host, move_clock, peer_address, read_file, read_file_bytes,
-  run_command, set_disk_fault, set_peer, set_peer_behavior, start_command, wait, write_file,
+  CommandResult, Peers, becomes_true, count_files_containing, peer_address, read_file,
+  read_file_bytes, run_command, set_disk_fault, start_command, wait, write_file,
 }
 import ./samples { bend, good, good_record, kept_line, reading, record }
 import ./scenes/fake_historian { FakeHistorian, is_within_limit, list_runs, serve }
@@ -15,8 +12,8 @@ import ./scenes/four_runs {
   row_b, row_c, row_z, skipped,
 }
 import ./scenes/tool {
-  command, command_into, keeping, kept_lines, ledger_file, march, plot_has, plot_run, statuses,
-  usual_gap,
+  Seconds, command, command_into, keeping, kept_lines, ledger_file, march, plot_has, plot_run,
+  statuses,
 }
 
 with scenarios, Peers = FakeHistorian {}
@@ -37,16 +34,6 @@ pub fn with_kept_file(contents: Str, scene: fn()) {
   })
 }
 
-test "the window is a minute unless the engineer gives one" {
-  (option, gap) = each(("", 20s), (" --window 3m", 60s))
-  with_tool(() => {
-    expect run_command(command(march.replace(" --window 10s", option))).exit_code == 0
-    for i in 1..Peers.arrivals.size {
-      expect gap < Peers.arrivals[i] - Peers.arrivals[i - 1] < gap + 1s
-    }
-  })
-}
-
 test "a wrong option is reported before anything is done" {
   (right, wrong, message) = each(
     ("--limit 3", "--limit 0", "must be at least 1"),
@@ -62,392 +49,6 @@ test "a wrong option is reported before anything is done" {
     result = run_command(command().replace(right, wrong))
     expect result.exit_code == 2 and result.stderr.contains(message)
     expect Peers.arrivals.is_empty() and read_file("out.csv") is none
-  })
-}
-
-// ## Several backfills
-
-test "a second backfill gives way to one that's using the historian, whatever its path" {
-  with_tool(() => {
-    first = start_command(command_into("a.csv"))
-    wait(6s)
-    address = peer_address("historian")
-    second = start_command(command_into("b.csv").replace(address, "{address}/v1"))
-    expect second.wait_for_exit(100ms) == 3 and Peers.arrivals.size == 1
-    expect second.stderr() == "fouling: another backfill is using this historian\n"
-
-    expect first.wait_for_exit(5m) == 0 and read_file("a.csv") == all_rows
-    expect run_command(command_into("b.csv")).exit_code == 0 and read_file("b.csv") == all_rows
-    expect is_within_limit()
-  })
-}
-
-// What may happen while backfills run. Each one that starts has a new file.
-type Event =
-  | start(Spelling)
-  | kill
-  | pass(Seconds)
-  | throttle(Seconds)  // the next query
-  | hold_up(Seconds)   // the next query, on its way to the historian
-  | set_clock_back(Seconds)
-
-type Events = List<Event> where it.size <= 12
-type Seconds = Int where 1 <= it <= 30
-
-table Spelling | suffix: Str {
-  bare         | ""
-  slash        | "/"
-  path         | "/v1"
-  query        | "/?plant=2"
-}
-
-test "backfills keep to the limit and to throttling, however they overlap or end" (events: Events) {
-  set_time_limit(120s)
-  with_tool(() => {
-    address = peer_address("historian")
-    var running: HostProcess? = none
-    for i, event in [Event.start(:bare)] + events {
-      match event {
-        :start(spelling) => {
-          started =
-            start_command(command_into("{i}.csv").replace(address, address + spelling.suffix))
-          exit_code = started.wait_for_exit(500ms)
-          if exit_code is none {
-            expect running is none or running?.exit_code() == 0
-            running = started
-          } else {
-            expect exit_code == 3 and running is not none
-          }
-        }
-        :kill => if running.take() is some(process) { process.signal(:kill) }
-        :pass(seconds) => wait(seconds * 1s)
-        :throttle(seconds) => {
-          Peers.retry_after = seconds * 1s
-          wait(5s)
-        }
-        :hold_up(seconds) => {
-          set_peer("historian", :slow(seconds * 1s), optional: true)
-          wait(5s)
-          set_peer("historian", :ok)
-        }
-        :set_clock_back(seconds) => move_clock(-seconds * 1s)
-      }
-
-      if running?.exit_code() == 0 { running = none }
-    }
-
-    if running is some(process) { expect process.wait_for_exit(1h) == 0 }
-    expect run_command(command()).exit_code == 0 and read_file("out.csv") == all_rows
-    expect is_within_limit()
-  })
-}
-
-test "backfills against different historians run together" {
-  other = peer_address("other")
-  with_tool(() => {
-    first = start_command(command_into("a.csv"))
-    second = start_command(command_into("b.csv").replace(peer_address("historian"), other))
-    expect first.wait_for_exit(1m) == 0 and second.wait_for_exit(1s) == 0
-    expect read_file("a.csv") == all_rows and read_file("b.csv") == all_rows
-  })
-}
-
-test "a wrong option or results file is reported before a historian that's in use" {
-  (right, wrong, exit_code, message) = each(
-    ("--limit 3", "--limit 0", 2, "--limit"),
-    ("b.csv", "a.csv", 4, "another backfill is using the results file"),
-    ("b.csv", "notes.txt", 4, "line 1"),
-    ("b.csv", "absent/b.csv", 4, "absent/b.csv"),
-  )
-  with_tool(() => {
-    write_file("notes.txt", "notes\n")
-    first = start_command(command_into("a.csv"))
-    wait(6s)
-    result = run_command(command_into("b.csv").replace(right, wrong))
-    expect result.exit_code == exit_code and result.stderr.contains(message)
-    expect first.wait_for_exit(5m) == 0
-  })
-}
-
-test "nothing is sent if the state folder can't be used" {
-  (variable, reason) = each(("XDG_STATE_HOME=/notes.txt", "/notes.txt"), ("HOME=", "HOME"))
-  with_tool(() => {
-    write_file("/notes.txt", "notes\n")
-    result = run_command("{variable} {command()}")
-    expect result.stderr.starts_with("fouling: can't keep track of the historian's limit: ")
-    expect result.exit_code == 4 and result.stderr.contains(reason) and Peers.arrivals.is_empty()
-  })
-}
-
-// ## What the historian is owed
-
-// Starts a backfill, and returns it 2 s after its second query was throttled.
-fn throttled_backfill(length: Duration) -> HostProcess {
-  backfill = start_command(command_into("a.csv"))
-  wait(6s)
-  Peers.retry_after = length
-  expect becomes_true(5s, () => Peers.arrivals.size == 2)
-  wait(2s)
-  backfill
-}
-
-// Kills a backfill a second or so after its first query, which gets no answer.
-fn leave_unanswered() {
-  Peers.is_silent = true
-  backfill = start_command(command_into("a.csv"))
-  wait(6s)
-  backfill.signal(:kill)
-  Peers.is_silent = false
-  expect Peers.arrivals.size == 1
-}
-
-test "a later backfill, into any file, waits out the throttling of one that was killed" {
-  with_tool(() => {
-    throttled_backfill(20s).signal(:kill)
-    expect run_command(command()).exit_code == 0 and read_file("out.csv") == all_rows
-    expect 20s <= Peers.arrivals[2] - Peers.arrivals[1] < 21s
-  })
-}
-
-test "a rerun waits out throttling whose body was still coming at the kill" {
-  headers: List<(Text, Text)> = [("retry-after", "90")]
-  slow = Behavior {
-    response: :status(each(429, 503)),
-    headers,
-    body: "slow down",
-    send_duration: 50s,
-  }
-
-  with_tool(() => {
-    set_peer_behavior("historian", slow)
-    backfill = start_command(command_into("a.csv"))
-    expect becomes_true(6s, () => backfill.stderr().starts_with("fouling: waiting 90s"))
-    backfill.signal(:kill)
-    set_peer("historian", :ok)
-    expect 89s < time_to_first_query() < 91s
-  })
-}
-
-test "a rerun waits out the timeout of a query that was left unanswered, and then a gap" {
-  with_tool(() => {
-    leave_unanswered()
-    expect run_command(command()).exit_code == 0 and read_file("out.csv") == all_rows
-    expect 60s + usual_gap < Peers.arrivals[1] - Peers.arrivals[0] < 62s + usual_gap
-  })
-}
-
-// Runs a backfill to its end, and returns how long it took to send its first query.
-fn time_to_first_query() -> Duration {
-  started = Clock.monotonic()
-  count = Peers.arrivals.size
-  expect run_command(command()).exit_code == 0 and read_file("out.csv") == all_rows
-  Peers.arrivals[count] - started
-}
-
-fn starts_promptly() -> Bool { time_to_first_query() < usual_gap + 1.2s }
-
-test "with nothing owed, a backfill starts after a gap and a second" {
-  with_tool(() => {
-    match each("first", "finished", "unanswered", "throttled", "down", "failing") {
-      "finished" => expect run_command(command_into("a.csv")).exit_code == 0
-      "unanswered" => {
-        leave_unanswered()
-        wait(2m)
-      }
-      "throttled" => {
-        throttled_backfill(20s).signal(:kill)
-        wait(20s)
-      }
-      "down" => give_up_on(:down)
-      "failing" => give_up_on(:status(500))
-      else => {}
-    }
-
-    expect starts_promptly()
-  })
-}
-
-fn give_up_on(response: PeerResponse) {
-  set_peer("historian", response)
-  expect run_command(command_into("a.csv")).exit_code == 3
-  set_peer("historian", :ok)
-}
-
-test "a backfill that gives up leaves the next one what the historian is owed" {
-  (behavior, owed) = each(
-    (Behavior { response: :status(429), headers: [("retry-after", "90")] }, 90s),
-    (Behavior { response: :status(503), headers: [("retry-after", "90")] }, 90s),
-    (Behavior { response: :status(429) }, 10s),
-    (Behavior { response: :drop }, 61s + usual_gap),
-  )
-  with_tool(() => {
-    set_peer_behavior("historian", behavior)
-    expect run_command(command_into("a.csv")).exit_code == 3
-    set_peer("historian", :ok)
-    expect (time_to_first_query() - owed).abs() < 200ms
-  })
-}
-
-test "a backfill that's killed as it waits passes on the rest of the wait" {
-  with_tool(() => {
-    throttled_backfill(90s).signal(:kill)
-    move_clock(each(0s, -9000h))
-    waiting = start_command(command())
-    wait(50s)
-    waiting.signal(:kill)
-    expect time_to_first_query() < 41s  // The fake historian checks that it's long enough.
-  })
-}
-
-test "setting the clock back never makes a wait longer than it first was" {
-  with_tool(() => {
-    is_throttled = each(true, false)
-    if is_throttled { throttled_backfill(20s).signal(:kill) } else { leave_unanswered() }
-    move_clock(-each(10s, 9000h))
-    first_length = if is_throttled { 20s } else { 61s + usual_gap }
-    expect (time_to_first_query() - first_length).abs() < 200ms
-  })
-}
-
-test "a slow disk doesn't shorten the wait for an unanswered query" {
-  with_tool(() => {
-    set_disk_fault(:slow(2s))
-    Peers.is_silent = true
-    backfill = start_command(command_into("a.csv"))
-    expect becomes_true(5m, () => Peers.arrivals.size == 1)
-    backfill.signal(:kill)
-    Peers.is_silent = false
-    set_disk_fault(:ok)
-    expect run_command(command()).exit_code == 0
-    expect Peers.arrivals[1] - Peers.arrivals[0] > 60s + usual_gap
-  })
-}
-
-test "a damaged ledger counts as a query that was just left unanswered" {
-  with_tool(() => {
-    write_file(ledger_file(), each("", "\0\0\0\0", "not a ledger"))
-    expect (time_to_first_query() - (60s + usual_gap)).abs() < 200ms
-  })
-}
-
-test "whenever the ledger stops working, the backfill exits with 4 and sends nothing more" {
-  count = each(1..=7)  // The fifth query checks on a missing run.
-  with_tool(() => {
-    backfill = start_command(command())
-    expect becomes_true(1m, () => Peers.arrivals.size == count)
-    wait(1s)
-    main_host().edit_disk(disk => disk.denied.push(ledger_file()))
-    expect backfill.wait_for_exit(5s) == 4 and Peers.arrivals.size == count
-    expect backfill.stderr().contains("can't keep track of the historian's limit")
-  })
-}
-
-test "a backfill whose state folder is deleted gives way to one that makes it again" {
-  with_tool(() => {
-    first = start_command(command_into("a.csv"))
-    wait(6s)
-    main_host().run_function(() => {
-      io.remove_tree("/home/ann/.local/state/fouling") catch _ { panic("the disk works") }
-    })
-
-    expect run_command(command()).exit_code == 0 and read_file("out.csv") == all_rows
-    expect first.exit_code() == 4 and read_file("a.csv") == header and is_within_limit()
-  })
-}
-
-type QueriesSent = Int where 0 <= it <= 7
-type Levels = Int where 1 <= it <= 4
-type Loss = deleted | moved | swapped_for_a_copy
-
-// Takes away a folder that's this many levels above the ledger's file.
-fn lose_state(loss: Loss, levels: Levels) {
-  names = ledger_file().split('/').map(name => copy name)
-  folder = system.any_path(names[..names.size - levels].join("/"))
-  contents = read_file_bytes(ledger_file())
-  main_host().run_function(() => {
-    {
-      if loss is :deleted { io.remove_tree(folder) } else { io.rename(folder, "/home/ann/trash") }
-    } catch _ {
-      panic("the disk works")
-    }
-  })
-
-  if loss is :swapped_for_a_copy { write_file(ledger_file(), contents else []) }
-}
-
-test "however its state folder is lost, a backfill sends nothing more, and the limit holds" (
-  sent: QueriesSent,
-  loss: Loss,
-  levels: Levels,
-  is_followed: Bool,
-) {
-  set_time_limit(120s)
-  with_tool(() => {
-    started = Clock.monotonic()
-    first = start_command(command_into("a.csv"))
-    expect becomes_true(1m, () => Peers.arrivals.size == sent)
-    between_queries = (Peers.arrivals.last() else started) + 200ms + Sim.below(2800) * 1ms
-    wait(max(between_queries - Clock.monotonic(), 0s))
-    lose_state(loss, levels)
-    second = if is_followed { some(start_command(command())) } else { none }
-
-    expect first.wait_for_exit(5s) == 4 and Peers.arrivals.size == sent
-    expect first.stderr().starts_with("fouling: can't keep track of the historian's limit: ")
-    if second is some(process) {
-      expect process.wait_for_exit(5m) == 0 and read_file("out.csv") == all_rows
-    }
-
-    expect is_within_limit()
-  })
-}
-
-test "a wait is announced as it begins if it's more than 10 s beyond the usual gap" {
-  cause = "the historian is throttling queries: it replied with status 429"
-  (length, notice) = each((13s, ""), (14s, "fouling: waiting 14s, because {cause}\n"[..]))
-  with_tool(() => {
-    backfill = throttled_backfill(length)
-    expect backfill.stderr() == notice
-    expect backfill.wait_for_exit(5m) == 0 and backfill.stderr() == notice
-  })
-}
-
-test "a later backfill announces what it's waiting for" {
-  with_tool(() => {
-    notice = match each("throttled", "unanswered", "damaged") {
-      "throttled" => {
-        throttled_backfill(20s).signal(:kill)
-        "waiting 18s, because the historian is throttling queries"
-      }
-      "unanswered" => {
-        leave_unanswered()
-        "waiting 63s, because an earlier backfill left a query unanswered"
-      }
-      else => {
-        write_file(ledger_file(), "")
-        "waiting 64s, because the state folder was damaged, so a query may have been left unanswered"
-      }
-    }
-
-    backfill = start_command(command())
-    wait(1s)
-    expect backfill.stderr() == "fouling: {notice}\n"
-    expect backfill.wait_for_exit(5m) == 0 and backfill.stderr() == "fouling: {notice}\n"
-  })
-}
-
-test "the wait after giving up on another run is announced too" {
-  with_tool(() => {
-    Peers.replies["c"] = FakeResponse { status: 429, headers: [("retry-after", "90")] }
-    write_file("out.csv", header + skipped("z") + skipped("c"))
-    result = run_command(command())
-    expect result.exit_code == 0 and result.stderr.count("waiting 90s") == 8
-  })
-}
-
-test "a long usual gap isn't announced" {
-  with_tool(() => {
-    result = run_command(command(march.replace("10s", "3m")))
-    expect result.exit_code == 0 and result.stderr == ""
   })
 }
 

@@ -10,6 +10,9 @@ with scenarios, Peers = FakeHistorian {}
 pub const march = "--from 2024-03-01 --to 2024-03-31 --limit 3 --window 10s"
 pub const usual_gap = 10s / 3
 
+// How long a drawn step of a scene lasts.
+pub type Seconds = Int where 1 <= it <= 30
+
 pub fn command(options: Str = march) -> Text {
   "--historian {peer_address("historian")} --out out.csv {options}"
 }
