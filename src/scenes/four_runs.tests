@@ -4,7 +4,7 @@
 //     a   is missing from the historian
 //     b   repeats a time, and started at the same moment as a
 //     c   has z's readings at 10 °C and 150 kPa, so its index is 1.154809
-import ../samples { good, good_record, kept_line, record, refused_for, repeated }
+import ../samples { bend, good, good_record, kept_line, record, refused_for, repeated }
 
 // ## As they're served
 
@@ -57,3 +57,14 @@ pub const line_a = kept_line("a", "2024-03-10T08:00:00Z", no_readings)
 pub const line_b = kept_line("b", "2024-03-10T08:00:00Z", record_b)
 pub const line_c = kept_line("c", "2024-03-20T08:00:00Z", record_c)
 pub const all_lines = "{line_z}{line_a}{line_b}{line_c}"
+
+// A kept file of z and five other runs, out of order. Two started together, and two on either side
+// of a midnight.
+pub const six_lines = [
+  kept_line("w", "2024-03-05T23:59:59Z", record_c),
+  line_z,
+  kept_line("m", "2024-03-06T00:00:00Z", no_readings),
+  kept_line("bend", "2024-03-02T08:00:00Z", record(bend())),
+  kept_line("bad", "2024-03-02T08:00:00Z", record_b),
+  kept_line("=1,2", "2024-02-29T12:00:00Z", record(good()[..6])),
+].join("")
