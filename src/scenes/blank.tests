@@ -75,8 +75,8 @@ test "a blank changes a plot's caption, and moves nothing else" {
   })
 }
 
-test "a blank that's copied from a run's row gives that run an index of zero" {
-  (id, blank) = each(("z", "2.000000"), ("c", "1.154809"))
+test "a blank that equals a run's index to six places gives that run an index of zero" {
+  (id, blank) = each(("z", "2.000000"), ("c", "1.154809"), ("c", "1.1548094"))
   with_kept_file(all_lines, () => {
     expect plot_run(id, "--blank {blank}") == CommandResult { stdout: "{id}: 0.000000 s/L2\n" }
   })

@@ -22,6 +22,14 @@ test "plot prints a run's result, and writes or replaces its image" {
   })
 }
 
+test "a missing run's plot has a caption and no curve" {
+  reason = "the historian has no readings for it"
+  with_kept_file(six_lines, () => {
+    expect plot_run("m") == CommandResult { stdout: "m: refused: {reason}\n" }
+    expect plot_has("Refused: {reason}") and not plot_has("<path") and not plot_has("<line")
+  })
+}
+
 test "plot prints the line that a backfill prints, under any criteria" {
   options =
     each("", "--transient 5m --min-points 5", "--min-points 13 --min-r2 0.5", "--blank 1.75")
