@@ -1,11 +1,12 @@
 // Takes runs from the historian to the results file, oldest first.
 import printf
 import ./fouling { Criteria, Refusal }
-import ./historian { Fetched, ListedRun }
+import ./historian
 import ./kept_file { KeptFile }
 import ./kept_run { KeptRun }
 import ./queries { Connection, Unavailable }
 import ./results { Outcome, Results }
+import ./runs { Fetched, ListedRun, oldest_first }
 
 // How many runs this backfill has finished, in each way.
 pub data Tally { indexed: Int = 0, refused: Int = 0 }
@@ -140,11 +141,6 @@ pub fn summary(run: ListedRun, outcome: Outcome) -> Text {
     :indexed(index) => "{run.id}: {index.value.to_fixed(6)} s/L2"
     :refused(reason) => "{run.id}: refused: {printf.replace_control_chars(reason)}"
   }
-}
-
-// Ties go by id, so that the order doesn't depend on the historian's.
-pub fn oldest_first(listed: [ListedRun]) -> List<ListedRun> {
-  listed.sorted_by(run => (run.started_at, run.id[..]))
 }
 
 pub fn outcome_of(fetched: Fetched, criteria: Criteria) -> Outcome {

@@ -1,6 +1,6 @@
 import ./backfill
-import ./historian { Fetched }
 import ./region
+import ./runs { Fetched }
 import ./samples { bend, good, listed_run, reading, repeated, run_of, usual }
 
 pub fn served(items: [Reading]) -> Fetched { :usable(run_of(items)) }

@@ -6,19 +6,10 @@ import ./ledger { NotKept }
 import ./loose_json
 import ./queries { Connection, Unavailable }
 import ./readings { Reading }
-
-// An id is printed, and has to stay on one line of the results.
-pub type RunId = Text
-  where not it.is_empty() and not it.chars.any(char => char.is_unsafe_to_print()),
-    "must be printable text"
-
-pub data ListedRun is Json { id: RunId, started_at: Moment }
+import ./runs { Fetched, ListedRun, RunId }
 
 // Both days are included, and are in UTC.
 pub data Days { first: Date, last: Date }
-
-// An `unusable` run holds the reason. The fault is in the run's record, and not in the historian.
-pub type Fetched = usable(Run) | unusable(Text)
 
 data Page is Json { runs: List<ListedRun>, next: Text? }
 data RunReply is Json { temperature_c: F64, pressure_kpa: F64, readings: List<ReadingReply> }

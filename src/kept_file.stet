@@ -1,8 +1,8 @@
 // The kept file, which has a line for each run that a backfill has fetched.
 import io
 import json
-import ./historian { ListedRun }
 import ./kept_run { KeptRun }
+import ./runs { ListedRun }
 
 // The kept file is missing, damaged or in use, or the disk has failed.
 pub data Unusable { reason: Text }

@@ -1,5 +1,5 @@
 import system { FakeDisk }
-import ./historian { RunId }
+import ./runs { RunId }
 import ./samples { kept_line, listed_run, refused_for }
 
 with Fs, Disk, FileInfo, FileControl = FakeDisk.new()

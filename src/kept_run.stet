@@ -2,8 +2,8 @@
 import json { Json }
 import time { Timestamp }
 import ./fouling { Run }
-import ./historian { Fetched, ListedRun, RunId }
 import ./readings { Reading }
+import ./runs { Fetched, ListedRun, RunId }
 
 pub data KeptRun { run: ListedRun, fetched: Fetched }
 

@@ -2,9 +2,9 @@
 import time { Date }
 import ./backfill
 import ./fouling { Criteria }
-import ./historian { ListedRun }
 import ./kept_run { KeptRun }
 import ./results
+import ./runs { ListedRun, oldest_first }
 
 spec fn is_in_range(run: ListedRun, first: Date?, last: Date?) -> Bool {
   day = time.date(run.started_at)
@@ -39,7 +39,7 @@ pub fn results_for(
   })
 
   var text = "{results.header}\n"
-  for run in backfill.oldest_first(in_range) {
+  for run in oldest_first(in_range) {
     each = kept.get(run.id) else panic("each run is kept under its id")
     text.add(results.row(run, backfill.outcome_of(each.fetched, criteria)))
   }

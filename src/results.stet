@@ -4,7 +4,7 @@ import csv
 import io
 import printf
 import ./fouling { Index }
-import ./historian { ListedRun }
+import ./runs { ListedRun }
 
 // A refusal holds its reason.
 pub type Outcome = indexed(Index) | refused(Text)

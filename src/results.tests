@@ -1,8 +1,8 @@
 import system { FakeDisk }
 import ./fouling { Criteria }
-import ./historian { RunId }
 import ./readings { Reading }
 import ./region { Quality }
+import ./runs { RunId }
 import ./samples { listed_run, run_of }
 
 with Fs, Disk, FileInfo, FileControl = FakeDisk.new()

@@ -2,9 +2,9 @@
 // written by hand, so that it doesn't depend on the code that it checks.
 import time
 import ./fouling { Criteria, Run }
-import ./historian { ListedRun, RunId }
 import ./readings { Reading }
 import ./region { Quality }
+import ./runs { ListedRun, RunId }
 
 pub const usual = Criteria {
   transient: 60s,

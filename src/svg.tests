@@ -1,5 +1,5 @@
 import ./figure { figure_of, served }
-import ./historian { RunId }
+import ./runs { RunId }
 import ./samples { bend, good, reading, repeated }
 
 fn between(text: Str, before: Str, after: Str) -> Str {
