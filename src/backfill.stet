@@ -1,29 +1,15 @@
 // Takes runs from the historian to the results file, oldest first.
-import printf
-import ./fouling { Criteria, Refusal }
+import ./fouling { Criteria }
 import ./historian
 import ./kept_file { KeptFile }
 import ./kept_run { KeptRun }
+import ./outcomes { is_outcome_of, outcome_of, summary }
 import ./queries { Connection, Unavailable }
-import ./results { Outcome, Results }
+import ./results { Results }
 import ./runs { Fetched, ListedRun, oldest_first }
 
 // How many runs this backfill has finished, in each way.
 pub data Tally { indexed: Int = 0, refused: Int = 0 }
-
-pub spec fn is_outcome_of(outcome: Outcome, fetched: Fetched, criteria: Criteria) -> Bool {
-  opaque
-
-  match fetched {
-    :unusable(reason) => outcome is :refused(written) and written == reason
-    :usable(run) => match outcome {
-      :indexed(index) => fouling.is_index_of(index, run, criteria)
-      :refused(written) => any refusal: Refusal {
-        fouling.is_fault_of(refusal, run, criteria) and written == refusal.explain(criteria)
-      }
-    }
-  }
-}
 
 // This is true of any run if there's no kept file.
 spec fn is_kept(keep: KeptFile?, id: Text) -> Bool { keep is not some(file) or file.runs.has(id) }
@@ -133,27 +119,4 @@ fn recall_or_fetch(
 
   if edit keep is some(file) { file.add(KeptRun { run, fetched }) }
   fetched
-}
-
-// The line that's printed for a run. A kept reason may have been edited, so it's made safe to show.
-pub fn summary(run: ListedRun, outcome: Outcome) -> Text {
-  match outcome {
-    :indexed(index) => "{run.id}: {index.value.to_fixed(6)} s/L2"
-    :refused(reason) => "{run.id}: refused: {printf.replace_control_chars(reason)}"
-  }
-}
-
-pub fn outcome_of(fetched: Fetched, criteria: Criteria) -> Outcome {
-  claim is_outcome_of(result, fetched, criteria)
-
-  match fetched {
-    :unusable(reason) => :refused(reason)
-    :usable(found) => {
-      index = fouling.assess(found, criteria) catch refusal {
-        return :refused(refusal.explain(criteria))
-      }
-
-      :indexed(index)
-    }
-  }
 }

@@ -5,8 +5,8 @@ import ./axis { Axis }
 import ./fouling { Blank, Criteria, Index, Run }
 import ./kept_run { KeptRun }
 import ./line_fit { Point }
+import ./outcomes { Outcome }
 import ./readings { Reading }
-import ./results { Outcome }
 
 // There's no curve if there's nothing to draw.
 pub data Figure { title: Text, caption: List<Text>, curve: Curve? }

@@ -1,4 +1,4 @@
-import ./backfill
+import ./outcomes { outcome_of }
 import ./region
 import ./runs { Fetched }
 import ./samples { bend, good, listed_run, reading, repeated, run_of, usual }
@@ -6,7 +6,7 @@ import ./samples { bend, good, listed_run, reading, repeated, run_of, usual }
 pub fn served(items: [Reading]) -> Fetched { :usable(run_of(items)) }
 
 pub fn figure_of(fetched: Fetched, id: Text = "z", criteria: Criteria = usual) -> Figure {
-  Figure(KeptRun { run: listed_run(id), fetched }, criteria, backfill.outcome_of(fetched, criteria))
+  Figure(KeptRun { run: listed_run(id), fetched }, criteria, outcome_of(fetched, criteria))
 }
 
 const criteria_line = "Criteria: a transient of 60s, at least 10 points, and R² of at least 0.99"

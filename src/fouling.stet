@@ -131,7 +131,8 @@ fn after_transient(items: [Reading], transient: Duration) -> List<Reading> {
   items.filter(reading => reading.seconds > transient.float_seconds() and reading.liters > 0.0)
 }
 
-fn plot(items: [Reading]) -> List<Point> {
+// Returns t/V against V.
+fn points_of(items: [Reading]) -> List<Point> {
   items.map(reading => Point { x: reading.liters, y: reading.seconds / reading.liters })
 }
 
@@ -164,7 +165,8 @@ pub fn assess(run: Run, criteria: Criteria) -> Index fails Refusal {
 
   settled = after_transient(accepted.items, criteria.transient)
   if settled.size < criteria.quality.min_points { fail Refusal.too_few_points(settled.size) }
-  linear = region.longest_linear(plot(settled), criteria.quality) else fail Refusal.no_linear_region
+  points = points_of(settled)
+  linear = region.longest_linear(points, criteria.quality) else fail Refusal.no_linear_region
   slope = linear.fit.slope()
   if not (slope >= 0.0) { fail Refusal.falling_line }
 

@@ -1,9 +1,9 @@
 // Plots one kept run, with the result that a backfill gives it.
 import io
-import ./backfill
 import ./figure { Figure }
 import ./fouling { Criteria }
 import ./kept_run { KeptRun }
+import ./outcomes { is_outcome_of, outcome_of, summary }
 import ./svg
 
 pub data NotSaved { reason: Text }
@@ -14,20 +14,20 @@ pub fn save(kept: KeptRun, criteria: Criteria, out: Path) fails NotSaved {
   claim before Figure.new(drawn, used, outcome) {
     identical(drawn, kept)
       and identical(used, criteria)
-      and backfill.is_outcome_of(outcome, kept.fetched, criteria)
+      and is_outcome_of(outcome, kept.fetched, criteria)
   }
 
-  claim before backfill.summary(run, outcome) {
+  claim before summary(run, outcome) {
     run == kept.run and last Figure.new(_, _, drawn) returned _ and identical(drawn, outcome)
   }
 
   claim never uses files except [io.save]
   claim before io.save(path, _, _) { path == out }
 
-  outcome = backfill.outcome_of(kept.fetched, criteria)
+  outcome = outcome_of(kept.fetched, criteria)
   io.save(out, svg.draw(Figure(kept, criteria, outcome))) catch e {
     fail NotSaved { reason: "{e}" }
   }
 
-  Console.print(backfill.summary(kept.run, outcome))
+  Console.print(summary(kept.run, outcome))
 }

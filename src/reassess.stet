@@ -1,8 +1,8 @@
-// Judges kept runs again, with the backfill's own code.
+// Judges kept runs again, just as a backfill would.
 import time { Date }
-import ./backfill
 import ./fouling { Criteria }
 import ./kept_run { KeptRun }
+import ./outcomes { is_outcome_of, outcome_of }
 import ./results
 import ./runs { ListedRun, oldest_first }
 
@@ -22,7 +22,7 @@ pub fn results_for(
   claim before results.row(run, outcome) {
     is_in_range(run, first, last)
       and kept.get(run.id) is some(each)
-      and backfill.is_outcome_of(outcome, each.fetched, criteria)
+      and is_outcome_of(outcome, each.fetched, criteria)
   }
 
   claim before results.row(run, _) {
@@ -41,7 +41,7 @@ pub fn results_for(
   var text = "{results.header}\n"
   for run in oldest_first(in_range) {
     each = kept.get(run.id) else panic("each run is kept under its id")
-    text.add(results.row(run, backfill.outcome_of(each.fetched, criteria)))
+    text.add(results.row(run, outcome_of(each.fetched, criteria)))
   }
 
   text

@@ -3,11 +3,9 @@
 import csv
 import io
 import printf
-import ./fouling { Index }
+import ./fouling
+import ./outcomes { Outcome }
 import ./runs { ListedRun }
-
-// A refusal holds its reason.
-pub type Outcome = indexed(Index) | refused(Text)
 
 // The file holds something that this tool didn't write, so it's left alone.
 pub data NotResults { line: Int }
@@ -74,11 +72,6 @@ pub fn Results.record(edit self, run: ListedRun, outcome: Outcome) fails io.Erro
   @finished.add(run.id)
   @judged.add(run.id)
   if outcome.was_indexed() { @indexed.add(run.id) }
-}
-
-// A run that's below the blank had an index until that was taken off.
-fn Outcome.was_indexed(self) -> Bool {
-  self is not :refused(reason) or fouling.is_below_blank(reason)
 }
 
 // Returns the whole lines, and then the last line if a crash may have torn it. The header is saved
