@@ -68,14 +68,14 @@ pub fn process(
 
     if output.finished.has(run.id) {
       if keep is some(file) and output.judged.has(run.id) and not file.runs.has(run.id) {
-        _ = recall_or_fetch(edit connection, run, runs, output.indexed, edit keep)
+        _ = recall_or_fetch(edit connection, run, runs, output.measured, edit keep)
         Console.print("{run.id}: kept")
       }
 
       continue
     }
 
-    fetched = recall_or_fetch(edit connection, run, runs, output.indexed, edit keep)
+    fetched = recall_or_fetch(edit connection, run, runs, output.measured, edit keep)
     outcome = outcome_of(fetched, criteria)
     output.record(run, outcome)
     if outcome is :indexed(_) { tally.indexed += 1 } else { tally.refused += 1 }
@@ -89,7 +89,7 @@ fn recall_or_fetch(
   edit connection: Connection,
   run: ListedRun,
   runs: [ListedRun],
-  indexed: Set<Text>,
+  measured: Set<Text>,
   edit keep: KeptFile?,
 ) -> Fetched {
   // A kept run costs no query, and any other is what the historian has just answered for it.
@@ -113,7 +113,7 @@ fn recall_or_fetch(
   }
 
   if keep is some(file) and file.runs.get(run.id) is some(kept) { return kept.fetched }
-  fetched = historian.fetch_run(edit connection, run, runs, indexed) catch Unavailable(e) {
+  fetched = historian.fetch_run(edit connection, run, runs, measured) catch Unavailable(e) {
     fail Unavailable { reason: "at run {run.id}: {e.reason}" }
   }
 

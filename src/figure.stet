@@ -29,25 +29,11 @@ pub fn Figure.new(kept: KeptRun, criteria: Criteria, outcome: Outcome) -> Figure
     else return Figure { title, caption: [start + blank] + judgment, curve: none }
 
   conditions = "{start}, at {run.celsius} °C and {run.kilopascals} kPa{blank}"
-  index = index_to_draw(run, criteria, outcome)
+  index = outcome.measurement()
   Figure {
     title,
     caption: [conditions] + judgment + describe_left_out(run),
     curve: curve_of(marks_of(run, criteria, index), index),
-  }
-}
-
-// A run that's below the blank has no index to report, but its region and line are as measured.
-fn index_to_draw(run: Run, criteria: Criteria, outcome: Outcome) -> Index? {
-  match outcome {
-    :indexed(index) => index
-    :refused(reason) if fouling.is_below_blank(reason) => fouling.assess(run, Criteria {
-      ..criteria,
-      blank: 0.0,
-    }) catch _ {
-      panic("it was measured")
-    }
-    :refused(_) => none
   }
 }
 
@@ -63,7 +49,7 @@ fn describe_criteria(criteria: Criteria) -> Text {
 
 fn describe_outcome(outcome: Outcome) -> Text {
   match outcome {
-    :refused(reason) => "Refused: {printf.replace_control_chars(reason)}"
+    :refused(reason) | :below_blank(reason, _) => "Refused: {printf.replace_control_chars(reason)}"
     :indexed(index) => {
       linear = index.region
       "Index {index.value.to_fixed(6)} s/L² (corrected to 20 °C and 200 kPa), R² {linear.fit.r_squared().to_fixed(6)}, from {linear.end - linear.start} points"

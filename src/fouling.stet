@@ -29,7 +29,7 @@ pub type Refusal =
   | too_few_points(Size)
   | no_linear_region
   | falling_line
-  | below_blank(F64)  // the index as measured
+  | below_blank(measured: Index)  // the index that it would have with no blank
 
 // These spec functions say what the answer has to be. They repeat the formulas on purpose, and call
 // none of this module's code, so that a slip there can't change both.
@@ -62,13 +62,18 @@ pub spec fn is_net(value: F64, difference: F64) -> Bool {
   value == difference or (value == 0.0 and -0.0000005 <= difference < 0.0)
 }
 
-pub spec fn is_index_of(index: Index, run: Run, criteria: Criteria) -> Bool {
+// The index has the run's region, and the readings at that region's two ends.
+pub spec fn is_measured_in(index: Index, run: Run, criteria: Criteria) -> Bool {
   settled = settled_readings(run, criteria)
   linear = index.region
   is_region_of(linear, run, criteria)
     and identical(index.first, settled[linear.start])
     and identical(index.last, settled[linear.end - 1])
-    and is_net(index.value, corrected_slope(linear, run) - criteria.blank)
+}
+
+pub spec fn is_index_of(index: Index, run: Run, criteria: Criteria) -> Bool {
+  is_measured_in(index, run, criteria)
+    and is_net(index.value, corrected_slope(index.region, run) - criteria.blank)
 }
 
 pub spec fn is_fault_of(refusal: Refusal, run: Run, criteria: Criteria) -> Bool {
@@ -82,11 +87,9 @@ pub spec fn is_fault_of(refusal: Refusal, run: Run, criteria: Criteria) -> Bool 
     :falling_line => any linear: Region {
       region.is_longest_linear(curve, linear, criteria.quality) and not (linear.fit.slope() >= 0.0)
     }
-    :below_blank(measured) => any linear: Region {
-      is_region_of(linear, run, criteria)
-        and measured == corrected_slope(linear, run)
-        and measured - criteria.blank < -0.0000005
-    }
+    :below_blank(measured) => is_measured_in(measured, run, criteria)
+      and measured.value == corrected_slope(measured.region, run)
+      and measured.value - criteria.blank < -0.0000005
   }
 }
 
@@ -170,14 +173,16 @@ pub fn assess(run: Run, criteria: Criteria) -> Index fails Refusal {
   slope = linear.fit.slope()
   if not (slope >= 0.0) { fail Refusal.falling_line }
 
-  measured = slope * correction(run.celsius, run.kilopascals)
-  prove identical(measured, corrected_slope(linear, run))
-  Index {
-    value: less_blank(measured, criteria.blank) else fail Refusal.below_blank(measured),
+  measured = Index {
+    value: slope * correction(run.celsius, run.kilopascals),
     region: linear,
     first: settled[linear.start],
     last: settled[linear.end - 1],
   }
+
+  prove identical(measured.value, corrected_slope(linear, run))
+  net = less_blank(measured.value, criteria.blank) else fail Refusal.below_blank(measured)
+  Index { ..measured, value: net }
 }
 
 // Says why a run was refused, for the engineer who reads the results.
@@ -190,11 +195,9 @@ pub fn Refusal.explain(self, criteria: Criteria) -> Text {
     :too_few_points(count) => "{quality.min_points} readings are needed after the first {criteria.transient}, and it has {count}"
     :no_linear_region => "no region of {quality.min_points} or more points fits a line with R2 of at least {quality.min_r_squared}"
     :falling_line => "t/V falls across the longest linear region, so the index would be negative"
-    :below_blank(measured) => "{below_blank_opening} {criteria.blank} s/L2 is more than the measured index of {measured.to_fixed(6)}"
+    :below_blank(measured) => "{below_blank_opening} {criteria.blank} s/L2 is more than the measured index of {measured.value.to_fixed(6)}"
   }
 }
 
-const below_blank_opening = "the blank of"
-
-// Whether a run that was refused for this reason would have an index without the blank.
-pub fn is_below_blank(reason: Str) -> Bool { reason.starts_with(below_blank_opening) }
+// A row in the results file has only these words to show that its run was below the blank.
+pub const below_blank_opening = "the blank of"

@@ -82,13 +82,13 @@ fn get_page(edit connection: Connection, days: Days, cursor: Str) -> Page
 // A refusal is final, and the historian's readings may be down while its list of runs works. So a
 // run is unusable only after a second bad answer, and nothing is returned without evidence that
 // readings are being served: a usable one in the run's own record, or else in another run's.
-// `listed` is oldest first, and `indexed` has the ids of the runs that have an index, before any
+// `listed` is oldest first, and `measured` has the ids of the runs that have an index, before any
 // blank is taken off.
 pub fn fetch_run(
   edit connection: Connection,
   run: ListedRun,
   listed: [ListedRun],
-  indexed: Set<Text>,
+  measured: Set<Text>,
 ) -> Fetched fails Unavailable | NotKept {
   claim if succeeds and result is :usable(found) {
     last get_run(_, id) returned answer
@@ -119,7 +119,7 @@ pub fn fetch_run(
 
   first = get_run(edit connection, run.id)
   if first is :whole(found) and first.has_usable_reading() { return :usable(found) }
-  others: List<RunId> = if first.needs_witness() { witnesses(run, listed, indexed) } else { [] }
+  others: List<RunId> = if first.needs_witness() { witnesses(run, listed, measured) } else { [] }
   var is_serving = serves_any(edit connection, others), latest = get_run(edit connection, run.id)
 
   // An outage that has just begun mustn't supply the reason for a run that has another fault.
@@ -157,15 +157,15 @@ fn serves_any(edit connection: Connection, ids: [RunId]) -> Bool fails NotKept {
 // Picks a few other runs, so that an outage doesn't cost a query for every run. The latest that has
 // an index comes first, since it has been served before. The rest are from across the list, latest
 // first, since a historian drops its oldest readings first.
-fn witnesses(run: ListedRun, listed: [ListedRun], indexed: Set<Text>) -> List<RunId> {
+fn witnesses(run: ListedRun, listed: [ListedRun], measured: Set<Text>) -> List<RunId> {
   claim every i, other in listed {
-    is_latest = every j in i + 1..listed.size { not indexed.has(listed[j].id) }
-    if other.id != run.id and indexed.has(other.id) and is_latest { result.first() == other.id }
+    is_latest = every j in i + 1..listed.size { not measured.has(listed[j].id) }
+    if other.id != run.id and measured.has(other.id) and is_latest { result.first() == other.id }
   }
 
   others = listed.filter(other => other.id != run.id).reversed()
   var picked = List<RunId>()
-  if others.first_where(other => indexed.has(other.id)) is some(latest) { picked.push(latest.id) }
+  if others.first_where(other => measured.has(other.id)) is some(latest) { picked.push(latest.id) }
 
   count = min(others.size, max_witnesses)
   for i in 0..count { picked.push_unique(others[i * others.size / count].id) }

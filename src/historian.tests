@@ -512,6 +512,6 @@ test "the latest listed run that has an index is tried before those, and just on
   (latest, expected) =
     each(("55", "55 800 700 600 500 400 300 200 100"), ("300", "300 800 700 600 500 400 200 100"))
   listed = List.filled_by(801, i => listed_run("{i}"))
-  indexed = Set<Text>.of(["7", latest, "9", "not listed"])
-  expect witnesses(listed[0], listed, indexed).map(id => "{id}").join(" ") == expected
+  measured = Set<Text>.of(["7", latest, "9", "not listed"])
+  expect witnesses(listed[0], listed, measured).map(id => "{id}").join(" ") == expected
 }

@@ -1,10 +1,17 @@
 // A run's result. Every command gets it from here, so they all judge a run alike.
 import printf
-import ./fouling { Criteria, Index, Refusal }
+import ./fouling { Criteria, Index, Refusal, Run }
 import ./runs { Fetched, ListedRun }
 
-// A refusal holds its reason.
-pub type Outcome = indexed(Index) | refused(Text)
+// A run that's below the blank is refused too, but it still has the index that was measured.
+pub type Outcome =
+  | indexed(Index)
+  | below_blank(reason: Text, measured: Index)
+  | refused(reason: Text)
+
+spec fn is_reason_for(written: Text, refusal: Refusal, run: Run, criteria: Criteria) -> Bool {
+  fouling.is_fault_of(refusal, run, criteria) and written == refusal.explain(criteria)
+}
 
 pub spec fn is_outcome_of(outcome: Outcome, fetched: Fetched, criteria: Criteria) -> Bool {
   opaque
@@ -13,8 +20,10 @@ pub spec fn is_outcome_of(outcome: Outcome, fetched: Fetched, criteria: Criteria
     :unusable(reason) => outcome is :refused(written) and written == reason
     :usable(run) => match outcome {
       :indexed(index) => fouling.is_index_of(index, run, criteria)
+      :below_blank(written, measured) =>
+        is_reason_for(written, :below_blank(measured), run, criteria)
       :refused(written) => any refusal: Refusal {
-        fouling.is_fault_of(refusal, run, criteria) and written == refusal.explain(criteria)
+        refusal is not :below_blank(_) and is_reason_for(written, refusal, run, criteria)
       }
     }
   }
@@ -27,7 +36,9 @@ pub fn outcome_of(fetched: Fetched, criteria: Criteria) -> Outcome {
     :unusable(reason) => :refused(reason)
     :usable(found) => {
       index = fouling.assess(found, criteria) catch refusal {
-        return :refused(refusal.explain(criteria))
+        reason = refusal.explain(criteria)
+        if refusal is :below_blank(measured) { return :below_blank(reason, measured) }
+        return :refused(reason)
       }
 
       :indexed(index)
@@ -35,15 +46,19 @@ pub fn outcome_of(fetched: Fetched, criteria: Criteria) -> Outcome {
   }
 }
 
-// A run that's below the blank had an index until that was taken off.
-pub fn Outcome.was_indexed(self) -> Bool {
-  self is not :refused(reason) or fouling.is_below_blank(reason)
+// Returns the index that has the run's region and fitted line, whether or not the blank refused it.
+pub fn Outcome.measurement(self) -> Index? {
+  match self {
+    :indexed(index) | :below_blank(_, index) => index
+    :refused(_) => none
+  }
 }
 
 // The line that's printed for a run. A kept reason may have been edited, so it's made safe to show.
 pub fn summary(run: ListedRun, outcome: Outcome) -> Text {
   match outcome {
     :indexed(index) => "{run.id}: {index.value.to_fixed(6)} s/L2"
-    :refused(reason) => "{run.id}: refused: {printf.replace_control_chars(reason)}"
+    :refused(reason) | :below_blank(reason, _) =>
+      "{run.id}: refused: {printf.replace_control_chars(reason)}"
   }
 }

@@ -14,8 +14,8 @@ pub data NotResults { line: Int }
 pub unique type Results {
   file: io.Appender,
   pub readonly finished: Set<Text>,
-  pub readonly indexed: Set<Text>,  // the finished runs that are `ok`, or below the blank
-  pub readonly judged: Set<Text>,   // those that have an `ok` or a `refused` row
+  pub readonly judged: Set<Text>,    // the finished runs that have an `ok` or a `refused` row
+  pub readonly measured: Set<Text>,  // those that are `ok`, or were refused only for the blank
 }
 
 pub const header =
@@ -41,9 +41,9 @@ pub fn Results.open(path: Path) -> Results fails io.Error | NotResults {
   // The copy had no lock for a moment.
   if file.file.read_all() != kept { fail io.error(path, :busy) }
   finished = Set.of(rows.map(each => each.id))
-  indexed = Set.of(rows.filter(each => each.was_indexed()).map(each => each.id))
   judged = Set.of(rows.filter(each => each.status is "ok" | "refused").map(each => each.id))
-  Results { file, finished, indexed, judged }
+  measured = Set.of(rows.filter(each => each.was_measured()).map(each => each.id))
+  Results { file, finished, judged, measured }
 }
 
 // The row is on the disk when this returns.
@@ -59,8 +59,8 @@ pub fn Results.record(edit self, run: ListedRun, outcome: Outcome) fails io.Erro
   }
 
   claim every id: Text {
-    counts = outcome is :indexed(_) or (outcome is :refused(why) and fouling.is_below_blank(why))
-    @indexed.has(id) == ((old @indexed).has(id) or (succeeds and id == run.id and counts))
+    counts = outcome is :indexed(_) | :below_blank(_, _)
+    @measured.has(id) == ((old @measured).has(id) or (succeeds and id == run.id and counts))
   }
 
   claim every id: Text {
@@ -71,7 +71,7 @@ pub fn Results.record(edit self, run: ListedRun, outcome: Outcome) fails io.Erro
   @file.sync()
   @finished.add(run.id)
   @judged.add(run.id)
-  if outcome.was_indexed() { @indexed.add(run.id) }
+  if outcome.measurement() is not none { @measured.add(run.id) }
 }
 
 // Returns the whole lines, and then the last line if a crash may have torn it. The header is saved
@@ -99,8 +99,8 @@ fn may_be_torn(line: [u8]) -> Bool {
 
 data SavedRow { id: Text, status: Text, reason: Text }
 
-fn SavedRow.was_indexed(self) -> Bool {
-  @status == "ok" or (@status == "refused" and fouling.is_below_blank(@reason))
+fn SavedRow.was_measured(self) -> Bool {
+  @status == "ok" or (@status == "refused" and @reason.starts_with(fouling.below_blank_opening))
 }
 
 fn read_rows(contents: [u8]) -> List<SavedRow> fails NotResults {
@@ -130,13 +130,13 @@ spec fn cell_under(column: Int, run: ListedRun, outcome: Outcome) -> Str {
     (0, _) => run.id
     (1, _) => "{run.started_at}"
     (2, :indexed(_)) => "ok"
-    (2, :refused(_)) => "refused"
+    (2, :refused(_) | :below_blank(_, _)) => "refused"
     (3, :indexed(index)) => index.value.to_fixed(6)
     (4, :indexed(index)) => index.region.fit.r_squared().to_fixed(6)
     (5, :indexed(index)) => "{index.region.end - index.region.start}"
     (6, :indexed(index)) => "{index.first.seconds}"
     (7, :indexed(index)) => "{index.last.seconds}"
-    (8, :refused(reason)) => printf.replace_control_chars(reason)
+    (8, :refused(reason) | :below_blank(reason, _)) => printf.replace_control_chars(reason)
     else => ""
   }
 }
@@ -160,7 +160,15 @@ pub fn row(run: ListedRun, outcome: Outcome) -> Text {
       "{index.last.seconds}",
       "",
     ]
-    :refused(reason) => ["refused", "", "", "", "", "", printf.replace_control_chars(reason)]
+    :refused(reason) | :below_blank(reason, _) => [
+      "refused",
+      "",
+      "",
+      "",
+      "",
+      "",
+      printf.replace_control_chars(reason),
+    ]
   }
 
   // Engineers open the file in a spreadsheet, which mustn't run an id as a formula.

@@ -1,9 +1,10 @@
 import system { FakeDisk }
 import ./fouling { Criteria }
+import ./outcomes { outcome_of }
 import ./readings { Reading }
 import ./region { Quality }
 import ./runs { RunId }
-import ./samples { listed_run, run_of }
+import ./samples { good, listed_run, run_of, usual }
 
 with Fs, Disk, FileInfo, FileControl = FakeDisk.new()
 
@@ -132,18 +133,19 @@ test "only a run with an ok or a refused row counts as judged" {
   expect Results.open("out.csv").judged.keys() == ["indexed", "quoted", "refused"]
 }
 
-test "a run that's below the blank counts as indexed, at once and in a rerun" {
-  reason = "the blank of 3 s/L2 is more than the measured index of 2.000000"
+test "a run that's below the blank counts as measured, at once and in a rerun" {
+  below = outcome_of(:usable(run_of(good())), Criteria { ..usual, blank: 3.0 })
+  expect below is :below_blank("the blank of 3 s/L2 is more than the measured index of 2.000000", _)
   var results = Results.open("out.csv")
-  results.record(listed_run("a"), :refused(reason))
+  results.record(listed_run("a"), below)
   results.record(listed_run("b"), :refused("no good"))
-  expect results.indexed.keys() == ["a"]
+  expect results.measured.keys() == ["a"]
   _ = take results
-  expect Results.open("out.csv").indexed.keys() == ["a"]
+  expect Results.open("out.csv").measured.keys() == ["a"]
 }
 
-test "any other run counts as indexed only if it has an ok row" {
+test "any other run counts as measured only if it has an ok row" {
   rows = Row.all.map(kind => "{kind.name},{kind.cells}\n").join("")
   io.save("out.csv", "{header}\n{rows}")
-  expect Results.open("out.csv").indexed.keys() == ["indexed", "quoted"]
+  expect Results.open("out.csv").measured.keys() == ["indexed", "quoted"]
 }
