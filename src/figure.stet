@@ -25,7 +25,7 @@ pub fn Figure.new(kept: KeptRun, criteria: Criteria, outcome: Outcome) -> Figure
   start = "Started {Timestamp.of(kept.run.started_at)}"
   blank = describe_blank(criteria.blank)
   judgment = [describe_criteria(criteria), describe_outcome(outcome)]
-  :usable(run) = kept.fetched
+  :served(run) = kept.fetched
     else return Figure { title, caption: [start + blank] + judgment, curve: none }
 
   conditions = "{start}, at {run.celsius} °C and {run.kilopascals} kPa{blank}"

@@ -3,7 +3,7 @@ import ./region
 import ./runs { Fetched }
 import ./samples { bend, good, listed_run, reading, repeated, run_of, usual }
 
-pub fn served(items: [Reading]) -> Fetched { :usable(run_of(items)) }
+pub fn served(items: [Reading]) -> Fetched { :served(run_of(items)) }
 
 pub fn figure_of(fetched: Fetched, id: Text = "z", criteria: Criteria = usual) -> Figure {
   Figure(KeptRun { run: listed_run(id), fetched }, criteria, outcome_of(fetched, criteria))
@@ -30,7 +30,7 @@ test "a reading at the very end of the transient is in it" {
 }
 
 test "the caption has the conditions, the criteria and the result" {
-  figure = figure_of(:usable(run_of(good(), 10.0, 150.0)), "w")
+  figure = figure_of(:served(run_of(good(), 10.0, 150.0)), "w")
   expect figure.title == "Run w"
   expect figure.caption == [
     "Started 2024-03-01T08:00:00Z, at 10 °C and 150 kPa",
@@ -47,7 +47,7 @@ test "the caption gives a blank, with or without readings" {
     criteria_line,
     "Index 1.750000 s/L² (corrected to 20 °C and 200 kPa), R² 1.000000, from 12 points",
   ]
-  expect figure_of(:unusable("it's gone"), criteria: criteria).caption[0]
+  expect figure_of(:refused("it's gone"), criteria: criteria).caption[0]
     == "Started 2024-03-01T08:00:00Z. Blank subtracted: 0.25 s/L²"
 }
 
@@ -75,7 +75,7 @@ test "readings with no volume or out of range are left out and counted, even one
 
 test "with nothing to draw, there's just the caption" {
   expect figure_of(served([reading(0.0, 0.0), reading(5.0, -1.0)])).curve is none
-  expect figure_of(:unusable("it's gone")) == Figure {
+  expect figure_of(:refused("it's gone")) == Figure {
     title: "Run z",
     caption: ["Started 2024-03-01T08:00:00Z", criteria_line, "Refused: it's gone"],
     curve: none,

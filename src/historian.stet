@@ -80,7 +80,7 @@ fn get_page(edit connection: Connection, days: Days, cursor: Str) -> Page
 }
 
 // A refusal is final, and the historian's readings may be down while its list of runs works. So a
-// run is unusable only after a second bad answer, and nothing is returned without evidence that
+// run is refused only after a second bad answer, and nothing is returned without evidence that
 // readings are being served: a usable one in the run's own record, or else in another run's.
 // `listed` is oldest first, and `measured` has the ids of the runs that have an index, before any
 // blank is taken off.
@@ -90,15 +90,15 @@ pub fn fetch_run(
   listed: [ListedRun],
   measured: Set<Text>,
 ) -> Fetched fails Unavailable | NotKept {
-  claim if succeeds and result is :usable(found) {
+  claim if succeeds and result is :served(found) {
     last get_run(_, id) returned answer
       and id == run.id
-      and answer is :whole(served)
-      and identical(served, found)
+      and answer is :whole(sent)
+      and identical(sent, found)
   }
 
   // A run is blamed only for its own last answer.
-  claim if succeeds and result is :unusable(_) {
+  claim if succeeds and result is :refused(_) {
     last get_run(_, id) returned answer and id == run.id and answer is :damaged(_, _) | :missing
   }
 
@@ -118,7 +118,7 @@ pub fn fetch_run(
   }
 
   first = get_run(edit connection, run.id)
-  if first is :whole(found) and first.has_usable_reading() { return :usable(found) }
+  if first is :whole(found) and first.has_usable_reading() { return :served(found) }
   others: List<RunId> = if first.needs_witness() { witnesses(run, listed, measured) } else { [] }
   var is_serving = serves_any(edit connection, others), latest = get_run(edit connection, run.id)
 
@@ -130,9 +130,9 @@ pub fn fetch_run(
 
   is_up = is_serving or latest.has_usable_reading()
   match latest {
-    :whole(found) if is_up => :usable(found)
-    :damaged(fault, _) if is_up => :unusable("its record is malformed: {fault}")
-    :missing if is_up => :unusable("the historian has no readings for it")
+    :whole(found) if is_up => :served(found)
+    :damaged(fault, _) if is_up => :refused("its record is malformed: {fault}")
+    :missing if is_up => :refused("the historian has no readings for it")
     :not_a_record => fail Unavailable { reason: "its reply isn't a run's record" }
     else => fail Unavailable {
       reason: "it has no readings for this run, and gave none for any other ({others.size} tried), so it may be down",

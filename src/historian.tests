@@ -128,9 +128,9 @@ fn fetch(
     script,
     has_length,
     connection => match fetch_run(edit connection, listed[0], listed, Set()) {
-      :usable(run) =>
+      :served(run) =>
         "{run.celsius} {run.kilopascals} {run.readings.map(r => (r.seconds, r.liters))}"
-      :unusable(reason) => reason
+      :refused(reason) => reason
     },
   )
 }
@@ -139,7 +139,7 @@ test "a run's conditions and readings are fetched with one query" {
   expect fetch([(ask_run, 200, short_record)]) == "18.5 207 [(30, 0.5)]"
 }
 
-test "a run is unusable if its record is damaged twice, even if it's the only run" {
+test "a run is refused if its record is damaged twice, even if it's the only run" {
   two_readings = short_record.replace("]", `,{"time_s":60,"volume_l":1}]`)
   (body, reason) = each(
     (no_pressure, "its record is malformed: pressure_kpa is needed"),
@@ -163,7 +163,7 @@ const missing_replies: [(Int, Str)] = [
   (200, `{"temperature_c":null,"pressure_kpa":null,"readings":null}`),
 ]
 
-test "a run is unusable if it's missing both before and after another run is served" {
+test "a run is refused if it's missing both before and after another run is served" {
   (status, body) = each(missing_replies)
   expect fetch([
     (ask_run, status, body),
@@ -204,7 +204,7 @@ test "a reply with no readings in it settles nothing, whatever else it has" {
   expect fetch_from(reply) is none
 }
 
-test "a run that's served at the second try is usable" {
+test "a run that's served at the second try isn't refused" {
   first = each("<html>", no_pressure)
   expect fetch([(ask_run, 200, first), (ask_run, 200, short_record)]) == "18.5 207 [(30, 0.5)]"
   expect fetch([
@@ -336,7 +336,7 @@ fn fetch_body(body: [u8]) -> Fetched? {
 
 fn is_read_as_good(body: [u8]) -> Bool {
   :whole(run) = read_answer(good_record) else panic("that's a good record")
-  fetch_body(body) == :usable(run)
+  fetch_body(body) == :served(run)
 }
 
 test "a NaN or a stray byte in an unused field changes nothing" {
@@ -497,7 +497,7 @@ test "a NaN or an infinity in a field that's used refuses the run, and the field
   )
   body = good_record.replace(name + value, name + each("NaN", "Infinity", "-Infinity"))
   expect fetch_body(`{"turbidity_ntu":NaN,` + body[1..])
-    == :unusable("its record is malformed: {path} must be a finite number")
+    == :refused("its record is malformed: {path} must be a finite number")
 }
 
 // ## Choosing other runs to ask for

@@ -5,32 +5,32 @@ import ./kept_run { KeptRun }
 import ./runs { ListedRun }
 
 // The kept file is missing, damaged or in use, or the disk has failed.
-pub data Unusable { reason: Text }
+pub data KeptFileFault { reason: Text }
 
 // Returns the kept runs by their ids. It takes no lock, so a backfill may be adding to the file.
-pub fn read(path: Path) -> Map<Text, KeptRun> fails Unusable {
+pub fn read(path: Path) -> Map<Text, KeptRun> fails KeptFileFault {
   claim never uses files except [files.read]
 
-  read_contents(io.open(path)).runs catch io.Error(e) { fail unusable(e) }
+  read_contents(io.open(path)).runs catch io.Error(e) { fail fault_for(e) }
 }
 
 // Whether `other` is the kept file too, under any name.
-pub fn is_also(path: Path, other: Path) -> Bool fails Unusable {
-  io.is_same_file(path, other) catch e { fail unusable(e) }
+pub fn is_also(path: Path, other: Path) -> Bool fails KeptFileFault {
+  io.is_same_file(path, other) catch e { fail fault_for(e) }
 }
 
 // While this is open, other backfills are kept out of the file.
 pub unique type KeptFile { file: io.Appender, pub readonly runs: Map<Text, KeptRun> }
 
 // Creates the file if it's missing, and removes any line that a crash left half written.
-pub fn KeptFile.open(path: Path, results: Path) -> KeptFile fails Unusable {
-  if is_also(path, results) { fail Unusable { reason: "it's the results file too" } }
-  open_copy(path) catch io.Error(e) { fail unusable(e) }
+pub fn KeptFile.open(path: Path, results: Path) -> KeptFile fails KeptFileFault {
+  if is_also(path, results) { fail KeptFileFault { reason: "it's the results file too" } }
+  open_copy(path) catch io.Error(e) { fail fault_for(e) }
 }
 
 // If an earlier backfill's sync failed, its last line may read back and yet not be on the disk. As
 // with the results file, only a new copy mends that.
-fn open_copy(path: Path) -> KeptFile fails io.Error | Unusable {
+fn open_copy(path: Path) -> KeptFile fails io.Error | KeptFileFault {
   // A damaged file is left alone.
   claim before io.save_with(_, _, _) { read_contents returned _ }
 
@@ -53,7 +53,7 @@ fn open_copy(path: Path) -> KeptFile fails io.Error | Unusable {
 }
 
 // The line is on the disk when this returns.
-pub fn KeptFile.add(edit self, take kept: KeptRun) fails Unusable {
+pub fn KeptFile.add(edit self, take kept: KeptRun) fails KeptFileFault {
   // No run gets a second line.
   proved require not @runs.has(kept.run.id)
 
@@ -72,7 +72,7 @@ pub fn KeptFile.add(edit self, take kept: KeptRun) fails Unusable {
     @file.add(kept.encode() + "\n")
     @file.sync()
   } catch e {
-    fail unusable(e)
+    fail fault_for(e)
   }
 
   id = kept.run.id
@@ -81,21 +81,21 @@ pub fn KeptFile.add(edit self, take kept: KeptRun) fails Unusable {
 
 // Fails if the historian gives a kept run another start. `listed` is oldest first, and a run that's
 // in it twice goes by its first start, as its row does.
-pub fn KeptFile.check_starts(self, listed: [ListedRun]) fails Unusable {
+pub fn KeptFile.check_starts(self, listed: [ListedRun]) fails KeptFileFault {
   var checked = Set<Text>()
   for run in listed {
     if checked.has(run.id) { continue }
     checked.add(run.id)
     if @runs.get(run.id) is some(kept) and kept.run.started_at != run.started_at {
-      fail Unusable {
+      fail KeptFileFault {
         reason: "it may be another historian's, since it has run {run.id} starting at {kept.run.started_at}, and the list says {run.started_at}",
       }
     }
   }
 }
 
-fn unusable(error: io.Error) -> Unusable {
-  Unusable {
+fn fault_for(error: io.Error) -> KeptFileFault {
+  KeptFileFault {
     reason: if error.reason is :busy { "another backfill is using it" } else { "{error}" },
   }
 }
@@ -110,7 +110,7 @@ data Contents {
 // Some editors put this at the start of a file. It's no part of the first line.
 const byte_order_mark = "\u{feff}"
 
-fn read_contents(file: io.File) -> Contents fails io.Error | Unusable {
+fn read_contents(file: io.File) -> Contents fails io.Error | KeptFileFault {
   if file.stat().kind is not :file { fail file.error(:not_file) }
 
   has_mark = file.read_exact(0, byte_order_mark.size) == byte_order_mark.bytes
@@ -120,13 +120,16 @@ fn read_contents(file: io.File) -> Contents fails io.Error | Unusable {
     number += 1
     if kept_run.decode(line) is some(kept) {
       id = kept.run.id
-      if contents.runs.has(id) { fail Unusable { reason: "line {number} repeats run {id}" } }
+      if contents.runs.has(id) {
+        fail KeptFileFault { reason: "line {number} repeats run {id}" }
+      }
+
       contents.runs[id] = kept
     } else if is_last and is_torn(line) {
       contents.torn_line = number
       return
     } else if not line.trim().is_empty() {
-      fail Unusable { reason: "it's damaged at line {number}" }
+      fail KeptFileFault { reason: "it's damaged at line {number}" }
     }
 
     contents.size += line.size

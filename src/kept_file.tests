@@ -68,12 +68,12 @@ fn damaged_file() -> (Text, Text) {
 
 test "other damage, or a repeated id, is reported with its line" {
   (contents, expected) = damaged_file()
-  expect ids_in(contents) fails Unusable { reason: expected }
+  expect ids_in(contents) fails KeptFileFault { reason: expected }
 }
 
 test "a file that's missing, or is a folder, can't be read" {
   io.make_folders("folder")
-  expect read("./{each("absent", "folder")}") fails Unusable { .. }
+  expect read("./{each("absent", "folder")}") fails KeptFileFault { .. }
 }
 
 // ## Adding to the file
@@ -83,7 +83,7 @@ fn listed_on(day: Int, id: Text) -> ListedRun { listed_run(id, "2024-03-0{day}T0
 fn keep(id: RunId) {
   var file = KeptFile.open("kept", "out.csv")
   if not file.runs.has(id) {
-    file.add(KeptRun { run: listed_on(2, id), fetched: :unusable("no good") })
+    file.add(KeptRun { run: listed_on(2, id), fetched: :refused("no good") })
   }
 }
 
@@ -109,7 +109,7 @@ test "a last line that lacks only its ending is kept" {
 test "a damaged file is left as it is" {
   (contents, expected) = damaged_file()
   io.save("kept", contents)
-  expect keep("c") fails Unusable { reason: expected }
+  expect keep("c") fails KeptFileFault { reason: expected }
   expect io.read_text("kept") == contents
 }
 
@@ -160,7 +160,7 @@ test "a line that was left after a failed sync is on the disk once the file is o
 test "a second backfill is kept out, and a reader isn't" {
   keep("a")
   _first = KeptFile.open("kept", "out.csv")
-  expect keep("b") fails Unusable { reason: "another backfill is using it" }
+  expect keep("b") fails KeptFileFault { reason: "another backfill is using it" }
   expect read("kept").keys() == ["a"]
 }
 
@@ -168,5 +168,7 @@ test "a kept run has to be listed first with the start that it was kept with" {
   keep("a")
   file = KeptFile.open("kept", "out.csv")
   file.check_starts([listed_on(1, "b"), listed_on(2, "a"), listed_on(3, "a")])
-  expect file.check_starts([listed_on(1, "b"), listed_on(each(1, 3), "a")]) fails Unusable { .. }
+  expect file.check_starts([listed_on(1, "b"), listed_on(each(1, 3), "a")]) fails KeptFileFault {
+    ..,
+  }
 }

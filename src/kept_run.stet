@@ -27,8 +27,8 @@ pub fn KeptRun.encode(self) -> Text {
   id = @run.id
   started_at = Timestamp.of(@run.started_at)
   json.encode(match @fetched {
-    :unusable(reason) => Line { id, started_at, refused: reason }
-    :usable(found) => Line {
+    :refused(reason) => Line { id, started_at, refused: reason }
+    :served(found) => Line {
       id,
       started_at,
       temperature_c: found.celsius,
@@ -43,12 +43,12 @@ pub fn decode(text: [u8]) -> KeptRun? {
   line = json.decode_strict<Line>(text) catch _ { return none }
   run = ListedRun { id: line.id, started_at: line.started_at.moment() }
   match (line.temperature_c, line.pressure_kpa, line.readings, line.refused) {
-    (none, none, none, some(reason)) => KeptRun { run, fetched: :unusable(reason) }
+    (none, none, none, some(reason)) => KeptRun { run, fetched: :refused(reason) }
 
     // A record with no readings is a missing one, and is never assessed.
     (some(celsius), some(kilopascals), some(readings), none) if not readings.is_empty() => KeptRun {
       run,
-      fetched: :usable(Run { celsius, kilopascals, readings }),
+      fetched: :served(Run { celsius, kilopascals, readings }),
     }
     else => none
   }
@@ -58,6 +58,6 @@ pub fn decode(text: [u8]) -> KeptRun? {
 // reply.
 pub proof fn reads_back(kept: KeptRun) {
   require -62_167_219_200 <= kept.run.started_at.seconds() < 253_402_300_800  // the years 0 to 9999
-  require kept.fetched is not :usable(found) or not found.readings.is_empty()
+  require kept.fetched is not :served(found) or not found.readings.is_empty()
   claim identical(decode(kept.encode()), kept)
 }

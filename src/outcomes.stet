@@ -17,8 +17,8 @@ pub spec fn is_outcome_of(outcome: Outcome, fetched: Fetched, criteria: Criteria
   opaque
 
   match fetched {
-    :unusable(reason) => outcome is :refused(written) and written == reason
-    :usable(run) => match outcome {
+    :refused(reason) => outcome is :refused(written) and written == reason
+    :served(run) => match outcome {
       :indexed(index) => fouling.is_index_of(index, run, criteria)
       :below_blank(written, measured) =>
         is_reason_for(written, :below_blank(measured), run, criteria)
@@ -33,8 +33,8 @@ pub fn outcome_of(fetched: Fetched, criteria: Criteria) -> Outcome {
   claim is_outcome_of(result, fetched, criteria)
 
   match fetched {
-    :unusable(reason) => :refused(reason)
-    :usable(found) => {
+    :refused(reason) => :refused(reason)
+    :served(found) => {
       index = fouling.assess(found, criteria) catch refusal {
         reason = refusal.explain(criteria)
         if refusal is :below_blank(measured) { return :below_blank(reason, measured) }

@@ -134,7 +134,7 @@ test "only a run with an ok or a refused row counts as judged" {
 }
 
 test "a run that's below the blank counts as measured, at once and in a rerun" {
-  below = outcome_of(:usable(run_of(good())), Criteria { ..usual, blank: 3.0 })
+  below = outcome_of(:served(run_of(good())), Criteria { ..usual, blank: 3.0 })
   expect below is :below_blank("the blank of 3 s/L2 is more than the measured index of 2.000000", _)
   var results = Results.open("out.csv")
   results.record(listed_run("a"), below)

@@ -14,5 +14,6 @@ pub fn oldest_first(listed: [ListedRun]) -> List<ListedRun> {
   listed.sorted_by(run => (run.started_at, run.id[..]))
 }
 
-// An `unusable` run holds the reason. The fault is in the run's record, and not in the historian.
-pub type Fetched = usable(Run) | unusable(Text)
+// A run that's `served` has a well-formed record, whose readings have yet to be checked. One that's
+// `refused` is missing or malformed, which is its own fault and not an outage's.
+pub type Fetched = served(Run) | refused(reason: Text)

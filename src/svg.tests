@@ -80,7 +80,7 @@ test "a reading in the transient that's past the later volumes is marked at the 
 }
 
 test "with nothing to draw, there's just the caption" {
-  image = draw(figure_of(:unusable("it's <gone>")))
+  image = draw(figure_of(:refused("it's <gone>")))
   expect not image.contains("<path")
     and image.count("<text") == image.count(`<text class="caption"`)
   expect image.contains(">Refused: it&#39;s &lt;gone&gt;<")
