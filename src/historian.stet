@@ -1,19 +1,16 @@
 // The historian's API, which README.md describes.
 import json { Json }
 import time { Date }
-import ./fouling { Run }
 import ./ledger { NotKept }
 import ./loose_json
 import ./queries { Connection, Unavailable }
-import ./readings { Reading }
+import ./records { Answer, read_answer }
 import ./runs { Fetched, ListedRun, RunId }
 
 // Both days are included, and are in UTC.
 pub data Days { first: Date, last: Date }
 
 data Page is Json { runs: List<ListedRun>, next: Text? }
-data RunReply is Json { temperature_c: F64, pressure_kpa: F64, readings: List<ReadingReply> }
-data ReadingReply is Json { time_s: F64, volume_l: F64 }
 
 // How many runs from across the list are asked for, to tell a missing run from an outage.
 const max_witnesses = 8
@@ -75,7 +72,7 @@ fn get_page(edit connection: Connection, days: Days, cursor: Str) -> Page
 
   body = reply else fail Unavailable { reason: "it has no list of runs at this address" }
   json.decode<Page>(body) catch e {
-    fail Unavailable { reason: "its list of runs is malformed: {describe(e)}" }
+    fail Unavailable { reason: "its list of runs is malformed: {loose_json.describe(e)}" }
   }
 }
 
@@ -119,11 +116,11 @@ pub fn fetch_run(
 
   first = get_run(edit connection, run.id)
   if first is :whole(found) and first.has_usable_reading() { return :served(found) }
-  others: List<RunId> = if first.needs_witness() { witnesses(run, listed, measured) } else { [] }
+  others: List<RunId> = if needs_witness(first) { witnesses(run, listed, measured) } else { [] }
   var is_serving = serves_any(edit connection, others), latest = get_run(edit connection, run.id)
 
   // An outage that has just begun mustn't supply the reason for a run that has another fault.
-  if is_serving and latest.needs_witness() and not latest.is_like(first) {
+  if is_serving and needs_witness(latest) and not are_alike(latest, first) {
     is_serving = serves_any(edit connection, others)
     latest = get_run(edit connection, run.id)
   }
@@ -172,111 +169,24 @@ fn witnesses(run: ListedRun, listed: [ListedRun], measured: Set<Text>) -> List<R
   picked
 }
 
-// What the historian said when it was asked for one run. A `damaged` record holds its fault, and
-// has something in its list of readings. One with nothing is `missing`, whatever its conditions.
-type Answer = whole(Run) | damaged(Text, has_usable_reading: Bool) | missing | not_a_record
-
-// Only this shows that the historian is up. In an outage, it may fill the list with other things.
-fn Answer.has_usable_reading(self) -> Bool {
-  match self {
-    :whole(run) => run.readings.any(reading => is_usable(reading.seconds, reading.liters))
-    :damaged(_, has_one) => has_one
-    :missing | :not_a_record => false
-  }
-}
-
 // Whether this may be either the run's own fault or an outage.
-fn Answer.needs_witness(self) -> Bool { self is not :not_a_record and not @has_usable_reading() }
+fn needs_witness(answer: Answer) -> Bool {
+  answer is not :not_a_record and not answer.has_usable_reading()
+}
 
 // A whole record may have a NaN, which doesn't equal itself.
-fn Answer.is_like(self, other: Answer) -> Bool {
-  self == other or (self is :whole(_) and other is :whole(_))
-}
-
-fn is_usable(seconds: F64?, liters: F64?) -> Bool {
-  seconds is some(time_s) and time_s.is_finite() and liters is some(volume) and volume.is_finite()
-}
-
-// No reading is dropped, added, moved or changed.
-spec fn is_run_in(record: RunReply, run: Run) -> Bool {
-  identical(run.celsius, record.temperature_c)
-    and identical(run.kilopascals, record.pressure_kpa)
-    and run.readings.size == record.readings.size
-    and every i, item in record.readings {
-      identical(run.readings[i], Reading { seconds: item.time_s, liters: item.volume_l })
-    }
+fn are_alike(one: Answer, other: Answer) -> Bool {
+  one == other or (one is :whole(_) and other is :whole(_))
 }
 
 fn get_run(edit connection: Connection, id: Str) -> Answer fails Unavailable | NotKept {
-  claim if succeeds { last Connection.get returned _ }
-  claim if succeeds and result is :whole(run) {
-    last Connection.get(_, _) returned reply
-      and reply is some(body)
-      and read_record(body) returns record
-      and is_run_in(record, run)
+  claim if succeeds {
+    last Connection.get(_, _) returned reply and match reply {
+      some(body) => identical(result, read_answer(body))
+      none => result is :missing
+    }
   }
-
-  // A good record is never taken for a damaged or a missing one.
-  claim if succeeds and result is not :whole(_) {
-    last Connection.get(_, _) returned reply
-      and not (reply is some(body)
-        and read_record(body) returns record
-        and not record.readings.is_empty())
-  }
-
-  // An outage may leave a run's conditions and none of its readings, so that's never assessed.
-  claim if succeeds and result is :whole(run) { not run.readings.is_empty() }
 
   body = connection.get("/readings?run={id}") else return :missing
   read_answer(body)
-}
-
-fn read_record(body: [u8]) -> RunReply fails json.Error {
-  claim if json.decode<RunReply>(body) returns record { succeeds and identical(result, record) }
-
-  json.decode<RunReply>(body) catch _ { json.decode<RunReply>(used_fields(body) else body) }
-}
-
-// The names are those in RunReply and ReadingReply.
-const record_fields: [Str] = ["temperature_c", "pressure_kpa", "readings"]
-const reading_fields: [Str] = ["time_s", "volume_l"]
-
-fn used_fields(body: [u8]) -> List<u8>? {
-  loose_json.blank_unused(body, (name, depth) => {
-    if depth == 1 { record_fields.has(name) } else { reading_fields.has(name) }
-  })
-}
-
-fn read_answer(body: [u8]) -> Answer {
-  reply = read_record(body) catch e { return classify_malformed(body, e) }
-  if reply.readings.is_empty() { return :missing }
-  :whole(Run {
-    celsius: reply.temperature_c,
-    kilopascals: reply.pressure_kpa,
-    readings: reply.readings.map(item => Reading { seconds: item.time_s, liters: item.volume_l }),
-  })
-}
-
-fn classify_malformed(body: [u8], error: json.Error) -> Answer {
-  used = used_fields(body) else return :not_a_record
-  reply = loose_json.parse(used) else return :not_a_record
-  if reply.at("readings").as_list() is some(items) and items.any(item => item.has_value()) {
-    has_usable_reading =
-      items.any(item => is_usable(item.at("time_s").as_float(), item.at("volume_l").as_float()))
-    return :damaged(describe(field_error(used) else error), has_usable_reading)
-  }
-
-  is_record = record_fields.any(name => reply.root().get(name) is not none)
-  if is_record { :missing } else { :not_a_record }
-}
-
-// To a strict reader, a bare NaN is a fault of syntax, which has no field. This finds the field.
-fn field_error(body: [u8]) -> json.Error? {
-  strict = json.make_strict(body.utf8_lossy(), :text)
-  _ = json.decode<RunReply>(strict, accepts_non_finite: false) catch e { return e }
-  none
-}
-
-fn describe(error: json.Error) -> Text {
-  if error.path.is_empty() { "{error.reason}" } else { "{error.path} {error.reason}" }
 }

@@ -14,6 +14,11 @@ pub fn is_whole(body: [u8]) -> Bool {
   parse(blank_unused(body, (_, _) => false) else body) is not none
 }
 
+// Says where the fault is and what it is, as in "readings[0].time_s is needed".
+pub fn describe(error: json.Error) -> Text {
+  if error.path.is_empty() { "{error.reason}" } else { "{error.path} {error.reason}" }
+}
+
 const blank_field = `"":0`
 
 // Replaces each unused field with a blank one, so that nothing in it can upset a strict reader.

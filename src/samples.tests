@@ -62,6 +62,10 @@ pub fn record_with(readings: Str, celsius: F64 = 20.0, kilopascals: F64 = 200.0)
 
 pub const good_record = record(good())
 
+// This has just one reading, for the tests that never assess it.
+pub const short_record =
+  `{"temperature_c":18.5,"pressure_kpa":207,"readings":[{"time_s":30,"volume_l":0.5}]}`
+
 // What a kept line has in place of a record.
 pub fn refused_for(reason: Str) -> Text { "\{\"refused\":\"{reason}\"\}" }
 
