@@ -1,6 +1,6 @@
 // Takes runs from the historian to the results file, oldest first.
+import ./fetch { fetch_run }
 import ./fouling { Criteria }
-import ./historian
 import ./kept_file { KeptFile }
 import ./kept_run { KeptRun }
 import ./outcomes { is_outcome_of, outcome_of, summary }
@@ -94,11 +94,9 @@ fn recall_or_fetch(
 ) -> Fetched {
   // A kept run costs no query, and any other is what the historian has just answered for it.
   claim if (old keep) is some(file) and file.runs.has(run.id) {
-    historian.fetch_run never called and succeeds and identical(keep, old keep)
+    fetch_run never called and succeeds and identical(keep, old keep)
   } else if succeeds {
-    last historian.fetch_run(_, asked, _, _) returned answer
-      and asked == run
-      and identical(result, answer)
+    last fetch_run(_, asked, _, _) returned answer and asked == run and identical(result, answer)
   }
 
   // Either way, it has a line before it can get a row, and is judged from just what that holds.
@@ -113,7 +111,7 @@ fn recall_or_fetch(
   }
 
   if keep is some(file) and file.runs.get(run.id) is some(kept) { return kept.fetched }
-  fetched = historian.fetch_run(edit connection, run, runs, measured) catch Unavailable(e) {
+  fetched = fetch_run(edit connection, run, runs, measured) catch Unavailable(e) {
     fail Unavailable { reason: "at run {run.id}: {e.reason}" }
   }
 

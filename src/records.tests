@@ -2,7 +2,8 @@ import client
 import fake_net
 import sim
 import system { FakeDisk }
-import ./historian { fetch_from, limit }
+import ./fetch { fetch_from }
+import ./historian { limit }
 import ./queries { Turns }
 import ./runs { Fetched }
 import ./samples { good_record, short_record }
