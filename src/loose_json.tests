@@ -1,4 +1,4 @@
-fn keep_a(body: Str) -> Text? { blank_unused(body, (name, _) => name == "a")?.utf8_lossy() }
+fn keep_a(body: Str) -> Text? { erase_unused(body, (name, _) => name == "a")?.utf8_lossy() }
 
 test keep_a {
   `{"a":1,"x":NaN}`             => `{"a":1,"":0   }`
@@ -32,7 +32,21 @@ test "a field whose end can't be told is never guessed at, so that it swallows n
   expect keep_a(body) is none
 }
 
-test "a field that has comments or text in it is blanked whole if its end is clear" {
+test "the example of each rule leaves the field's end unclear" {
+  fields = each(
+    `"x": b,/*.csv, "a": 1, "y": */ "z": 1`,
+    `"x": /*.csv, "a": 1, "y": */ 1`,
+    `"x": [/*.csv], "a": 1, "y": [*/]`,
+    `"x": 5/*, "a": 1, "y": */b`,
+    `"x":, "a": 1`,
+    `"x": "5" pipe", "a": 1, "y": "5" pipe"`,
+    `"x": [1}, {"a": 1, "y": 1]`,
+    `"x": [b, "a": 1, "y": c]`,
+  )
+  expect keep_a("[\{{fields}\}]") is none
+}
+
+test "a field that has comments or text in it is erased whole if its end is clear" {
   value = each(
     "1// see http://plc/1, \"b\": 2\n",
     "// one, \"two\"\n1",
@@ -49,5 +63,5 @@ test "a field that has comments or text in it is blanked whole if its end is cle
 }
 
 test "any bytes keep their size" (body: List<u8>) {
-  if blank_unused(body, (_, _) => false) is some(blanked) { expect blanked.size == body.size }
+  if erase_every_field(body) is some(erased) { expect erased.size == body.size }
 }

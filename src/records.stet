@@ -61,7 +61,7 @@ const record_fields: [Str] = ["temperature_c", "pressure_kpa", "readings"]
 const reading_fields: [Str] = ["time_s", "volume_l"]
 
 fn used_fields(body: [u8]) -> List<u8>? {
-  loose_json.blank_unused(body, (name, depth) => {
+  loose_json.erase_unused(body, (name, depth) => {
     if depth == 1 { record_fields.has(name) } else { reading_fields.has(name) }
   })
 }
