@@ -8,7 +8,7 @@
 // 3. The last answer stands if it, or a witness just before it, had a usable reading. Otherwise the
 //    backfill stops, and nothing is refused.
 import ./historian { get_run }
-import ./ledger { NotKept }
+import ./ledger { LedgerFault }
 import ./queries { Connection, Unavailable }
 import ./records { Answer }
 import ./runs { Fetched, ListedRun, RunId }
@@ -22,7 +22,7 @@ pub fn fetch_run(
   run: ListedRun,
   listed: [ListedRun],
   measured: Set<Text>,
-) -> Fetched fails Unavailable | NotKept {
+) -> Fetched fails Unavailable | LedgerFault {
   claim if succeeds and result is :served(found) {
     last get_run(_, id) returned answer
       and id == run.id
@@ -42,11 +42,11 @@ pub fn fetch_run(
 
   // Nothing that happens to another run stops the backfill at this one, which is always asked
   // again, unless the ledger has failed and nothing more may be sent.
-  claim if not (fails NotKept) {
+  claim if not (fails LedgerFault) {
     after get_run(_, id) failed _ { id == run.id or get_run(id: run.id) called }
   }
 
-  claim if not (fails NotKept) {
+  claim if not (fails LedgerFault) {
     after get_run(_, id) returned _ { id == run.id or get_run(id: run.id) called }
   }
 
@@ -74,7 +74,7 @@ fn may_be_outage(answer: Answer) -> Bool {
 data Recheck { answer: Answer, is_witnessed: Bool }
 
 fn recheck(edit connection: Connection, id: RunId, witnesses: [RunId]) -> Recheck
-    fails Unavailable | NotKept {
+    fails Unavailable | LedgerFault {
   is_witnessed = serves_any(edit connection, witnesses)
   Recheck { answer: get_run(edit connection, id), is_witnessed }
 }
@@ -101,7 +101,7 @@ fn Recheck.settle(take self, witness_count: Size) -> Fetched fails Unavailable {
   }
 }
 
-fn serves_any(edit connection: Connection, ids: [RunId]) -> Bool fails NotKept {
+fn serves_any(edit connection: Connection, ids: [RunId]) -> Bool fails LedgerFault {
   claim if succeeds and result {
     any get_run(_, _) returned answer { answer.has_usable_reading() }
   }

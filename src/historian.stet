@@ -1,7 +1,7 @@
 // The historian's two queries, which README.md describes: for the list of runs, and for one run.
 import json { Json }
 import time { Date }
-import ./ledger { NotKept }
+import ./ledger { LedgerFault }
 import ./loose_json
 import ./queries { Connection, Unavailable }
 import ./records { Answer, read_answer }
@@ -24,7 +24,7 @@ spec fn keeps_every_run(runs: [ListedRun], days: Days) -> Bool {
 
 // Returns the runs that started on these days, in the historian's order.
 pub fn list_runs(edit connection: Connection, days: Days) -> List<ListedRun>
-    fails Unavailable | NotKept {
+    fails Unavailable | LedgerFault {
   claim if succeeds {
     every run in result { days.has(run) }
   }
@@ -53,7 +53,7 @@ pub fn list_runs(edit connection: Connection, days: Days) -> List<ListedRun>
 
 // The first page's cursor is empty.
 fn get_page(edit connection: Connection, days: Days, cursor: Str) -> Page
-    fails Unavailable | NotKept {
+    fails Unavailable | LedgerFault {
   claim if succeeds {
     last Connection.get(_, _) returned answer
       and answer is some(served)
@@ -73,7 +73,7 @@ fn get_page(edit connection: Connection, days: Days, cursor: Str) -> Page
   }
 }
 
-pub fn get_run(edit connection: Connection, id: Str) -> Answer fails Unavailable | NotKept {
+pub fn get_run(edit connection: Connection, id: Str) -> Answer fails Unavailable | LedgerFault {
   claim if succeeds {
     last Connection.get(_, _) returned reply and match reply {
       some(body) => identical(result, read_answer(body))

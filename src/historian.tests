@@ -3,7 +3,7 @@ import fake_net
 import system { FakeDisk }
 import test_peers { with_peers }
 import web
-import ./ledger { Ledger, NotKept }
+import ./ledger { Ledger, LedgerFault }
 import ./queries { RequestLimit, Turns }
 
 with fake_net, Http = client.new_pool(quiet: true), Turns = limit.limiter()
@@ -27,7 +27,7 @@ pub fn connect() -> Connection {
 pub fn scripted(
   script: [(Str, Int, Str)],
   has_length: Bool = true,
-  program: concurrent fn(edit Connection) -> Text fails Unavailable | NotKept,
+  program: concurrent fn(edit Connection) -> Text fails Unavailable | LedgerFault,
 ) -> Text {
   var count = 0
   outcome = with_peers(

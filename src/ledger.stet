@@ -12,7 +12,12 @@ import settings
 pub data InUse {}
 
 // The state folder can't be used, so nothing more may be sent.
-pub data NotKept { reason: Text }
+pub data LedgerFault { reason: Text }
+
+// Takes a step that finds or uses the state folder. Whatever goes wrong in it is a LedgerFault.
+fn or_fault<T, E: Shown>(step: fn() -> T fails E) -> T fails LedgerFault {
+  step() catch e { fail LedgerFault { reason: "{e}" } }
+}
 
 // A query is taken to reach the historian within this time, or never.
 pub const query_timeout = 60s
@@ -37,8 +42,8 @@ pub unique type Ledger { lock: io.Lock, folder: io.Folder, path: Path }
 const file_name = "owed"
 
 // Only the host and the port decide the folder, so no path, query or token is kept.
-pub fn folder_for(historian: net.Destination) -> Path fails NotKept {
-  state = state_folder() catch e { fail NotKept { reason: "{e}" } }
+pub fn folder_for(historian: net.Destination) -> Path fails LedgerFault {
+  state = or_fault(state_folder)
   "{state}/{host_name(historian.host)}/{historian.port}"
 }
 
@@ -58,26 +63,23 @@ fn host_name(host: Str) -> Text {
   if Url.host_kind(host) is some(:v6(high, low)) { "{high.hex(16)}{low.hex(16)}" } else { host }
 }
 
-pub fn Ledger.open(path: Path) -> Ledger fails InUse | NotKept {
+pub fn Ledger.open(path: Path) -> Ledger fails InUse | LedgerFault {
   claim if succeeds { io.Folder.lock returned _ }
 
-  io.make_private_folders(path) catch e { fail NotKept { reason: "{e}" } }
-  folder = io.Folder.open_to_edit(path) catch e { fail NotKept { reason: "{e}" } }
-  lock = folder.lock(wait: 0s) catch e {
-    if e.reason is :busy { fail InUse {} }
-    fail NotKept { reason: "{e}" }
-  }
+  or_fault(() => lock_folder(path)) else fail InUse {}
+}
 
+// Returns none if another backfill has the lock.
+fn lock_folder(path: Path) -> Ledger? fails io.Error {
+  io.make_private_folders(path)
+  folder = io.Folder.open_to_edit(path)
+  lock = folder.lock(wait: 0s) catch io.Error { reason: :busy, .. } { return none }
   Ledger { lock, folder, path }
 }
 
 // Returns what's left of the debt that earlier backfills ran up.
-pub fn Ledger.take_over(self) -> Debt? fails NotKept {
-  contents = @folder.read(file_name) catch e {
-    if e.reason is :missing { return none }
-    fail NotKept { reason: "{e}" }
-  }
-
+pub fn Ledger.take_over(self) -> Debt? fails LedgerFault {
+  contents = try or_fault(() => @read_file())
   debt = match decode(contents) {
     some(entry) => entry.debt_at(Clock.now())
     none => some(Debt { cause: :damaged, length: query_timeout })
@@ -86,6 +88,11 @@ pub fn Ledger.take_over(self) -> Debt? fails NotKept {
   // Otherwise damage, or a date in the future, would start the wait afresh at every rerun.
   @save(debt)
   debt
+}
+
+// Returns none if no backfill has saved anything here.
+fn Ledger.read_file(self) -> List<u8>? fails io.Error {
+  @folder.read(file_name) catch io.Error { reason: :missing, .. } { return none }
 }
 
 fn Entry.debt_at(self, now: Moment) -> Debt? {
@@ -105,7 +112,7 @@ fn Entry.debt_at(self, now: Moment) -> Debt? {
 }
 
 // Records that a query is about to be sent, and may never be answered.
-pub fn Ledger.save_query(self) fails NotKept {
+pub fn Ledger.save_query(self) fails LedgerFault {
   claim if succeeds {
     last Ledger.save(_, saved) returned _
       and saved is some(debt)
@@ -129,18 +136,12 @@ pub fn Ledger.save_query(self) fails NotKept {
 
 // Replaces the debt with this one, which counts from now. Fails if the folder is no longer at its
 // path, since the next backfill would then meet neither the lock nor the debt.
-pub fn Ledger.save(self, debt: Debt?) fails NotKept {
+pub fn Ledger.save(self, debt: Debt?) fails LedgerFault {
   // If a power cut undoes the clearing of a debt, that only costs a wait.
   contents = encode(Entry { debt, saved_at: Clock.now() })
-  is_kept = {
-    @folder.save(file_name, contents, durable: debt is not none)
-    @is_in_place()
-  } catch e {
-    fail NotKept { reason: "{e}" }
-  }
-
-  if not is_kept {
-    fail NotKept { reason: "{@folder.name} has been moved or replaced" }
+  or_fault(() => @folder.save(file_name, contents, durable: debt is not none))
+  if not or_fault(() => @is_in_place()) {
+    fail LedgerFault { reason: "{@folder.name} has been moved or replaced" }
   }
 }
 

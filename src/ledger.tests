@@ -47,7 +47,7 @@ test "a ledger whose folder is gone can't change what the next one is owed" {
   lost = Ledger.open("state")
   if each(true, false) { io.remove_tree("state") } else { io.rename("state", "trash") }
   Ledger.open("state").save(throttling)
-  expect lost.save(none) fails NotKept { .. }
+  expect lost.save(none) fails LedgerFault { .. }
   expect next_backfills_debt()?.cause == :throttled
 }
 

@@ -17,7 +17,7 @@ import ./backfill
 import ./fouling { Blank, Criteria }
 import ./historian { Days }
 import ./kept_file { KeptFile, KeptFileFault }
-import ./ledger { InUse, Ledger, NotKept }
+import ./ledger { InUse, Ledger, LedgerFault }
 import ./plot { NotSaved }
 import ./queries { Connection, QueryCount, RequestLimit, Turns, Unavailable, Window }
 import ./reassess
@@ -246,7 +246,7 @@ fn main() -> u8 {
       error.Error(e) => report(2, e.operator_message())
       Unavailable(e) => report(3, "can't use the historian: {e.reason}")
       InUse(_) => report(3, "another backfill is using this historian")
-      NotKept(e) => report(4, "can't keep track of the historian's limit: {e.reason}")
+      LedgerFault(e) => report(4, "can't keep track of the historian's limit: {e.reason}")
       KeptFileFault(e) => report(4, "can't use the kept file: {e.reason}")
       NotSaved(e) => report(4, "can't save the plot: {e.reason}")
       io.Error(e) if e.reason is :busy => report(4, "another backfill is using the results file")

@@ -7,7 +7,7 @@ import backoff
 import rate_limit { Limiter }
 import system
 import web
-import ./ledger { Cause, Debt, Ledger, NotKept, query_timeout }
+import ./ledger { Cause, Debt, Ledger, LedgerFault, query_timeout }
 import ./loose_json
 import ./throttle_cutoff { may_throttle }
 
@@ -61,7 +61,7 @@ pub fn Connection.new(
   auth: web.Auth?,
   limit: RequestLimit,
   take ledger: Ledger,
-) -> Connection fails NotKept {
+) -> Connection fails LedgerFault {
   claim if succeeds {
     result.limit == limit and result.api.timeout == query_timeout
   }
@@ -102,7 +102,7 @@ fn Delay.begin(self, gap: Duration) {
   Turns.pause(@length)
 }
 
-fn Connection.send_in_turn(edit self, path: Url) -> web.SendResult fails Unavailable | NotKept {
+fn Connection.send_in_turn(edit self, path: Url) -> web.SendResult fails Unavailable | LedgerFault {
   claim before web.Client.send(_, _, _) { rate_limit.wait_for_turn returned _ }
   claim before web.Client.send(_, _, request) { request.max_redirects == 0 }
   claim web.Client.send.calls.size <= 1
@@ -139,7 +139,7 @@ fn send(api: web.Client, path: Url) -> web.SendResult fails web.SendResult {
 
 // Returns the body of the historian's answer, or none if it says that there's no such thing. After
 // throttling or a fault that may pass, it waits and tries again.
-pub fn Connection.get(edit self, path: Url) -> List<u8>? fails Unavailable | NotKept {
+pub fn Connection.get(edit self, path: Url) -> List<u8>? fails Unavailable | LedgerFault {
   // Throttling and faults never pass for an answer.
   claim if succeeds {
     last Connection.send_in_turn(_, _) returned sent

@@ -27,19 +27,19 @@ const column_count = header.count(",") + 1
 pub fn Results.open(path: Path) -> Results fails io.Error | NotResults {
   old_file = io.open_appender(path, wait: 0s)
   contents = old_file.file.read_all()
-  (kept, torn) = split_off_torn_row(contents)
-  rows = read_rows(kept)
+  (whole_lines, torn) = split_off_torn_row(contents)
+  rows = read_rows(whole_lines)
   if torn is some(line) {
     Log.line("fouling: dropping an unfinished last row: {line.utf8_lossy()}")
   }
 
   // If an earlier backfill's sync failed, its last row may read back and yet not be on the disk. A
   // later sync doesn't mend that, and rows added after it could be lost too. A new copy does.
-  io.save(path, kept)
+  io.save(path, whole_lines)
   file = io.open_appender(path, wait: 0s)
 
   // The copy had no lock for a moment.
-  if file.file.read_all() != kept { fail io.error(path, :busy) }
+  if file.file.read_all() != whole_lines { fail io.error(path, :busy) }
   finished = Set.of(rows.map(each => each.id))
   judged = Set.of(rows.filter(each => each.status is "ok" | "refused").map(each => each.id))
   measured = Set.of(rows.filter(each => each.was_measured()).map(each => each.id))

@@ -94,8 +94,8 @@ test "no row is lost, however an editor ends the lines" (rows: List<Row>, is_end
 
   // Nothing but its line ending shows that a refusal has all of its reason.
   may_be_torn = not is_ended and rows.last() is some(:refused)
-  kept = if may_be_torn { lines[..lines.size - 1] } else { lines[..] }
-  expect io.read_text("out.csv").replace("\r\n", "\n") == "{kept.join("\n")}\n{refused_b}"
+  whole_lines = if may_be_torn { lines[..lines.size - 1] } else { lines[..] }
+  expect io.read_text("out.csv").replace("\r\n", "\n") == "{whole_lines.join("\n")}\n{refused_b}"
 }
 
 test "no row that the tool writes is kept with a part cut off" {

@@ -111,10 +111,10 @@ test "a rerun fetches only the runs that have no result" {
 
 test "a run that the engineer has marked as skipped isn't asked for" {
   with_tool(() => {
-    kept = header + skipped("z")
-    write_file("out.csv", kept)
+    old_rows = header + skipped("z")
+    write_file("out.csv", old_rows)
     expect run_command(command()).exit_code == 0 and not Peers.fetched.has("z")
-    expect read_file("out.csv") == "{kept}{row_a}{row_b}{row_c}"
+    expect read_file("out.csv") == "{old_rows}{row_a}{row_b}{row_c}"
   })
 }
 

@@ -127,9 +127,9 @@ test "an outage refuses nothing though some runs have an index, and says how man
 
 test "a finished run can show that a new one is missing" {
   with_tool(() => {
-    kept = "{header}{row_z}{row_b}{row_c}"
-    write_file("out.csv", kept)
-    expect run_command(command()).exit_code == 0 and read_file("out.csv") == "{kept}{row_a}"
+    old_rows = "{header}{row_z}{row_b}{row_c}"
+    write_file("out.csv", old_rows)
+    expect run_command(command()).exit_code == 0 and read_file("out.csv") == "{old_rows}{row_a}"
     expect Peers.fetched == ["a", "c", "a"]
   })
 }
@@ -137,10 +137,10 @@ test "a finished run can show that a new one is missing" {
 test "a skipped run that can't be served doesn't hold up a missing one" {
   with_tool(() => {
     Peers.replies["c"] = FakeResponse { status: each(403, 500) }
-    kept = header + skipped("c") + each(row_z, skipped("z"))
-    write_file("out.csv", kept)
+    old_rows = header + skipped("c") + each(row_z, skipped("z"))
+    write_file("out.csv", old_rows)
     expect run_command(command()).exit_code == 0
-    expect read_file("out.csv") == "{kept}{row_a}{row_b}" and is_within_limit()
+    expect read_file("out.csv") == "{old_rows}{row_a}{row_b}" and is_within_limit()
   })
 }
 
@@ -152,11 +152,11 @@ test "whatever a later run is answered with, the runs before it get their result
   set_time_limit(120s)
   with_tool(() => {
     Peers.replies["c"] = FakeResponse { status: each(status, 0) }  // With 0, there's no reply.
-    kept = header + each(row_z, skipped("z"))
-    write_file("out.csv", kept)
+    old_rows = header + each(row_z, skipped("z"))
+    write_file("out.csv", old_rows)
     _ = run_command(command())
     rows = read_file("out.csv") else panic("there are no results")
-    expect rows.starts_with("{kept}{row_a}{row_b}") and is_within_limit()
+    expect rows.starts_with("{old_rows}{row_a}{row_b}") and is_within_limit()
   })
 }
 
