@@ -119,7 +119,7 @@ fn Connection.send_in_turn(edit self, path: Url) -> web.SendResult fails Unavail
   if @delay.take() is some(delay) { delay.begin(@limit.gap()) }
   rate_limit.wait_for_turn(Turns) catch _ { fail Unavailable { reason: "the wait was canceled" } }
   @ledger.save_query()
-  sent = send(@api, path) catch failed { failed }
+  sent = send(@api, path)
 
   // The historian counts a query when it arrives, which may be at any time until its reply comes.
   // So the gap starts now, and a slow network can't bunch queries together.
@@ -127,14 +127,24 @@ fn Connection.send_in_turn(edit self, path: Url) -> web.SendResult fails Unavail
   sent
 }
 
-// With `truncate_body`, an error whose body breaks off keeps its headers. `open` stops that from
-// applying to an answer too, so one that's too large is still turned down unread.
-fn send(api: web.Client, path: Url) -> web.SendResult fails web.SendResult {
+// Sends one query, and returns whatever came of it.
+//
+// With `truncate_body`, an error whose body breaks off keeps its headers. Opening the call stops
+// that from applying to an answer too, so one that's too large is still turned down unread.
+fn send(api: web.Client, path: Url) -> web.SendResult {
   request = web.Request { max_body: max_reply_bytes, truncate_body: true }
-  var call = web.open(request, query_timeout, opened => api.send(path, opened))
+
+  // An open call is only for a 2xx. It fails with any other result, such as a whole 404.
+  var call = web.open(request, query_timeout, opened => api.send(path, opened)) catch other {
+    return other
+  }
+
   var body = List<u8>(), piece = List<u8>()
-  while call.next(edit piece) { body.extend(piece) }
-  :response(web.Response { ..call.response, body })
+  loop {
+    has_piece = call.next(edit piece) catch broken { return broken }
+    if not has_piece { return :response(web.Response { ..call.response, body }) }
+    body.extend(piece)
+  }
 }
 
 // Returns the body of the historian's answer, or none if it says that there's no such thing. After
@@ -218,13 +228,16 @@ fn Connection.judge_response(self, response: web.Response) -> Verdict {
   match response.status {
     429 => :passing_fault(reason, asked_wait else @limit.window)
     status if may_throttle(status) => :passing_fault(reason, asked_wait else 0s)
-    _ if response.truncated =>
-      :passing_fault(web.SendResult.truncated(response.status, :ended_early).describe(), 0s)
+    _ if response.truncated => :passing_fault(describe_broken_body(response.status), 0s)
     200 if may_be_cut_short(response) => :passing_fault("its reply isn't whole JSON", 0s)
     200 => :found(response.body)
     404 | 410 => :missing
     else => :lasting_fault(reason)
   }
+}
+
+fn describe_broken_body(status: Int) -> Text {
+  "responded with {status}, but the connection was closed or broken before the body's end"
 }
 
 // If a reply has no stated length, only its JSON shows whether all of it came.

@@ -215,6 +215,14 @@ test "any other error that's cut short is asked for again" {
   expect exchange([cut, reply(200, "ok")], () => ask(generous, 1)).answers == ["ok"]
 }
 
+test "a reply that's always cut short is given up on in the same words, whatever its status" {
+  status = each(200, 404)
+  cut = raw_reply("HTTP/1.1 {status} X\r\ncontent-length: 100\r\n\r\nno")
+  expect exchange([cut], () => ask(generous, 1)).answers == [
+    "unavailable: responded with {status}, but the connection was closed or broken before the body's end, after 8 tries",
+  ]
+}
+
 test "an answer that trickles in is given 60 s in all" {
   head = test_peers.send(0, "HTTP/1.1 200 OK\r\ncontent-length: 4\r\n\r\n")
   (pause_ms, answer) = each((14_000, "xxxx"), (16_000, "again"))
