@@ -1,5 +1,7 @@
 #!/usr/bin/env python3
-# Starts a second backfill from another folder while one is under way, with the system's own locks.
+# Runs two backfills against one historian, from two folders and with the system's own locks. In the
+# first scenario the second backfill gives way, and in the other the first does, since its state
+# folder has been deleted. The request limit has to hold through both.
 import csv
 import os
 import shutil
@@ -19,29 +21,35 @@ def finish(backfill, results):
         assert [row["mfi_s_per_l2"] for row in csv.DictReader(file)] == ["2.000000"] * 12
 
 
-first = historian.start_backfill(*options)
-assert first.stdout.readline(), first.stderr.read()
-second = historian.start_backfill(*options, path="/v1", folder="elsewhere")
-_, errors = second.communicate()
-assert (second.returncode, errors) == (3, "fouling: another backfill is using this historian\n")
+def second_gives_way():
+    first = historian.start_backfill(*options)
+    assert first.stdout.readline(), first.stderr.read()
+    second = historian.start_backfill(*options, path="/v1", folder="elsewhere")
+    _, errors = second.communicate()
+    assert (second.returncode, errors) == (3, "fouling: another backfill is using this historian\n")
 
-finish(first, "out.csv")
-finish(historian.start_backfill(*options, folder="elsewhere"), "elsewhere/out.csv")
+    finish(first, "out.csv")
+    finish(historian.start_backfill(*options, folder="elsewhere"), "elsewhere/out.csv")
 
+
+def first_loses_its_state_folder():
+    """Deleting the folder lets another backfill start, so the one that had it has to stop."""
+    first = historian.start_backfill("--limit", "1", "--window", "2s")
+    assert first.stdout.readline(), first.stderr.read()
+    shutil.rmtree("state/fouling")
+    second = historian.start_backfill(*options, folder="elsewhere")
+    output, errors = first.communicate()
+    assert (first.returncode, output) == (4, "") and "can't keep track" in errors, errors
+    finish(second, "elsewhere/out.csv")
+
+
+# A whole backfill sends 13 queries, one for the list and one for each run.
 times = historian.arrivals
+second_gives_way()
 assert len(times) == 2 * 13, times
 
-# Deleting the state folder lets another backfill start, so the one that had it has to stop.
-slow = ["--limit", "1", "--window", "2s"]
 os.remove("out.csv")
 os.remove("elsewhere/out.csv")
-first = historian.start_backfill(*slow)
-assert first.stdout.readline(), first.stderr.read()
-shutil.rmtree("state/fouling")
-second = historian.start_backfill(*options, folder="elsewhere")
-output, errors = first.communicate()
-assert (first.returncode, output) == (4, "") and "can't keep track" in errors, errors
-finish(second, "elsewhere/out.csv")
-
+first_loses_its_state_folder()
 assert len(times) == 3 * 13 + 2, times
 assert all(later - earlier > 1 for earlier, later in zip(times, times[3:])), times
