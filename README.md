@@ -190,90 +190,78 @@ before that wait is over.
 Other users, other computers, other programs and other host names for the same historian aren't
 covered. If they share its limit at the same time, give each its share.
 
-## What's proved, and what's tested
-Proved, about an index:
-- A run gets an index only if its times and volumes strictly increase.
-- An index is never negative. It's the slope of the longest region of t/V against V after the
-  transient that has enough points and a high enough R², corrected by the formula above, less the
-  blank. If that's below zero by no more than 0.0000005, it's 0. The first and last times are those
-  of the readings at that region's two ends.
-- A blank never raises an index or changes its region, and a blank of 0 takes nothing off.
-- A run is refused for the blank only if it has such a region, and its corrected slope is more than
-  0.0000005 below the blank.
-- A run with no such region is refused. When a run is refused for its readings, its conditions or its
-  curve, there really is a fault of that kind, and a reading that's named has the fault that's named.
-- These proofs stop at the least-squares fit. Its slope and R² are only tested, and so is which times
-  and volumes count as out of range. The arithmetic is floating point, so a run that's exactly on a
-  boundary may fall on either side of it.
+## What's proved, and what's only tested
+The compiler proves the claims in src/ for every input, while a test tries only some. These are the
+rules that you rely on, with how much of each is proved.
 
-Proved, about a backfill:
-- It goes by the dates, criteria, blank and request limit that were read from the command line.
-- Each run is recorded with the assessment of what was kept for it, or else of what was just fetched.
-  What's fetched is the readings and conditions in the historian's reply, with none dropped, moved or
-  changed. If the reply isn't strict JSON, its unused fields are taken out first, and that step is
-  only tested.
-- The cells of a row are that run's id and start, and its status, index, R², number of points, first
-  and last times and reason, in that order. The proof stops where they're handed to the CSV writer.
-- It records runs oldest first, and records none that it knows to be finished. A run that it records
-  counts as finished only once the row has been added and synced.
-- It exits with 0 only when every run in the date range, on every page that it read, is finished.
-  It stops reading at a page that has no next.
-- A reply with a throttling or server error status is never taken for an answer.
-- A fetched run is judged or kept only if the historian served some run's usable reading while the
-  tool was fetching it. Telling which readings are usable is only tested.
-- A run is refused as missing or malformed only if the last answer for it was one of those. A
-  well-formed record with readings is never called missing or malformed, and one with no readings is
-  never assessed. Telling a damaged record from an empty one or an error page is only tested.
-- After the tool checks on another run, it always asks for the missing run again, even if that check
-  failed, unless the state folder has stopped working.
-- Every query, including a retry, waits for its turn at the rate limiter. After it, the limiter is told
-  to pause for the usual gap, which is long enough to keep every window within the limit. The HTTP
-  client is set never to send a query again by itself.
-- Every query is saved as unanswered before it's sent. That backfill clears it only once a status has
-  come, or the query is known not to have been sent.
-- A later backfill starts by waiting for what's left of a saved wait, and a gap more if a query was
-  unanswered. What's left runs down no faster than the clock, and is never more than the wait first
-  was. Writing the wait to the state folder and reading it back are only tested.
-- Nothing is proved about waiting as long as the historian asks when it throttles. That's only tested,
-  with bodies that are whole, break off or stall, over http and https.
+### An index comes from the longest linear region, and is never negative
+- **Proved:** A run gets an index only if its times and volumes strictly increase and it has a linear
+  region. The index is the longest such region's slope, corrected and less the blank as above, and is
+  never negative. A blank never raises it or changes its region. A run that's refused for its
+  readings, its conditions, its curve or the blank really has that fault.
+- **Only tested:** The least-squares slope and R² are compared with published values and a reference
+  in Python, and the temperature correction with published viscosities. Tests also cover which times
+  and volumes are out of range, the words of each reason, and that a blank changes no other refusal.
+  The arithmetic is floating point, so a run that's exactly on a boundary may fall on either side.
 
-Proved, about kept runs:
-- A line reads back as the very id, start, conditions and readings, or reason, that it was made from.
-- With `--keep`, a run gets its row only once it has a line, and a new line has been added and synced
-  by then. No line is added for a run that's known to have one, and that run is judged without a query.
-- A backfill with `--keep` gets to its end only when every listed run that's known to be `ok` or
-  `refused` has a line. Finding the lines and rows that are already in the files is only tested.
-- `reassess` and `plot` assess what was kept for a run by the command line's criteria and blank.
-  Reading the kept file, and finding the run that `--run` names, are only tested.
-- `reassess` makes a row for each run in the date range, oldest first. Joining and printing those rows
-  is only tested.
-- `plot` hands one assessment to both the drawing and the printed line. What they show is only tested.
-- Neither uses the network. `reassess` writes no file. `plot` writes only its image, and checks first
-  that this isn't the kept file. Recognizing that file under another name is only tested.
+### Each run gets one row, oldest first
+- **Proved:** A backfill records runs oldest first, and records none that it knows to be finished. A
+  run that it records counts as finished only once its row is on the disk. The row's cells hold that
+  run's own result, by the criteria and blank that were read from the command line. The backfill reads
+  the list to its last page, and succeeds only if every listed run in the date range is finished.
+- **Only tested:** Tests cover reading the command line, the CSV's header and quoting, and finding the
+  finished runs after kills, power cuts, disk faults, editing and a second backfill. They also show
+  that a backfill gets to its end when the historian works, since the proofs would let it stop.
 
-Checked at run time: the ranges of the options, and that each id is printable.
+### An outage or an unused field never gets a good run refused
+- **Proved:** A throttling reply or a server error is never taken for an answer. A fetched run is
+  judged or kept only if the historian served a usable reading, for some run, during that fetch. It's
+  called missing or malformed only for its own last answer, and never if that's a well-formed record
+  with readings. A record that's strict JSON is judged with no reading dropped, moved or changed.
+- **Only tested:** Tests cover each query's address, the names of the JSON fields, skipping unused
+  fields, which readings are usable, and telling a damaged record from an empty one or an error page.
+  They also cover which other runs are tried, and that an outage changes no result, wherever it starts
+  and ends. NOTES.md has the outages and the fields that can't be told from a bad run.
 
-Only tested:
-- The slope and R², against published values and a reference in Python, which checks every number in
-  a row under three sets of criteria, and with a blank. The temperature correction is compared with
-  published viscosities.
-- That a run that's refused without a blank gets the very same reason with one, and that a blank
-  changes neither the kept file nor a plot's curve.
-- That the rate limiter keeps to those pauses, so that the historian sees no more than its limit
-  through throttling, slow networks, kills, reruns and overlapping backfills. This supposes that a
-  query never arrives after its 60 s timeout, or after the historian's side has closed the
-  connection.
-- That a second backfill gives way, and which addresses are the same historian.
-- Noticing a damaged, deleted or replaced state folder, stopping when it can't be used, and announcing long waits.
-- That no unused field changes a run, and that the backfill stops if it's unclear where one ends.
-- That a backfill gets to its end when the historian works, and which runs it checks on. The proofs
-  would let it stop with 3.
-- Reading the command line, the address of each query, and the words of each reason.
-- That an outage of the readings changes no result, wherever it starts and ends, whether it gives a
-  404, a web page or a record with no usable reading. NOTES.md has the outages that can't be told
-  from a bad run.
-- The header and the CSV quoting, and finding the finished runs in the file, through kills, power
-  cuts, disk faults, an editor's line endings and a second backfill.
-- The same for the kept file, telling a torn line from damage, noticing another start for a kept run,
-  and reading the file while a backfill adds to it.
-- That `reassess` prints a backfill's results file byte for byte, and that `plot` prints its line.
+### The historian gets no more queries than its limit allows
+- **Proved:** Every query, including a retry, waits for its turn at the rate limiter, which is then
+  told to pause for long enough to keep every window within the limit. Each is saved as unanswered
+  before it's sent, and that backfill clears it only once a status has come or it's known not to have
+  been sent. A later backfill has the limiter pause for what's left of a saved wait, which runs down
+  no faster than the clock and never grows.
+- **Only tested:** Tests show that the limiter keeps to those pauses, and so that the limit holds
+  through slow networks, kills, reruns and overlapping backfills. That supposes that a query never
+  arrives after its 60 s timeout, or after the historian has closed the connection. Everything about
+  waiting as long as a throttling reply asks is only tested. So are announcing waits, telling which
+  addresses are one historian, and locking, reading, writing and losing the state folder.
+
+### A kept run gives the same result as a fetched one
+- **Proved:** A line reads back as the very run that it was made from. With `--keep`, a run gets its
+  row only once it has a line, and a new line is on the disk by then. A run that's known to have a
+  line gets no second one, and is judged without a query. The backfill succeeds only if every listed
+  run that's known to be `ok` or `refused` has a line. `reassess` and `plot` judge what was kept as a
+  backfill does, and neither uses the network. `reassess` makes a row for each kept run in the range,
+  oldest first, and writes no file. `plot` writes only its image, after checking that this isn't the
+  kept file.
+- **Only tested:** Tests cover reading the kept file through crashes, damage and a backfill that's
+  adding to it, finding the run that `--run` names, noticing another start for a kept run, and knowing
+  the file under another name. They also cover what a plot shows, that the commands print the same
+  rows and lines, and that a blank changes neither the kept file nor a plot's curve.
+
+The ranges of the options, and that each id is printable, are checked as the tool runs.
+
+## Finding your way in the code
+| To see | Read, in src/ |
+|-|-|
+| The command line, and its three commands | main, backfill, reassess, plot |
+| What every command knows of a run and its result | runs, outcomes |
+| How an index is worked out | fouling, readings, region, line_fit |
+| How a run is fetched, and told from an outage | fetch, historian, records, loose_json |
+| How the request limit is kept | queries, ledger, throttle_cutoff |
+| The results file and the kept file | results, kept_file, kept_run |
+| How a plot is drawn | figure, axis, svg |
+
+A module's tests are beside it, and share the runs in src/samples.tests. Those in src/scenes/ run the
+whole tool against a fake historian, and the scripts in test/ run the built tool. To check everything,
+run `stet prove --thorough` and then `stet test --thorough --scripts`. NOTES.md has the rules that
+must always hold, and the finer ones that this page leaves out.
