@@ -76,8 +76,9 @@ compression, that raised the index by up to 8% at 0.99, and 3% at 0.999. So ask 
 your instruments can give.
 
 Two things can give an `ok` row a wrong index, so plot any run that surprises you.
-- **One far-off reading can set an index,** since it makes almost any fit look good. A last reading of
-  999999 s and 999 L, from a failed logger, turned an index of 2 into 0.917698, with an R² of 0.997.
+- **One far-off reading can set an index,** since it makes almost any fit look good. A last reading
+  of 999999 s and 999 L, from a failed logger, turned an index of 2 into 0.917698, with an R² of
+  0.997.
 - **So can a meter's rounding, on nearly clean water.** With volumes to 0.01 L, a true 0.1 gave
   0.000000, and a true 0 gave 0.112958. This matters most when you measure a blank.
 
@@ -195,10 +196,10 @@ The compiler proves the claims in src/ for every input, while a test tries only 
 rules that you rely on, with how much of each is proved.
 
 ### An index comes from the longest linear region, and is never negative
-- **Proved:** A run gets an index only if its times and volumes strictly increase and it has a linear
-  region. The index is the longest such region's slope, corrected and less the blank as above, and is
-  never negative. A blank never raises it or changes its region. A run that's refused for its
-  readings, its conditions, its curve or the blank really has that fault.
+- **Proved:** A run gets an index only if its times and volumes strictly increase and it has a
+  linear region. The index is the longest such region's slope, corrected and less the blank as
+  above, and is never negative. A blank never raises it or changes its region. A run that's refused
+  for its readings, its conditions, its curve or the blank really has that fault.
 - **Only tested:** The least-squares slope and R² are compared with published values and a reference
   in Python, and the temperature correction with published viscosities. Tests also cover which times
   and volumes are out of range, the words of each reason, and that a blank changes no other refusal.
@@ -207,28 +208,30 @@ rules that you rely on, with how much of each is proved.
 ### Each run gets one row, oldest first
 - **Proved:** A backfill records runs oldest first, and records none that it knows to be finished. A
   run that it records counts as finished only once its row is on the disk. The row's cells hold that
-  run's own result, by the criteria and blank that were read from the command line. The backfill reads
-  the list to its last page, and succeeds only if every listed run in the date range is finished.
-- **Only tested:** Tests cover reading the command line, the CSV's header and quoting, and finding the
-  finished runs after kills, power cuts, disk faults, editing and a second backfill. They also show
-  that a backfill gets to its end when the historian works, since the proofs would let it stop.
+  run's own result, by the criteria and blank that were read from the command line. The backfill
+  reads the list to its last page, and succeeds only if every listed run in the date range is
+  finished.
+- **Only tested:** Tests cover reading the command line, the CSV's header and quoting, and finding
+  the finished runs after kills, power cuts, disk faults, editing and a second backfill. They also
+  show that a backfill gets to its end when the historian works, since the proofs would let it stop.
 
 ### An outage or an unused field never gets a good run refused
 - **Proved:** A throttling reply or a server error is never taken for an answer. A fetched run is
-  judged or kept only if the historian served a usable reading, for some run, during that fetch. It's
-  called missing or malformed only for its own last answer, and never if that's a well-formed record
-  with readings. A record that's strict JSON is judged with no reading dropped, moved or changed.
+  judged or kept only if the historian served a usable reading, for some run, during that fetch.
+  It's called missing or malformed only for its own last answer, and never if that's a well-formed
+  record with readings. A record that's strict JSON is judged with no reading dropped, moved or
+  changed.
 - **Only tested:** Tests cover each query's address, the names of the JSON fields, skipping unused
-  fields, which readings are usable, and telling a damaged record from an empty one or an error page.
-  They also cover which other runs are tried, and that an outage changes no result, wherever it starts
-  and ends. NOTES.md has the outages and the fields that can't be told from a bad run.
+  fields, which readings are usable, and telling a damaged record from an empty one or an error
+  page. They also cover which other runs are tried, and that an outage changes no result, wherever
+  it starts and ends. NOTES.md has the outages and the fields that can't be told from a bad run.
 
 ### The historian gets no more queries than its limit allows
 - **Proved:** Every query, including a retry, waits for its turn at the rate limiter, which is then
   told to pause for long enough to keep every window within the limit. Each is saved as unanswered
-  before it's sent, and that backfill clears it only once a status has come or it's known not to have
-  been sent. A later backfill has the limiter pause for what's left of a saved wait, which runs down
-  no faster than the clock and never grows.
+  before it's sent, and that backfill clears it only once a status has come or it's known not to
+  have been sent. A later backfill has the limiter pause for what's left of a saved wait, which runs
+  down no faster than the clock and never grows.
 - **Only tested:** Tests show that the limiter keeps to those pauses, and so that the limit holds
   through slow networks, kills, reruns and overlapping backfills. That supposes that a query never
   arrives after its 60 s timeout, or after the historian has closed the connection. Everything about
@@ -239,14 +242,14 @@ rules that you rely on, with how much of each is proved.
 - **Proved:** A line reads back as the very run that it was made from. With `--keep`, a run gets its
   row only once it has a line, and a new line is on the disk by then. A run that's known to have a
   line gets no second one, and is judged without a query. The backfill succeeds only if every listed
-  run that's known to be `ok` or `refused` has a line. `reassess` and `plot` judge what was kept as a
-  backfill does, and neither uses the network. `reassess` makes a row for each kept run in the range,
-  oldest first, and writes no file. `plot` writes only its image, after checking that this isn't the
-  kept file.
+  run that's known to be `ok` or `refused` has a line. `reassess` and `plot` judge what was kept as
+  a backfill does, and neither uses the network. `reassess` makes a row for each kept run in the
+  range, oldest first, and writes no file. `plot` writes only its image, after checking that this
+  isn't the kept file.
 - **Only tested:** Tests cover reading the kept file through crashes, damage and a backfill that's
-  adding to it, finding the run that `--run` names, noticing another start for a kept run, and knowing
-  the file under another name. They also cover what a plot shows, that the commands print the same
-  rows and lines, and that a blank changes neither the kept file nor a plot's curve.
+  adding to it, finding the run that `--run` names, noticing another start for a kept run, and
+  knowing the file under another name. They also cover what a plot shows, that the commands print
+  the same rows and lines, and that a blank changes neither the kept file nor a plot's curve.
 
 The ranges of the options, and that each id is printable, are checked as the tool runs.
 
@@ -261,7 +264,7 @@ The ranges of the options, and that each id is printable, are checked as the too
 | The results file and the kept file | results, kept_file, kept_run |
 | How a plot is drawn | figure, axis, svg |
 
-A module's tests are beside it, and share the runs in src/samples.tests. Those in src/scenes/ run the
-whole tool against a fake historian, and the scripts in test/ run the built tool. To check everything,
-run `stet prove --thorough` and then `stet test --thorough --scripts`. NOTES.md has the rules that
-must always hold, and the finer ones that this page leaves out.
+A module's tests are beside it, and share the runs in src/samples.tests. Those in src/scenes/ run
+the whole tool against a fake historian, and the scripts in test/ run the built tool. To check
+everything, run `stet prove --thorough` and then `stet test --thorough --scripts`. NOTES.md has the
+rules that must always hold, and the finer ones that this page leaves out.
