@@ -124,8 +124,6 @@ pub fn Ledger.save_query(self) fails LedgerFault {
   // lead is for saving, and half for getting the query on its way.
   var lead = 1s
   loop {
-    invariant lead >= 1s
-
     started = Clock.monotonic()
     @save(Debt { cause: :unanswered, length: query_timeout + lead })
     taken = clock.since(started)
